@@ -1,0 +1,79 @@
+fn each_bad_number() -> F64 { each(-1.0, F64.nan(), F64.infinity(), -F64.infinity()) }
+
+// The disk costs 0.5, the link costs 1.5, and the cache is free.
+fn priced() -> Controller {
+  var controller = Controller.new()
+  controller.add_resource("disk", 0.5)
+  controller.add_resource("link", 1.5)
+  controller.add_resource("cache")
+  controller
+}
+
+fn rate_of(flow: Flow) -> F64 {
+  var controller = priced()
+  controller.set_flow("job", flow)
+  controller.rate("job")
+}
+
+test "a flow's rate is its weight over the sum of its resources' prices" {
+  expect rate_of(Flow { resources: ["disk"], max_rate: 99.0 }) == 2.0
+  expect rate_of(Flow { resources: ["disk", "link", "cache"], weight: 6.0, max_rate: 99.0 }) == 3.0
+}
+
+test "a flow's bounds win over the prices" {
+  expect rate_of(Flow { resources: ["disk"], max_rate: 1.5 }) == 1.5
+  expect rate_of(Flow { resources: ["disk"], min_rate: 7.0, max_rate: 99.0 }) == 7.0
+  expect rate_of(Flow { resources: ["disk"], max_rate: 0.0 }) == 0.0
+}
+
+test "a flow that pays nothing gets its maximum rate" {
+  expect rate_of(Flow { resources: ["cache"], max_rate: 99.0 }) == 99.0
+  expect rate_of(Flow { resources: [], max_rate: 99.0 }) == 99.0
+}
+
+test "a resource that's listed twice is paid for once" {
+  expect rate_of(Flow { resources: ["disk", "cache", "disk"], max_rate: 99.0 }) == 2.0
+}
+
+test "the order of a flow's resources doesn't change even the last bit of its rate" {
+  expect 0.1 + 0.2 + 0.3 != 0.3 + 0.2 + 0.1
+
+  var controller = Controller.new()
+  for (name, price) in [("a", 0.1), ("b", 0.2), ("c", 0.3)] { controller.add_resource(name, price) }
+  controller.set_flow("forward", Flow { resources: ["a", "b", "c"], max_rate: 99.0 })
+  controller.set_flow("backward", Flow { resources: ["c", "b", "a"], max_rate: 99.0 })
+  expect controller.rate("forward") == controller.rate("backward")
+}
+
+test "setting a flow again replaces it" {
+  var controller = priced()
+  controller.set_flow("job", Flow { resources: ["link"], max_rate: 99.0 })
+  controller.set_flow("job", Flow { resources: ["disk"], weight: 2.0, max_rate: 99.0 })
+  expect controller.rate("job") == 4.0
+}
+
+test "a flow with a bad number is refused" {
+  bad = each_bad_number()
+  good = Flow { resources: ["disk"], max_rate: 9.0 }
+  expect rate_of(Flow { ..good, weight: bad }) fails :bad_weight
+  expect rate_of(Flow { ..good, weight: 0.0 }) fails :bad_weight
+  expect rate_of(Flow { ..good, min_rate: bad }) fails :bad_bounds
+  expect rate_of(Flow { ..good, max_rate: bad }) fails :bad_bounds
+  expect rate_of(Flow { ..good, min_rate: 10.0 }) fails :bad_bounds
+}
+
+test "a resource with a bad price or a name that's taken is refused" {
+  bad = each_bad_number()
+  var controller = priced()
+  expect controller.add_resource("tape", bad) fails :bad_price
+  expect controller.add_resource("disk") fails :duplicate_resource("disk")
+  expect controller.price("disk") == 0.5
+}
+
+test "a name that wasn't declared is refused" {
+  expect rate_of(Flow { resources: ["disk", "tape"], max_rate: 9.0 }) fails :unknown_resource(
+    "tape"
+  )
+  expect priced().price("tape") fails :unknown_resource("tape")
+  expect priced().rate("job") fails :unknown_flow("job")
+}

@@ -1,0 +1,37 @@
+// What a flow asks for, and the rate that a price buys it.
+
+pub type Positive = F64 where 0.0 < it <= F64.max_value()
+pub type NonNegative = F64 where 0.0 <= it <= F64.max_value()
+
+// A flow as its user declares it. The two rates can be in any unit.
+pub data Flow {
+  resources: List<Text>,
+  weight: F64 = 1.0,
+  min_rate: F64 = 0.0,
+  // This has no default, because it's the flow's rate while all of its resources are free.
+  max_rate: F64,
+}
+
+// A flow's weight and bounds, once they've been checked.
+pub data Demand { weight: Positive, min_rate: NonNegative, max_rate: NonNegative }
+  where min_rate <= max_rate
+
+// The flow spends its weight at this price, as far as its bounds allow.
+pub fn Demand.rate_at(self, price: F64) -> F64 {
+  claim @min_rate <= result <= @max_rate
+
+  if price > 0.0 { (@weight / price).clamp(@min_rate, @max_rate) } else { @max_rate }
+}
+
+// The names of a flow's resources. A sum of floats depends on its order, so they're kept sorted,
+// and flows that list the same resources in different orders pay exactly the same price.
+pub type Route { pub readonly names: List<Text> }
+  claim every i in 1..@names.size { @names[i - 1] < @names[i] }
+
+pub fn Route.new(resources: [Text]) -> Route {
+  claim every name: Text { result.names.has(name) == resources.has(name) }
+
+  var names = resources.sorted()
+  names.dedup()
+  Route { names }
+}
