@@ -83,6 +83,26 @@ pub fn Controller.rate(self, flow: Str) -> F64 fails Problem {
   found.demand.rate_at(route_price(@resources, found.route))
 }
 
+// Names the flow's most expensive resource, or returns none if they're all free. Of two that cost
+// the same, it names the one that sorts first.
+pub fn Controller.bottleneck(self, flow: Str) -> Text? fails Problem {
+  claim fails == not @flows.has(flow)
+  claim if succeeds {
+    names = @flows[flow].route.names
+    if result is some(dearest) {
+      names.has(dearest)
+        and @resources[dearest].price > 0.0
+        and every name in names { @resources[name].price <= @resources[dearest].price }
+    } else {
+      every name in names { @resources[name].price == 0.0 }
+    }
+  }
+
+  found = @flows.get(flow) else fail :unknown_flow(flow)
+  dearest = try found.route.names.max_by(name => @resources[name].price)
+  if @resources[dearest].price > 0.0 { dearest } else { none }
+}
+
 fn route_price(resources: Map<Text, Resource>, route: Route) -> F64 {
   proved require every name in route.names { resources.has(name) }
 

@@ -76,4 +76,27 @@ test "a name that wasn't declared is refused" {
   )
   expect priced().price("tape") fails :unknown_resource("tape")
   expect priced().rate("job") fails :unknown_flow("job")
+  expect priced().bottleneck("job") fails :unknown_flow("job")
+}
+
+fn bottleneck_of(resources: List<Text>) -> Text? {
+  var controller = priced()
+  controller.add_resource("tape", 1.5)
+  controller.set_flow("job", Flow { resources, max_rate: 99.0 })
+  controller.bottleneck("job")
+}
+
+test "a flow's bottleneck is the most expensive of its own resources" {
+  expect bottleneck_of(["disk", "link", "cache"]) == "link"
+  expect bottleneck_of(["cache", "disk"]) == "disk"
+}
+
+test "a flow that pays nothing has no bottleneck" {
+  expect bottleneck_of(["cache"]) is none
+  expect bottleneck_of([]) is none
+}
+
+test "a tie between bottlenecks goes to the name that sorts first" {
+  expect bottleneck_of(["tape", "link"]) == "link"
+  expect bottleneck_of(["link", "tape"]) == "link"
 }
