@@ -5,8 +5,20 @@ pub module
 must only panic explicitly
 
 import ./flows { Demand, NonNegative, Positive, Route }
+import ./resources { Market, Reading, Resource, follows_report }
 
 pub type Flow = flows.Flow
+
+// One measurement of a resource. The load and the capacity can be in any one unit, which needn't be
+// the flows', because only their ratio matters.
+pub data Report { load: F64, capacity: F64 }
+
+pub data Settings {
+  // The fraction of the excess demand that one update tries to remove: above 0, and at most 1.
+  gain: F64 = 0.5,
+  // Prices don't rise to push a flow below this rate, even if its minimum is lower.
+  negligible_rate: F64 = 1e-9,
+}
 
 // Why a call was refused. A refused call changes nothing.
 pub type Problem =
@@ -16,6 +28,9 @@ pub type Problem =
   | bad_price
   | bad_weight
   | bad_bounds
+  | bad_report
+  | bad_gain
+  | bad_negligible_rate
 
 Problem is Shown {
   fn text(self) -> Text {
@@ -26,26 +41,37 @@ Problem is Shown {
       :bad_price => "a price must be finite and not negative"
       :bad_weight => "a weight must be finite and above zero"
       :bad_bounds => "a flow's bounds must be finite, with 0 <= min_rate <= max_rate"
+      :bad_report => "a load and a capacity must be finite and not negative"
+      :bad_gain => "gain must be above 0, and at most 1"
+      :bad_negligible_rate => "negligible_rate must be finite and above zero"
     }
   }
 }
 
-type Resource { price: NonNegative }
 type CheckedFlow { demand: Demand, route: Route }
 
-pub type Controller { resources: Map<Text, Resource>, flows: Map<Text, CheckedFlow> }
+pub type Controller {
+  gain: Positive,
+  negligible_rate: Positive,
+  resources: Map<Text, Resource> = Map(),
+  flows: Map<Text, CheckedFlow> = Map(),
+}
   claim every _, flow in @flows {
     every name in flow.route.names { @resources.has(name) }
   }
 
-pub fn Controller.new() -> Controller { Controller { resources: Map(), flows: Map() } }
+pub fn Controller.new(settings: Settings) -> Controller fails Problem {
+  if not 0.0 < settings.gain <= 1.0 { fail :bad_gain }
+  negligible_rate = Positive.of(settings.negligible_rate) else fail :bad_negligible_rate
+  Controller { gain: settings.gain, negligible_rate }
+}
 
 // Declares a resource. It starts out free, unless it's given a price from an earlier run.
 pub fn Controller.add_resource(edit self, name: Str, price: F64 = 0.0) fails Problem {
   claim if fails { identical(self, old self) }
 
   if @resources.has(name) { fail :duplicate_resource(name) }
-  @resources[name] = Resource { price: NonNegative.of(price) else fail :bad_price }
+  @resources[name] = Resource.new(NonNegative.of(price) else fail :bad_price)
 }
 
 // Declares a flow, or replaces the one that has this name.
@@ -62,6 +88,44 @@ pub fn Controller.set_flow(edit self, name: Str, flow: Flow) fails Problem {
 
   demand = Demand { weight, min_rate, max_rate }
   @flows[name] = CheckedFlow { demand, route: Route.new(flow.resources) }
+}
+
+// Records a measurement for the next update, in place of any other that's waiting.
+pub fn Controller.report(edit self, resource: Str, report: Report) fails Problem {
+  claim if fails { identical(self, old self) }
+
+  load = NonNegative.of(report.load) else fail :bad_report
+  capacity = NonNegative.of(report.capacity) else fail :bad_report
+  edit found = @resources.get(resource) else fail :unknown_resource(resource)
+  found.receive(Reading { load, capacity })
+}
+
+// Moves the price of each resource that has a new report. A report is only used once.
+pub fn Controller.update(edit self) {
+  claim every name, before in old @resources {
+    @resources.get(name) is some(after) and follows_report(before, after)
+  }
+
+  // These are all worked out first, so that no resource sees another's new price.
+  markets = @markets()
+  for at, market in markets { @resources.value_at(at).update(market, @gain) }
+}
+
+// Returns each resource's market, in the order of the resources.
+fn Controller.markets(self) -> List<Market> {
+  claim result.size == @resources.size
+
+  var markets = List.filled(@resources.size, Market.new())
+  for _, flow in @flows {
+    price = route_price(@resources, flow.route)
+    market = Market.of_flow(flow.demand, flow.route.names.size, price, @negligible_rate)
+    for name in flow.route.names {
+      at = @resources.position(name) else panic("a flow's resources are all declared")
+      markets[at].join(market)
+    }
+  }
+
+  markets
 }
 
 pub fn Controller.price(self, resource: Str) -> F64 fails Problem {

@@ -2,7 +2,7 @@ fn each_bad_number() -> F64 { each(-1.0, F64.nan(), F64.infinity(), -F64.infinit
 
 // The disk costs 0.5, the link costs 1.5, and the cache is free.
 fn priced() -> Controller {
-  var controller = Controller.new()
+  var controller = Controller.new(Settings {})
   controller.add_resource("disk", 0.5)
   controller.add_resource("link", 1.5)
   controller.add_resource("cache")
@@ -38,7 +38,7 @@ test "a resource that's listed twice is paid for once" {
 test "the order of a flow's resources doesn't change even the last bit of its rate" {
   expect 0.1 + 0.2 + 0.3 != 0.3 + 0.2 + 0.1
 
-  var controller = Controller.new()
+  var controller = Controller.new(Settings {})
   for (name, price) in [("a", 0.1), ("b", 0.2), ("c", 0.3)] { controller.add_resource(name, price) }
   controller.set_flow("forward", Flow { resources: ["a", "b", "c"], max_rate: 99.0 })
   controller.set_flow("backward", Flow { resources: ["c", "b", "a"], max_rate: 99.0 })
@@ -99,4 +99,95 @@ test "a flow that pays nothing has no bottleneck" {
 test "a tie between bottlenecks goes to the name that sorts first" {
   expect bottleneck_of(["tape", "link"]) == "link"
   expect bottleneck_of(["link", "tape"]) == "link"
+}
+
+// A disk at this price, with one flow that gets its maximum at 0.01 and its minimum at 4.
+fn disk_at(price: F64, settings: Settings = Settings {}) -> Controller {
+  var controller = Controller.new(settings)
+  controller.add_resource("disk", price)
+  controller.set_flow("job", Flow { resources: ["disk"], min_rate: 0.25, max_rate: 100.0 })
+  controller
+}
+
+// Reports on the disk, updates, and returns its new price.
+fn Controller.step(edit self, load: F64, capacity: F64) -> F64 {
+  @report("disk", Report { load, capacity })
+  @update()
+  @price("disk")
+}
+
+fn price_after(price: F64, load: F64, capacity: F64) -> F64 {
+  var controller = disk_at(price)
+  controller.step(load, capacity)
+}
+
+test "a price moves with the excess demand" {
+  expect price_after(1.0, 100.0, 50.0) == 1.25
+  expect price_after(1.0, 50.0, 100.0) == 0.75
+  expect price_after(1.0, 100.0, 100.0) == 1.0
+  expect price_after(1.0, 0.0, 0.0) == 1.0
+  expect price_after(1.0, 5.0, 0.0) == 1.5
+  expect price_after(1.0, 0.0, 5.0) == 0.5
+}
+
+test "a price leaves zero by a step that suits its flow, and comes back to exactly zero" {
+  expect price_after(0.0, 100.0, 50.0) == 0.0025
+  expect price_after(0.001, 0.0, 50.0) == 0.0
+  expect price_after(0.0, 0.0, 50.0) == 0.0
+}
+
+test "an overloaded price stops where its flow is at its minimum, but doesn't fall to get there" {
+  expect price_after(3.5, 100.0, 1.0) == 4.0
+  expect price_after(9.0, 100.0, 1.0) == 9.0
+}
+
+test "the gain scales a step, up to half of the price" {
+  var gentle = disk_at(1.0, Settings { gain: 0.125 }), eager = disk_at(1.0, Settings { gain: 1.0 })
+  expect gentle.step(100.0, 50.0) == 1.0625
+  expect eager.step(0.0, 50.0) == 0.5
+}
+
+test "only the latest report counts, and only once" {
+  var controller = disk_at(1.0)
+  controller.report("disk", Report { load: 0.0, capacity: 50.0 })
+  expect controller.price("disk") == 1.0
+  expect controller.step(100.0, 50.0) == 1.25
+  controller.update()
+  expect controller.price("disk") == 1.25
+}
+
+test "a flow with no minimum is pushed down to the negligible rate, and no further" {
+  var controller = disk_at(1.0, Settings { negligible_rate: 0.125 })
+  controller.set_flow("job", Flow { resources: ["disk"], max_rate: 100.0 })
+  for _ in 0..50 { _ = controller.step(1.0, 0.0) }
+  expect controller.rate("job") == 0.125
+}
+
+test "a price doesn't rise when it has no flow to slow, but it can still fall" {
+  var controller = disk_at(1.0)
+  paused = Flow { resources: ["disk"], max_rate: 0.0 }
+  elsewhere = Flow { resources: [], max_rate: 9.0 }
+  controller.set_flow("job", each(paused, elsewhere))
+  expect controller.step(100.0, 50.0) == 1.0
+  expect controller.step(0.0, 50.0) < 1.0
+}
+
+test "a bad report is refused, and doesn't replace a good one" {
+  bad = each_bad_number()
+  var controller = disk_at(1.0)
+  good = Report { load: 100.0, capacity: 50.0 }
+  controller.report("disk", good)
+  expect controller.report("disk", Report { ..good, load: bad }) fails :bad_report
+  expect controller.report("disk", Report { ..good, capacity: bad }) fails :bad_report
+  expect controller.report("tape", good) fails :unknown_resource("tape")
+  controller.update()
+  expect controller.price("disk") == 1.25
+}
+
+test "a bad setting is refused" {
+  bad = each_bad_number()
+  expect Controller.new(Settings { gain: bad }) fails :bad_gain
+  expect Controller.new(Settings { gain: each(0.0, 1.5) }) fails :bad_gain
+  expect Controller.new(Settings { negligible_rate: bad }) fails :bad_negligible_rate
+  expect Controller.new(Settings { negligible_rate: 0.0 }) fails :bad_negligible_rate
 }
