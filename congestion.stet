@@ -5,15 +5,17 @@ pub module
 must only panic explicitly
 
 import ./flows { Demand, NonNegative, Positive, Route }
-import ./resources { Market, Reading, Resource, follows_report }
+import ./resources { Market, Reading, Resource, Tuning, follows_report }
 
 pub type Flow = flows.Flow
 
 // One measurement of a resource. The load and the capacity can be in any one unit, which needn't be
 // the flows', because only their ratio matters.
-pub data Report { load: F64, capacity: F64 }
+pub data Report { load: F64, capacity: F64, measured_at: MonotonicTime }
 
 pub data Settings {
+  // A report that was measured longer ago than this is stale.
+  max_age: Duration,
   // The fraction of the excess demand that one update tries to remove: above 0, and at most 1.
   gain: F64 = 0.5,
   // Prices don't rise to push a flow below this rate, even if its minimum is lower.
@@ -29,6 +31,7 @@ pub type Problem =
   | bad_weight
   | bad_bounds
   | bad_report
+  | bad_max_age
   | bad_gain
   | bad_negligible_rate
 
@@ -42,6 +45,7 @@ Problem is Shown {
       :bad_weight => "a weight must be finite and above zero"
       :bad_bounds => "a flow's bounds must be finite, with 0 <= min_rate <= max_rate"
       :bad_report => "a load and a capacity must be finite and not negative"
+      :bad_max_age => "max_age can't be negative"
       :bad_gain => "gain must be above 0, and at most 1"
       :bad_negligible_rate => "negligible_rate must be finite and above zero"
     }
@@ -51,8 +55,7 @@ Problem is Shown {
 type CheckedFlow { demand: Demand, route: Route }
 
 pub type Controller {
-  gain: Positive,
-  negligible_rate: Positive,
+  tuning: Tuning,
   resources: Map<Text, Resource> = Map(),
   flows: Map<Text, CheckedFlow> = Map(),
 }
@@ -61,9 +64,10 @@ pub type Controller {
   }
 
 pub fn Controller.new(settings: Settings) -> Controller fails Problem {
+  if settings.max_age < 0s { fail :bad_max_age }
   if not 0.0 < settings.gain <= 1.0 { fail :bad_gain }
   negligible_rate = Positive.of(settings.negligible_rate) else fail :bad_negligible_rate
-  Controller { gain: settings.gain, negligible_rate }
+  Controller { tuning: Tuning { max_age: settings.max_age, gain: settings.gain, negligible_rate } }
 }
 
 // Declares a resource. It starts out free, unless it's given a price from an earlier run.
@@ -90,25 +94,44 @@ pub fn Controller.set_flow(edit self, name: Str, flow: Flow) fails Problem {
   @flows[name] = CheckedFlow { demand, route: Route.new(flow.resources) }
 }
 
-// Records a measurement for the next update, in place of any other that's waiting.
-pub fn Controller.report(edit self, resource: Str, report: Report) fails Problem {
+// Records a measurement for the next update, in place of any other that's waiting. It's
+// ignored, and this returns false, unless it was measured later than the resource's latest report.
+pub fn Controller.report(edit self, resource: Str, report: Report) -> ignorable Bool fails Problem {
   claim if fails { identical(self, old self) }
+  claim if succeeds {
+    result
+      == not ((old @resources)[resource].latest() is some(latest)
+        and report.measured_at <= latest.measured_at)
+  }
+
+  claim if succeeds and result {
+    @resources[resource].pending is some(reading)
+      and reading.load == report.load
+      and reading.capacity == report.capacity
+      and reading.measured_at == report.measured_at
+  }
+
+  claim every other: Text {
+    (succeeds and result and other == resource)
+      or identical(@resources.get(other), (old @resources).get(other))
+  }
 
   load = NonNegative.of(report.load) else fail :bad_report
   capacity = NonNegative.of(report.capacity) else fail :bad_report
   edit found = @resources.get(resource) else fail :unknown_resource(resource)
-  found.receive(Reading { load, capacity })
+  found.receive(Reading { load, capacity, measured_at: report.measured_at })
 }
 
-// Moves the price of each resource that has a new report. A report is only used once.
-pub fn Controller.update(edit self) {
+// Moves the price of each resource that has a new report that isn't stale. A report is only used
+// once, so calling this more often than reports come in does no harm.
+pub fn Controller.update(edit self, now: MonotonicTime) {
   claim every name, before in old @resources {
-    @resources.get(name) is some(after) and follows_report(before, after)
+    @resources.get(name) is some(after) and follows_report(before, after, now, @tuning.max_age)
   }
 
   // These are all worked out first, so that no resource sees another's new price.
   markets = @markets()
-  for at, market in markets { @resources.value_at(at).update(market, @gain) }
+  for at, market in markets { @resources.value_at(at).update(market, @tuning, now) }
 }
 
 // Returns each resource's market, in the order of the resources.
@@ -118,7 +141,7 @@ fn Controller.markets(self) -> List<Market> {
   var markets = List.filled(@resources.size, Market.new())
   for _, flow in @flows {
     price = route_price(@resources, flow.route)
-    market = Market.of_flow(flow.demand, flow.route.names.size, price, @negligible_rate)
+    market = Market.of_flow(flow.demand, flow.route.names.size, price, @tuning.negligible_rate)
     for name in flow.route.names {
       at = @resources.position(name) else panic("a flow's resources are all declared")
       markets[at].join(market)
@@ -134,6 +157,13 @@ pub fn Controller.price(self, resource: Str) -> F64 fails Problem {
 
   found = @resources.get(resource) else fail :unknown_resource(resource)
   found.price
+}
+
+// Whether the resource's price is being held because its latest report is stale, or it has none.
+pub fn Controller.is_stale(self, resource: Str, now: MonotonicTime) -> Bool fails Problem {
+  found = @resources.get(resource) else fail :unknown_resource(resource)
+  latest = found.latest() else return true
+  not latest.is_fresh(now, @tuning.max_age)
 }
 
 // Returns the flow's weight divided by the sum of its resources' prices, kept within its bounds.

@@ -1,8 +1,10 @@
+const usual = Settings { max_age: 10s }
+
 fn each_bad_number() -> F64 { each(-1.0, F64.nan(), F64.infinity(), -F64.infinity()) }
 
 // The disk costs 0.5, the link costs 1.5, and the cache is free.
 fn priced() -> Controller {
-  var controller = Controller.new(Settings {})
+  var controller = Controller.new(usual)
   controller.add_resource("disk", 0.5)
   controller.add_resource("link", 1.5)
   controller.add_resource("cache")
@@ -38,7 +40,7 @@ test "a resource that's listed twice is paid for once" {
 test "the order of a flow's resources doesn't change even the last bit of its rate" {
   expect 0.1 + 0.2 + 0.3 != 0.3 + 0.2 + 0.1
 
-  var controller = Controller.new(Settings {})
+  var controller = Controller.new(usual)
   for (name, price) in [("a", 0.1), ("b", 0.2), ("c", 0.3)] { controller.add_resource(name, price) }
   controller.set_flow("forward", Flow { resources: ["a", "b", "c"], max_rate: 99.0 })
   controller.set_flow("backward", Flow { resources: ["c", "b", "a"], max_rate: 99.0 })
@@ -75,6 +77,7 @@ test "a name that wasn't declared is refused" {
     "tape"
   )
   expect priced().price("tape") fails :unknown_resource("tape")
+  expect priced().is_stale("tape", at(0s)) fails :unknown_resource("tape")
   expect priced().rate("job") fails :unknown_flow("job")
   expect priced().bottleneck("job") fails :unknown_flow("job")
 }
@@ -102,17 +105,26 @@ test "a tie between bottlenecks goes to the name that sorts first" {
 }
 
 // A disk at this price, with one flow that gets its maximum at 0.01 and its minimum at 4.
-fn disk_at(price: F64, settings: Settings = Settings {}) -> Controller {
+fn disk_at(price: F64, settings: Settings = usual) -> Controller {
   var controller = Controller.new(settings)
   controller.add_resource("disk", price)
   controller.set_flow("job", Flow { resources: ["disk"], min_rate: 0.25, max_rate: 100.0 })
   controller
 }
 
-// Reports on the disk, updates, and returns its new price.
+fn at(time: Duration) -> MonotonicTime { MonotonicTime.distant_past() + 24h + time }
+
+fn overloaded(time: Duration) -> Report {
+  Report { load: 100.0, capacity: 50.0, measured_at: at(time) }
+}
+
+fn idle(time: Duration) -> Report { Report { load: 0.0, capacity: 50.0, measured_at: at(time) } }
+
+// Reports on the disk a second after its latest report, updates, and returns its new price.
 fn Controller.step(edit self, load: F64, capacity: F64) -> F64 {
-  @report("disk", Report { load, capacity })
-  @update()
+  now = (@resources["disk"].latest()?.measured_at else at(0s)) + 1s
+  @report("disk", Report { load, capacity, measured_at: now })
+  @update(now)
   @price("disk")
 }
 
@@ -142,22 +154,23 @@ test "an overloaded price stops where its flow is at its minimum, but doesn't fa
 }
 
 test "the gain scales a step, up to half of the price" {
-  var gentle = disk_at(1.0, Settings { gain: 0.125 }), eager = disk_at(1.0, Settings { gain: 1.0 })
+  var gentle = disk_at(1.0, Settings { ..usual, gain: 0.125 })
+  var eager = disk_at(1.0, Settings { ..usual, gain: 1.0 })
   expect gentle.step(100.0, 50.0) == 1.0625
   expect eager.step(0.0, 50.0) == 0.5
 }
 
 test "only the latest report counts, and only once" {
   var controller = disk_at(1.0)
-  controller.report("disk", Report { load: 0.0, capacity: 50.0 })
+  controller.report("disk", idle(0s))
   expect controller.price("disk") == 1.0
   expect controller.step(100.0, 50.0) == 1.25
-  controller.update()
+  controller.update(at(2s))
   expect controller.price("disk") == 1.25
 }
 
 test "a flow with no minimum is pushed down to the negligible rate, and no further" {
-  var controller = disk_at(1.0, Settings { negligible_rate: 0.125 })
+  var controller = disk_at(1.0, Settings { ..usual, negligible_rate: 0.125 })
   controller.set_flow("job", Flow { resources: ["disk"], max_rate: 100.0 })
   for _ in 0..50 { _ = controller.step(1.0, 0.0) }
   expect controller.rate("job") == 0.125
@@ -175,19 +188,75 @@ test "a price doesn't rise when it has no flow to slow, but it can still fall" {
 test "a bad report is refused, and doesn't replace a good one" {
   bad = each_bad_number()
   var controller = disk_at(1.0)
-  good = Report { load: 100.0, capacity: 50.0 }
+  good = overloaded(0s)
   controller.report("disk", good)
   expect controller.report("disk", Report { ..good, load: bad }) fails :bad_report
   expect controller.report("disk", Report { ..good, capacity: bad }) fails :bad_report
   expect controller.report("tape", good) fails :unknown_resource("tape")
-  controller.update()
+  controller.update(at(2s))
   expect controller.price("disk") == 1.25
 }
 
 test "a bad setting is refused" {
   bad = each_bad_number()
-  expect Controller.new(Settings { gain: bad }) fails :bad_gain
-  expect Controller.new(Settings { gain: each(0.0, 1.5) }) fails :bad_gain
-  expect Controller.new(Settings { negligible_rate: bad }) fails :bad_negligible_rate
-  expect Controller.new(Settings { negligible_rate: 0.0 }) fails :bad_negligible_rate
+  expect Controller.new(Settings { max_age: -1us }) fails :bad_max_age
+  expect Controller.new(Settings { ..usual, gain: bad }) fails :bad_gain
+  expect Controller.new(Settings { ..usual, gain: each(0.0, 1.5) }) fails :bad_gain
+  expect Controller.new(Settings { ..usual, negligible_rate: bad }) fails :bad_negligible_rate
+  expect Controller.new(Settings { ..usual, negligible_rate: 0.0 }) fails :bad_negligible_rate
+}
+
+test "a resource with a stale report keeps its last price, and its flows keep their rates" {
+  var controller = disk_at(0.5)
+  controller.report("disk", each(overloaded(0s), idle(0s)))
+  controller.update(at(10s + 1us))
+  expect controller.price("disk") == 0.5 and controller.rate("job") == 2.0
+}
+
+test "a report is fresh until it's older than max_age" {
+  var controller = disk_at(1.0)
+  expect controller.is_stale("disk", at(0s))
+  controller.report("disk", overloaded(0s))
+  controller.update(at(10s))
+  expect controller.price("disk") == 1.25
+  expect not controller.is_stale("disk", at(10s))
+  expect controller.is_stale("disk", at(10s + 1us))
+}
+
+test "a stale resource doesn't hold up the others" {
+  var controller = priced()
+  controller.set_flow("job", Flow { resources: ["disk", "link"], max_rate: 99.0 })
+  controller.report("disk", overloaded(0s))
+  controller.report("link", overloaded(60s))
+  controller.update(at(60s))
+  expect controller.price("disk") == 0.5 and controller.price("link") == 1.875
+}
+
+test "a report of an idle past can't undo a later overload" {
+  var controller = disk_at(1.0)
+  expect controller.report("disk", overloaded(5s))
+  if each(false, true) { controller.update(at(5s)) }
+  expect not controller.report("disk", idle(each(4s, 5s)))
+  controller.update(at(6s))
+  expect controller.price("disk") == 1.25
+}
+
+test "a measurement that's reported again doesn't move the price again" {
+  var controller = disk_at(1.0)
+  for second in 0..5 {
+    controller.report("disk", overloaded(0s))
+    controller.update(at(1s * second))
+  }
+
+  expect controller.price("disk") == 1.25
+}
+
+test "a report from the far future moves nothing, and doesn't shut out the ones after it" {
+  var controller = disk_at(1.0)
+  controller.report("disk", Report { ..idle(0s), measured_at: MonotonicTime.distant_future() })
+  controller.update(at(0s))
+  expect controller.price("disk") == 1.0 and controller.is_stale("disk", at(0s))
+  controller.report("disk", overloaded(1s))
+  controller.update(at(1s))
+  expect controller.price("disk") == 1.25
 }

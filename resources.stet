@@ -6,8 +6,19 @@ import ./flows { Demand, NonNegative, Positive }
 // much harm.
 const max_step = 0.5
 
+// The settings, once they've been checked.
+pub data Tuning { max_age: Duration, gain: Positive, negligible_rate: Positive }
+
 // A report whose numbers have been checked.
-pub data Reading { load: NonNegative, capacity: NonNegative }
+pub data Reading { load: NonNegative, capacity: NonNegative, measured_at: MonotonicTime }
+
+// A time far ahead of now is no more to be trusted than one far behind. If it were, that report
+// would never go stale, and no true one could follow it.
+pub fn Reading.is_fresh(self, now: MonotonicTime, max_age: Duration) -> Bool {
+  claim result == (-max_age <= now - @measured_at <= max_age)
+
+  (now - @measured_at).abs() <= max_age
+}
 
 // The excess demand, from -1 for an idle resource to 1 for one that has a load and no capacity.
 fn Reading.excess(self) -> F64 {
@@ -58,18 +69,31 @@ pub type Resource {
   pub readonly price: NonNegative,
   // The report that the next update will use.
   pub readonly pending: Reading? = none,
+  // The last report that an update used.
+  pub readonly applied: Reading? = none,
 }
 
 pub fn Resource.new(price: NonNegative) -> Resource { Resource { price } }
 
-pub fn Resource.receive(edit self, reading: Reading) { @pending = reading }
+pub fn Resource.latest(self) -> Reading? { @pending else @applied }
 
-// Moves the price by the report that's waiting, if there is one.
-pub fn Resource.update(edit self, market: Market, gain: Positive) {
-  claim follows_report(old self, self)
+// Keeps the reading for the next update, unless it's a repeat or a newer one got here first.
+pub fn Resource.receive(edit self, reading: Reading) -> Bool {
+  if @latest() is some(latest) and reading.measured_at <= latest.measured_at { return false }
+  @pending = reading
+  true
+}
+
+// Moves the price by the report that's waiting, if there is one and it's fresh.
+pub fn Resource.update(edit self, market: Market, tuning: Tuning, now: MonotonicTime) {
+  claim follows_report(old self, self, now, tuning.max_age)
 
   reading = @pending.take() else return
-  change = min(gain * reading.excess().abs(), max_step) * max(@price, market.least_share else 0.0)
+  if not reading.is_fresh(now, tuning.max_age) { return }
+  @applied = reading
+
+  change =
+    min(tuning.gain * reading.excess().abs(), max_step) * max(@price, market.least_share else 0.0)
   if reading.load > reading.capacity {
     @price = max(@price, min(@price + change, market.ceiling))
   } else if reading.load < reading.capacity {
@@ -77,13 +101,19 @@ pub fn Resource.update(edit self, market: Market, gain: Positive) {
   }
 }
 
-// What an update may do to a price.
-pub spec fn follows_report(before: Resource, after: Resource) -> Bool {
-  after.pending is none
-    and if before.pending is some(reading) {
-      (reading.load < reading.capacity or after.price >= before.price)
-        and (reading.load > reading.capacity or after.price <= before.price)
-    } else {
-      after.price == before.price
-    }
+// What an update may do to a price. It only falls on a new, fresh report of spare capacity, and
+// only rises on a new, fresh report of an overload.
+pub spec fn follows_report(
+  before: Resource,
+  after: Resource,
+  now: MonotonicTime,
+  max_age: Duration,
+) -> Bool {
+  if before.pending is some(reading) and -max_age <= now - reading.measured_at <= max_age {
+    after.pending is none
+      and (reading.load < reading.capacity or after.price >= before.price)
+      and (reading.load > reading.capacity or after.price <= before.price)
+  } else {
+    after.pending is none and after.price == before.price
+  }
 }
