@@ -27,6 +27,7 @@ pub type Problem =
   | unknown_resource(Text)
   | unknown_flow(Text)
   | duplicate_resource(Text)
+  | resource_in_use(Text)
   | bad_price
   | bad_weight
   | bad_bounds
@@ -41,6 +42,7 @@ Problem is Shown {
       :unknown_resource(name) => "there's no resource named {name}"
       :unknown_flow(name) => "there's no flow named {name}"
       :duplicate_resource(name) => "there's already a resource named {name}"
+      :resource_in_use(name) => "a flow still uses the resource named {name}"
       :bad_price => "a price must be finite and not negative"
       :bad_weight => "a weight must be finite and above zero"
       :bad_bounds => "a flow's bounds must be finite, with 0 <= min_rate <= max_rate"
@@ -78,6 +80,14 @@ pub fn Controller.add_resource(edit self, name: Str, price: F64 = 0.0) fails Pro
   @resources[name] = Resource.new(NonNegative.of(price) else fail :bad_price)
 }
 
+// Forgets a resource that no flow uses.
+pub fn Controller.remove_resource(edit self, name: Str) fails Problem {
+  claim if fails { identical(self, old self) } else { not @resources.has(name) }
+
+  if @flows.any((_, flow) => flow.route.names.has(name)) { fail :resource_in_use(name) }
+  if @resources.swap_remove(name) is none { fail :unknown_resource(name) }
+}
+
 // Declares a flow, or replaces the one that has this name.
 pub fn Controller.set_flow(edit self, name: Str, flow: Flow) fails Problem {
   claim if fails { identical(self, old self) }
@@ -92,6 +102,13 @@ pub fn Controller.set_flow(edit self, name: Str, flow: Flow) fails Problem {
 
   demand = Demand { weight, min_rate, max_rate }
   @flows[name] = CheckedFlow { demand, route: Route.new(flow.resources) }
+}
+
+// Forgets a flow. The others take up its share as the reports show that there's room.
+pub fn Controller.remove_flow(edit self, name: Str) fails Problem {
+  claim if fails { identical(self, old self) } else { not @flows.has(name) }
+
+  if @flows.swap_remove(name) is none { fail :unknown_flow(name) }
 }
 
 // Records a measurement for the next update, in place of any other that's waiting. It's
@@ -150,6 +167,10 @@ fn Controller.markets(self) -> List<Market> {
 
   markets
 }
+
+// These two list the names in no particular order.
+pub fn Controller.resource_names(self) -> List<Text> { @resources.keys() }
+pub fn Controller.flow_names(self) -> List<Text> { @flows.keys() }
 
 pub fn Controller.price(self, resource: Str) -> F64 fails Problem {
   claim fails == not @resources.has(resource)

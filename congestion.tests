@@ -260,3 +260,25 @@ test "a report from the far future moves nothing, and doesn't shut out the ones 
   controller.update(at(1s))
   expect controller.price("disk") == 1.25
 }
+
+test "a resource can only be removed once no flow uses it" {
+  var controller = disk_at(1.0)
+  expect controller.remove_resource("disk") fails :resource_in_use("disk")
+  expect controller.resource_names() == ["disk"] and controller.flow_names() == ["job"]
+
+  controller.remove_flow("job")
+  expect controller.price("disk") == 1.0
+  controller.remove_resource("disk")
+  expect controller.resource_names().is_empty() and controller.flow_names().is_empty()
+  expect controller.remove_flow("job") fails :unknown_flow("job")
+  expect controller.remove_resource("disk") fails :unknown_resource("disk")
+}
+
+test "removing a resource doesn't mix up the others' flows or reports" {
+  var controller = priced()
+  controller.set_flow("job", Flow { resources: ["cache"], max_rate: 100.0 })
+  controller.report("cache", overloaded(0s))
+  controller.remove_resource("disk")
+  controller.update(at(0s))
+  expect controller.price("cache") == 0.0025 and controller.price("link") == 1.5
+}
