@@ -1,0 +1,66 @@
+// A simulated system whose flows run at the rates that they're given. It only uses the package's
+// public calls.
+import congestion { Controller, Flow, Report, Settings }
+
+pub const usual = Settings { max_age: 10s }
+
+pub data World {
+  controller: Controller,
+  flows: List<Flow>,
+  capacities: List<F64>,
+  // Load on each resource that isn't from any flow, and doesn't respond to prices.
+  foreground: F64 = 0.0,
+  now: MonotonicTime = MonotonicTime.distant_past(),
+}
+
+// Resources and flows are named by their positions.
+pub fn World.new(capacities: [F64], flows: [Flow], settings: Settings = usual) -> World {
+  var controller = Controller.new(settings)
+  for resource in 0..capacities.size { controller.add_resource("{resource}") }
+  for at, flow in flows { controller.set_flow("{at}", flow) }
+  World { controller, flows, capacities }
+}
+
+pub fn flow(resources: [Int], weight: F64 = 1.0, min_rate: F64 = 0.0, max_rate: F64 = 1e3) -> Flow {
+  Flow { resources: resources.map(resource => "{resource}"), weight, min_rate, max_rate }
+}
+
+pub fn World.rates(self) -> List<F64> {
+  var rates = List<F64>()
+  for at in 0..@flows.size { rates.push(@controller.rate("{at}")) }
+  rates
+}
+
+fn World.loads(self) -> List<F64> {
+  var loads = List.filled(@capacities.size, @foreground)
+  for at, rate in @rates() {
+    for name in @flows[at].resources { loads[name.to_int() else panic("a position")] += rate }
+  }
+
+  loads
+}
+
+// Measures every resource and updates the prices, this many times.
+pub fn World.run(edit self, updates: Int) {
+  for _ in 0..updates {
+    @now += 1s
+    for resource, load in @loads() {
+      report = Report { load, capacity: @capacities[resource], measured_at: @now }
+      @controller.report("{resource}", report)
+    }
+
+    @controller.update(@now)
+  }
+}
+
+// Whether every rate is near the expected one, after each of the next 50 updates.
+pub fn World.stays_at(edit self, expected: [F64], tolerance: F64 = 0.01) -> Bool {
+  for _ in 0..50 {
+    @run(1)
+    for at, rate in @rates() {
+      if not (rate - expected[at]).abs() <= tolerance * expected[at] { return false }
+    }
+  }
+
+  true
+}
