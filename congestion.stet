@@ -5,6 +5,7 @@ pub module
 must only panic explicitly
 
 import ./flows { Demand, NonNegative, Positive, Route }
+import ./pace { Patience }
 import ./resources { Market, Reading, Resource, Tuning, follows_report }
 
 pub type Flow = flows.Flow
@@ -18,6 +19,9 @@ pub data Settings {
   max_age: Duration,
   // The fraction of the excess demand that one update tries to remove: above 0, and at most 1.
   gain: F64 = 0.5,
+  // How many reports in a row have to point the same way before a damped price picks up speed. Make
+  // it at least four times the number of updates that a new rate takes to show in the reports.
+  patience: Int = 16,
   // Prices don't rise to push a flow below this rate, even if its minimum is lower.
   negligible_rate: F64 = 1e-9,
 }
@@ -34,6 +38,7 @@ pub type Problem =
   | bad_report
   | bad_max_age
   | bad_gain
+  | bad_patience
   | bad_negligible_rate
 
 Problem is Shown {
@@ -49,6 +54,7 @@ Problem is Shown {
       :bad_report => "a load and a capacity must be finite and not negative"
       :bad_max_age => "max_age can't be negative"
       :bad_gain => "gain must be above 0, and at most 1"
+      :bad_patience => "patience must be at least 1"
       :bad_negligible_rate => "negligible_rate must be finite and above zero"
     }
   }
@@ -68,8 +74,11 @@ pub type Controller {
 pub fn Controller.new(settings: Settings) -> Controller fails Problem {
   if settings.max_age < 0s { fail :bad_max_age }
   if not 0.0 < settings.gain <= 1.0 { fail :bad_gain }
+  patience = Patience.of(settings.patience) else fail :bad_patience
   negligible_rate = Positive.of(settings.negligible_rate) else fail :bad_negligible_rate
-  Controller { tuning: Tuning { max_age: settings.max_age, gain: settings.gain, negligible_rate } }
+  Controller {
+    tuning: Tuning { max_age: settings.max_age, gain: settings.gain, patience, negligible_rate },
+  }
 }
 
 // Declares a resource. It starts out free, unless it's given a price from an earlier run.

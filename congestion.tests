@@ -200,6 +200,7 @@ test "a bad report is refused, and doesn't replace a good one" {
 test "a bad setting is refused" {
   bad = each_bad_number()
   expect Controller.new(Settings { max_age: -1us }) fails :bad_max_age
+  expect Controller.new(Settings { ..usual, patience: 0 }) fails :bad_patience
   expect Controller.new(Settings { ..usual, gain: bad }) fails :bad_gain
   expect Controller.new(Settings { ..usual, gain: each(0.0, 1.5) }) fails :bad_gain
   expect Controller.new(Settings { ..usual, negligible_rate: bad }) fails :bad_negligible_rate

@@ -1,13 +1,14 @@
 // How one resource moves its price in answer to its load.
 
 import ./flows { Demand, NonNegative, Positive }
+import ./pace { Pace, Patience }
 
 // No update moves a price by more than this fraction of its scale, so one wild measurement can't do
 // much harm.
 const max_step = 0.5
 
 // The settings, once they've been checked.
-pub data Tuning { max_age: Duration, gain: Positive, negligible_rate: Positive }
+pub data Tuning { max_age: Duration, gain: Positive, patience: Patience, negligible_rate: Positive }
 
 // A report whose numbers have been checked.
 pub data Reading { load: NonNegative, capacity: NonNegative, measured_at: MonotonicTime }
@@ -22,6 +23,8 @@ pub fn Reading.is_fresh(self, now: MonotonicTime, max_age: Duration) -> Bool {
 
 // The excess demand, from -1 for an idle resource to 1 for one that has a load and no capacity.
 fn Reading.excess(self) -> F64 {
+  claim result.is_finite()
+
   if @load == @capacity { 0.0 } else { (@load - @capacity) / max(@load, @capacity) }
 }
 
@@ -71,6 +74,7 @@ pub type Resource {
   pub readonly pending: Reading? = none,
   // The last report that an update used.
   pub readonly applied: Reading? = none,
+  pace: Pace = Pace.new(),
 }
 
 pub fn Resource.new(price: NonNegative) -> Resource { Resource { price } }
@@ -90,10 +94,14 @@ pub fn Resource.update(edit self, market: Market, tuning: Tuning, now: Monotonic
 
   reading = @pending.take() else return
   if not reading.is_fresh(now, tuning.max_age) { return }
+
+  excess = reading.excess()
+  at_last_capacity = Reading { ..reading, capacity: @applied?.capacity else reading.capacity }
+  @pace.observe(excess, at_last_capacity.excess(), tuning.patience)
   @applied = reading
 
-  change =
-    min(tuning.gain * reading.excess().abs(), max_step) * max(@price, market.least_share else 0.0)
+  step = min(tuning.gain * @pace.factor * excess.abs(), max_step)
+  change = step * max(@price, market.least_share else 0.0)
   if reading.load > reading.capacity {
     @price = max(@price, min(@price + change, market.ceiling))
   } else if reading.load < reading.capacity {

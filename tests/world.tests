@@ -1,6 +1,7 @@
 // A simulated system whose flows run at the rates that they're given. It only uses the package's
 // public calls.
 import congestion { Controller, Flow, Report, Settings }
+import random
 
 pub const usual = Settings { max_age: 10s }
 
@@ -10,6 +11,12 @@ pub data World {
   capacities: List<F64>,
   // Load on each resource that isn't from any flow, and doesn't respond to prices.
   foreground: F64 = 0.0,
+  // How many updates it takes for a new rate to show in the reports.
+  lag: Size = 0,
+  // The largest error in a measured load, as a fraction of it.
+  noise: F64 = 0.0,
+  rng: random.Rng = random.new(1),
+  past_loads: List<List<F64>> = [],
   now: MonotonicTime = MonotonicTime.distant_past(),
 }
 
@@ -44,7 +51,10 @@ fn World.loads(self) -> List<F64> {
 pub fn World.run(edit self, updates: Int) {
   for _ in 0..updates {
     @now += 1s
-    for resource, load in @loads() {
+    @past_loads.push(@loads())
+    if @past_loads.size > @lag + 1 { _ = @past_loads.remove(0) }
+    for resource, true_load in @past_loads[0] {
+      load = true_load * (1.0 + @noise * (2.0 * @rng.float() - 1.0))
       report = Report { load, capacity: @capacities[resource], measured_at: @now }
       @controller.report("{resource}", report)
     }

@@ -1,0 +1,53 @@
+// How fast a price moves, as a multiple of the gain. When reports lag behind the rates, a price
+// overshoots, comes back and overshoots again. Each overshoot halves its pace, until the swings die
+// away.
+
+// A damped price never stops altogether.
+const slowest = 1.0 / 64.0
+
+// The pace grows by this fraction, divided by the patience, with each report. That's gentle, so
+// that a swing which outlasts the patience a little doesn't undo a whole halving.
+const growth_per_patience = 1.5
+
+// An excess this many times any recent one is news, and not another swing or more noise.
+const shock_ratio = 3.0
+
+// How much of a past excess is still remembered after each report.
+const memory = 0.95
+
+pub type Patience = Int where it >= 1
+
+pub type Pace {
+  pub readonly factor: F64 = 1.0,
+  last_excess: F64 = 0.0,
+  recent_peak: F64 = 0.0,
+  // How many more reports have to point the same way before the pace picks up.
+  wait: Int = 0,
+}
+  claim slowest <= @factor <= 1.0
+
+pub fn Pace.new() -> Pace { Pace {} }
+
+// Takes in one report. The second excess is what its load would have been against the capacity in
+// the report before, which tells a price that overshot from a capacity that moved.
+pub fn Pace.observe(edit self, excess: F64, excess_at_last_capacity: F64, patience: Patience) {
+  is_shock = excess.abs() > shock_ratio * @recent_peak
+  @recent_peak = max(excess.abs(), memory * @recent_peak)
+  if excess == 0.0 { return }
+
+  if is_shock {
+    @factor = 1.0
+    @wait = patience
+  } else if excess.sign() != @last_excess.sign() {
+    has_overshot = excess_at_last_capacity.sign() == excess.sign()
+    if has_overshot { @factor = max(@factor / 2.0, slowest) }
+    @wait = patience
+  } else if @wait > 0 {
+    @wait -= 1
+  } else {
+    // The longer the lag, the longer it takes to find out that the pace has grown too much.
+    @factor = min(@factor * (1.0 + growth_per_patience / F64(patience)), 1.0)
+  }
+
+  @last_excess = excess
+}

@@ -1,0 +1,33 @@
+// The factor after these excesses, with a steady capacity and a patience of 2.
+fn factor_after(excesses: [F64]) -> F64 {
+  var pace = Pace.new()
+  for excess in excesses { pace.observe(excess, excess, 2) }
+  pace.factor
+}
+
+test "each overshoot halves the pace, down to a floor" {
+  expect factor_after([0.2, 0.1]) == 1.0
+  expect factor_after([0.2, -0.2]) == 0.5
+  expect factor_after([0.2, -0.2, 0.2]) == 0.25
+  expect factor_after(List.filled_by(50, i => if i % 2 == 0 { 0.2 } else { -0.2 })) == 1.0 / 64.0
+}
+
+test "a moment of balance doesn't hide an overshoot" {
+  expect factor_after([0.2, 0.0, -0.2]) == 0.5
+}
+
+test "a turn that the capacity caused isn't an overshoot" {
+  var pace = Pace.new()
+  pace.observe(0.2, 0.2, 2)
+  pace.observe(-0.2, 0.1, 2)
+  expect pace.factor == 1.0
+}
+
+test "the pace picks up once the patience runs out" {
+  expect factor_after([0.2, -0.2, -0.2, -0.2]) == 0.5
+  expect factor_after([0.2, -0.2, -0.2, -0.2, -0.2]) == 0.875
+}
+
+test "an excess far beyond the recent ones ends the damping at once" {
+  expect factor_after([0.1, -0.1, 0.1, each(0.5, -0.5)]) == 1.0
+}
