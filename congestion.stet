@@ -6,7 +6,7 @@ must only panic explicitly
 
 import ./flows { Demand, NonNegative, Positive, Route }
 import ./pace { Patience }
-import ./resources { Market, Reading, Resource, Tuning, follows_report }
+import ./resources { Gain, Market, Reading, Resource, Tuning, follows_report }
 
 pub type Flow = flows.Flow
 
@@ -71,14 +71,19 @@ pub type Controller {
     every name in flow.route.names { @resources.has(name) }
   }
 
+  // Declaring, removing and reporting never move a price.
+  claim every pub method except [update] {
+    every name, before in old @resources {
+      if @resources.get(name) is some(after) { after.price == before.price }
+    }
+  }
+
 pub fn Controller.new(settings: Settings) -> Controller fails Problem {
   if settings.max_age < 0s { fail :bad_max_age }
-  if not 0.0 < settings.gain <= 1.0 { fail :bad_gain }
+  gain = Gain.of(settings.gain) else fail :bad_gain
   patience = Patience.of(settings.patience) else fail :bad_patience
   negligible_rate = Positive.of(settings.negligible_rate) else fail :bad_negligible_rate
-  Controller {
-    tuning: Tuning { max_age: settings.max_age, gain: settings.gain, patience, negligible_rate },
-  }
+  Controller { tuning: Tuning { max_age: settings.max_age, gain, patience, negligible_rate } }
 }
 
 // Declares a resource. It starts out free, unless it's given a price from an earlier run.
@@ -99,7 +104,10 @@ pub fn Controller.remove_resource(edit self, name: Str) fails Problem {
 
 // Declares a flow, or replaces the one that has this name.
 pub fn Controller.set_flow(edit self, name: Str, flow: Flow) fails Problem {
-  claim if fails { identical(self, old self) }
+  claim if fails { identical(self, old self) } else { @has_flow(name, flow) }
+  claim every other: Text {
+    other == name or identical(@flows.get(other), (old @flows).get(other))
+  }
 
   weight = Positive.of(flow.weight) else fail :bad_weight
   min_rate = NonNegative.of(flow.min_rate) else fail :bad_bounds
@@ -155,6 +163,8 @@ pub fn Controller.update(edit self, now: MonotonicTime) {
     @resources.get(name) is some(after) and follows_report(before, after, now, @tuning.max_age)
   }
 
+  claim identical(@flows, old @flows)
+
   // These are all worked out first, so that no resource sees another's new price.
   markets = @markets()
   for at, market in markets { @resources.value_at(at).update(market, @tuning, now) }
@@ -183,7 +193,9 @@ pub fn Controller.flow_names(self) -> List<Text> { @flows.keys() }
 
 pub fn Controller.price(self, resource: Str) -> F64 fails Problem {
   claim fails == not @resources.has(resource)
-  claim if succeeds { result >= 0.0 and result.is_finite() }
+  claim if succeeds {
+    result == @resources[resource].price and result >= 0.0 and result.is_finite()
+  }
 
   found = @resources.get(resource) else fail :unknown_resource(resource)
   found.price
@@ -233,4 +245,21 @@ fn route_price(resources: Map<Text, Resource>, route: Route) -> F64 {
   var total = 0.0
   for name in route.names { total += resources[name].price }
   total
+}
+
+// Whether the flow of this name has the weight, the bounds and the resources that were declared.
+pub spec fn Controller.has_flow(self, name: Str, declared: Flow) -> Bool {
+  @flows.get(name) is some(flow)
+    and flow.demand.weight == declared.weight
+    and flow.demand.min_rate == declared.min_rate
+    and flow.demand.max_rate == declared.max_rate
+    and every resource: Text {
+      flow.route.names.has(resource) == declared.resources.has(resource)
+    }
+}
+
+pub spec fn Controller.max_age(self) -> Duration { @tuning.max_age }
+
+pub spec fn Controller.route_of(self, name: Str) -> [Text] {
+  if @flows.get(name) is some(flow) { flow.route.names } else { [] }
 }

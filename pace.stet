@@ -1,9 +1,14 @@
 // How fast a price moves, as a multiple of the gain. When reports lag behind the rates, a price
 // overshoots, comes back and overshoots again. Each overshoot halves its pace, until the swings die
-// away.
+// away. When most of a load doesn't respond to the price, the excess barely shrinks, and the pace
+// picks up instead.
 
 // A damped price never stops altogether.
 const slowest = 1.0 / 64.0
+const fastest = 256.0
+
+// A price is making too little headway if each excess is more than this fraction of the last.
+const stall_ratio = 0.9
 
 // The pace grows by this fraction, divided by the patience, with each report. That's gentle, so
 // that a swing which outlasts the patience a little doesn't undo a whole halving.
@@ -24,7 +29,7 @@ pub type Pace {
   // How many more reports have to point the same way before the pace picks up.
   wait: Int = 0,
 }
-  claim slowest <= @factor <= 1.0
+  claim slowest <= @factor <= fastest
 
 pub fn Pace.new() -> Pace { Pace {} }
 
@@ -40,13 +45,14 @@ pub fn Pace.observe(edit self, excess: F64, excess_at_last_capacity: F64, patien
     @wait = patience
   } else if excess.sign() != @last_excess.sign() {
     has_overshot = excess_at_last_capacity.sign() == excess.sign()
+    @factor = min(@factor, 1.0)  // Extra speed is only for the direction that needed it.
     if has_overshot { @factor = max(@factor / 2.0, slowest) }
     @wait = patience
   } else if @wait > 0 {
     @wait -= 1
-  } else {
+  } else if @factor < 1.0 or excess.abs() > stall_ratio * @last_excess.abs() {
     // The longer the lag, the longer it takes to find out that the pace has grown too much.
-    @factor = min(@factor * (1.0 + growth_per_patience / F64(patience)), 1.0)
+    @factor = min(@factor * (1.0 + growth_per_patience / F64(patience)), fastest)
   }
 
   @last_excess = excess

@@ -31,3 +31,13 @@ test "the pace picks up once the patience runs out" {
 test "an excess far beyond the recent ones ends the damping at once" {
   expect factor_after([0.1, -0.1, 0.1, each(0.5, -0.5)]) == 1.0
 }
+
+test "the pace doesn't pick up while the excess is shrinking quickly" {
+  expect factor_after([0.8, 0.4, 0.2, 0.1, 0.05, 0.025]) == 1.0
+}
+
+test "a stalled price speeds up to a limit, and loses that speed as soon as it overshoots" {
+  stalled = List.filled(50, 0.01)
+  expect factor_after(stalled) == 256.0
+  expect factor_after(stalled + [-0.01]) == 0.5
+}

@@ -7,8 +7,10 @@ import ./pace { Pace, Patience }
 // much harm.
 const max_step = 0.5
 
+pub type Gain = F64 where 0.0 < it <= 1.0
+
 // The settings, once they've been checked.
-pub data Tuning { max_age: Duration, gain: Positive, patience: Patience, negligible_rate: Positive }
+pub data Tuning { max_age: Duration, gain: Gain, patience: Patience, negligible_rate: Positive }
 
 // A report whose numbers have been checked.
 pub data Reading { load: NonNegative, capacity: NonNegative, measured_at: MonotonicTime }

@@ -54,3 +54,16 @@ test "flows with no minimum recover from an outage, however long it was" {
   world.run(60)
   expect world.stays_at([25.0, 75.0])
 }
+
+test "flows settle into the little room that a large foreground load leaves" {
+  var world = World.new([10_100.0], [flow([0]), flow([0], 3.0)])
+  world.foreground = 10_000.0
+  world.run(200)
+  expect world.stays_at([25.0, 75.0])
+}
+
+test "of two resources that are nearly as tight, only the tighter ends up with a price" {
+  var world = World.new([100.0, 99.0], [flow([0, 1])])
+  world.run(200)
+  expect world.stays_at([99.0], 0.001) and world.controller.price("0") == 0.0
+}

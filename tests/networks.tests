@@ -1,0 +1,100 @@
+// Compares where the rates settle on generated networks with what a slow solver finds.
+import congestion { Flow }
+import random
+import ./world { World, flow }
+
+// The rates that maximize the sum of weight * ln(rate). It sets one price at a time, by bisection,
+// to the least at which that resource's flows fit, and goes round until no price changes.
+fn fair_rates(capacities: [F64], flows: [Flow]) -> List<F64> {
+  routes = flows.map(flow => flow.resources.filter_map(name => name.to_int()))
+  var prices = List.filled(capacities.size, 0.0), has_changed = true
+  while has_changed {
+    has_changed = false
+    for resource, capacity in capacities {
+      before = prices[resource]
+      var low = 0.0, high = 1e3
+      for _ in 0..60 {
+        prices[resource] = (low + high) / 2.0
+        var load = 0.0
+        for at, flow in flows {
+          if routes[at].has(resource) { load += best_rate(flow, routes[at], prices) }
+        }
+
+        if load > capacity { low = prices[resource] } else { high = prices[resource] }
+      }
+
+      if (prices[resource] - before).abs() > 1e-9 { has_changed = true }
+    }
+  }
+
+  List.filled_by(flows.size, at => best_rate(flows[at], routes[at], prices))
+}
+
+fn best_rate(flow: Flow, route: [Int], prices: [F64]) -> F64 {
+  var cost = 0.0
+  for resource in route { cost += prices[resource] }
+  max(flow.min_rate, min(flow.max_rate, flow.weight / cost))
+}
+
+// These all have room for ten flows at their minimums, so there are always fair rates.
+fn random_capacities(edit rng: random.Rng, count: Size) -> List<F64> {
+  List.filled_by(count, _ => 10.0 + 190.0 * rng.float())
+}
+
+fn random_flow(edit rng: random.Rng, resource_count: Size) -> Flow {
+  var resources = List.filled_by(resource_count, at => at)
+  rng.shuffle(edit resources)
+  flow(
+    resources.first_items(1 + rng.below(4)),
+    weight: [1.0, 1.0, 2.0, 5.0, 100.0][rng.below(5)],
+    min_rate: [0.0, 0.0, 0.5][rng.below(3)],
+    max_rate: [5.0, 20.0, 100.0, 1e4][rng.below(4)],
+  )
+}
+
+fn random_world(edit rng: random.Rng) -> World {
+  resource_count = 1 + rng.below(6)
+  flow_count = 1 + rng.below(10)
+  flows = List.filled_by(flow_count, _ => random_flow(edit rng, resource_count))
+  var world = World.new(random_capacities(edit rng, resource_count), flows)
+  world.lag = rng.below(5)
+  world
+}
+
+// Runs until the rates stay within 1% of the fair ones, or until the updates run out.
+fn settles_within(edit world: World, updates: Int) -> Bool {
+  fair = fair_rates(world.capacities, world.flows)
+  deadline = world.now + 1s * updates
+  while world.now <= deadline {
+    if world.stays_at(fair) { return true }
+  }
+
+  false
+}
+
+// The deadline is long because a few networks have capacities that nearly tie. Their prices only
+// have a tiny excess to go by, and take thousands of updates to share out the cost.
+test "a network settles at its fair rates, and again when its capacities change" (seed: u32) {
+  set_time_limit(120s)
+  var rng = random.new(seed), world = random_world(edit rng)
+  expect settles_within(edit world, 100_000)
+  world.capacities = random_capacities(edit rng, world.capacities.size)
+  expect settles_within(edit world, 100_000)
+}
+
+test "nine networks in ten settle within 100 updates" {
+  set_time_limit(120s)
+  var rng = random.new(1), settled = 0
+  for _ in 0..200 {
+    var world = random_world(edit rng)
+    if settles_within(edit world, 100) { settled += 1 }
+  }
+
+  expect settled >= 180
+}
+
+test "a network that takes over 500 updates still gets there" {
+  var rng = random.new(633), world = random_world(edit rng)
+  world.run(500)
+  expect settles_within(edit world, 5000)
+}
