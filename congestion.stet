@@ -104,6 +104,12 @@ pub fn Controller.remove_resource(edit self, name: Str) fails Problem {
 
 // Declares a flow, or replaces the one that has this name.
 pub fn Controller.set_flow(edit self, name: Str, flow: Flow) fails Problem {
+  claim succeeds
+    == (flow.weight > 0.0
+      and flow.weight.is_finite()
+      and 0.0 <= flow.min_rate <= flow.max_rate
+      and flow.max_rate.is_finite()
+      and every resource in flow.resources { @resources.has(resource) })
   claim if fails { identical(self, old self) } else { @has_flow(name, flow) }
   claim every other: Text {
     other == name or identical(@flows.get(other), (old @flows).get(other))
@@ -131,6 +137,12 @@ pub fn Controller.remove_flow(edit self, name: Str) fails Problem {
 // Records a measurement for the next update, in place of any other that's waiting. It's
 // ignored, and this returns false, unless it was measured later than the resource's latest report.
 pub fn Controller.report(edit self, resource: Str, report: Report) -> ignorable Bool fails Problem {
+  claim succeeds
+    == (@resources.has(resource)
+      and report.load >= 0.0
+      and report.load.is_finite()
+      and report.capacity >= 0.0
+      and report.capacity.is_finite())
   claim if fails { identical(self, old self) }
   claim if succeeds {
     result

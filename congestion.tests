@@ -283,3 +283,18 @@ test "removing a resource doesn't mix up the others' flows or reports" {
   controller.update(at(0s))
   expect controller.price("cache") == 0.0025 and controller.price("link") == 1.5
 }
+
+fn each_extreme() -> F64 { each(5e-324, 1.0, F64.max_value()) }
+
+test "the largest and smallest numbers still give a price that moves and a rate within bounds" {
+  max_rate = each(1.0, F64.max_value())
+  var controller = disk_at(each(0.0, F64.max_value()))
+  controller.add_resource("link", each(0.0, F64.max_value()))
+  controller.set_flow("job", Flow { resources: ["disk", "link"], weight: each_extreme(), max_rate })
+
+  amount = each_extreme()
+  raised = controller.step(amount, 0.0)
+  expect 0.0 < raised <= F64.max_value() and 0.0 <= controller.rate("job") <= max_rate
+  lowered = controller.step(0.0, amount)
+  expect 0.0 <= lowered < raised and 0.0 <= controller.rate("job") <= max_rate
+}

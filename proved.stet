@@ -1,6 +1,7 @@
 // Rules that span several calls, stated in terms of what a user passes in and gets back. This file
 // is only here for its proofs, and the package's users can't import it.
 import ./congestion { Controller, Flow, Report }
+import ./flows { Demand }
 
 // This holds for any controller, so it holds whatever has happened since the flows were declared.
 pub proof fn like_flows_get_the_same_rate(
@@ -43,4 +44,20 @@ pub fn report_and_update(
   if not controller.report(resource, report) { return none }
   controller.update(now)
   (before, controller.price(resource))
+}
+
+// Congestion never rewards a flow, and nor does being less important.
+pub proof fn a_higher_price_never_buys_more(demand: Demand, low: F64, high: F64) {
+  require 0.0 <= low <= high
+
+  claim demand.rate_at(high) <= demand.rate_at(low)
+}
+
+pub proof fn more_weight_never_buys_less(light: Demand, heavy: Demand, price: F64) {
+  require light.weight <= heavy.weight
+  require light.min_rate == heavy.min_rate, light.max_rate == heavy.max_rate
+
+  claim light.rate_at(price) <= heavy.rate_at(price)
+
+  if price > 0.0 { prove light.weight / price <= heavy.weight / price }
 }
