@@ -1,4 +1,5 @@
 // Where the rates end up, on networks whose fair rates can be worked out by hand.
+import congestion { Report }
 import ./world { World, flow }
 
 test "flows share a resource in proportion to their weights, in any units" {
@@ -66,4 +67,39 @@ test "of two resources that are nearly as tight, only the tighter ends up with a
   var world = World.new([100.0, 99.0], [flow([0, 1])])
   world.run(200)
   expect world.stays_at([99.0], 0.001) and world.controller.price("0") == 0.0
+}
+
+test "a large foreground load doesn't make a lagging price swing" {
+  var world = World.new([1100.0], [flow([0]), flow([0], 3.0)])
+  world.foreground = 1000.0
+  world.lag = each(1..5)
+  world.run(200)
+  expect world.stays_at([25.0, 75.0])
+}
+
+test "a flow that joins gets its share, and gives it back when it leaves" {
+  var world = World.new([100.0], [flow([0])])
+  world.run(50)
+  world.flows.push(flow([0], 3.0))
+  world.controller.set_flow("1", world.flows[1])
+  world.run(20)
+  expect world.stays_at([25.0, 75.0])
+
+  world.flows.truncate(1)
+  world.controller.remove_flow("1")
+  world.run(20)
+  expect world.stays_at([100.0])
+}
+
+test "a resource of unknown capacity can be held at a target utilization" {
+  var world = World.new([200.0], [flow([0]), flow([0], 3.0)])
+  for _ in 0..100 {
+    world.now += 1s
+    rates = world.rates()
+    busy = min((rates[0] + rates[1]) / 200.0, 1.0)
+    world.controller.report("0", Report { load: busy, capacity: 0.8, measured_at: world.now })
+    world.controller.update(world.now)
+  }
+
+  expect world.rates()[0].is_near(40.0, 0.1) and world.rates()[1].is_near(120.0, 0.1)
 }
