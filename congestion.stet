@@ -2,7 +2,7 @@
 
 pub module
 
-must only panic explicitly
+must not panic
 
 import ./flows { Demand, NonNegative, Positive, Route }
 import ./pace { Patience }
@@ -78,7 +78,18 @@ pub type Controller {
     }
   }
 
+  // Nor does anything but a report or an update change what's known of a resource.
+  claim every pub method except [report, update] {
+    every name, before in old @resources {
+      if @resources.get(name) is some(after) { identical(after, before) }
+    }
+  }
+
+  claim every pub method { identical(@tuning, old @tuning) }
+
 pub fn Controller.new(settings: Settings) -> Controller fails Problem {
+  claim if succeeds { result.max_age() == settings.max_age }
+
   if settings.max_age < 0s { fail :bad_max_age }
   gain = Gain.of(settings.gain) else fail :bad_gain
   patience = Patience.of(settings.patience) else fail :bad_patience
@@ -134,8 +145,8 @@ pub fn Controller.remove_flow(edit self, name: Str) fails Problem {
   if @flows.swap_remove(name) is none { fail :unknown_flow(name) }
 }
 
-// Records a measurement for the next update, in place of any other that's waiting. It's
-// ignored, and this returns false, unless it was measured later than the resource's latest report.
+// Records a measurement for the next update, in place of any other that's waiting. If it wasn't
+// measured later than the resource's latest report, it's ignored, and this returns false.
 pub fn Controller.report(edit self, resource: Str, report: Report) -> ignorable Bool fails Problem {
   claim succeeds
     == (@resources.has(resource)
@@ -258,6 +269,8 @@ fn route_price(resources: Map<Text, Resource>, route: Route) -> F64 {
   for name in route.names { total += resources[name].price }
   total
 }
+
+// The claims are written in terms of these definitions, which are never compiled.
 
 // Whether the flow of this name has the weight, the bounds and the resources that were declared.
 pub spec fn Controller.has_flow(self, name: Str, declared: Flow) -> Bool {

@@ -3,7 +3,8 @@
 // away. When most of a load doesn't respond to the price, the excess barely shrinks, and the pace
 // picks up instead.
 
-// A damped price never stops altogether.
+// The range of the pace. A damped price never stops altogether, and a stalled one is fast enough at
+// the top when only 1% of its load responds.
 const slowest = 1.0 / 64.0
 const fastest = 256.0
 
