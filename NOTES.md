@@ -14,3 +14,14 @@
 5. No flow is told to go below its minimum rate or above its maximum.
 6. A flow's bottleneck is one of its own resources, and none of the others costs more.
 7. While capacities hold still, rates settle at the fair ones, and don't keep swinging.
+
+## Other rules that a user would notice
+- A load that equals the capacity leaves the price alone, even if both are zero. A capacity of zero with any load is an overload.
+- A report that's exactly `max_age` old is still fresh. One dated more than `max_age` ahead of the update counts as stale, and is dropped so that it doesn't shut out later ones.
+- Of several reports between two updates, only the latest counts. Of two that were measured at the same time, the first to arrive counts.
+- A resource's price doesn't rise if it has no flows, or only paused ones, whose `max_rate` is at most `negligible_rate`. It can still fall.
+- A resource that a flow lists twice is paid for once. A flow with no resources gets its maximum rate.
+- Of two resources that cost the same, the bottleneck is the one whose name sorts first.
+- A flow that's at one of its bounds still has a bottleneck, if any of its resources has a price.
+- An excess that's over three times any recent one ends the damping at once. A turn that a jump in the reported capacity explains isn't counted as an overshoot.
+- A price whose excess is barely shrinking speeds up, once its patience has run out.
