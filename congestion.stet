@@ -85,10 +85,30 @@ pub type Controller {
     }
   }
 
+  claim every pub method except [add_resource, remove_resource] {
+    every name: Text { @resources.has(name) == (old @resources).has(name) }
+  }
+
+  // A flow stays as it was declared, until it's replaced or removed.
+  claim every pub method except [set_flow, remove_flow] { identical(@flows, old @flows) }
+
   claim every pub method { identical(@tuning, old @tuning) }
 
 pub fn Controller.new(settings: Settings) -> Controller fails Problem {
-  claim if succeeds { result.max_age() == settings.max_age }
+  claim succeeds
+    == (settings.max_age >= 0s
+      and 0.0 < settings.gain <= 1.0
+      and settings.patience >= 1
+      and settings.negligible_rate > 0.0
+      and settings.negligible_rate.is_finite())
+  claim if succeeds {
+    result.max_age() == settings.max_age
+      and result.tuning.gain == settings.gain
+      and result.tuning.patience == settings.patience
+      and result.tuning.negligible_rate == settings.negligible_rate
+  }
+
+  claim if succeeds { result.resources.is_empty() and result.flows.is_empty() }
 
   if settings.max_age < 0s { fail :bad_max_age }
   gain = Gain.of(settings.gain) else fail :bad_gain
@@ -99,7 +119,18 @@ pub fn Controller.new(settings: Settings) -> Controller fails Problem {
 
 // Declares a resource. It starts out free, unless it's given a price from an earlier run.
 pub fn Controller.add_resource(edit self, name: Str, price: F64 = 0.0) fails Problem {
+  claim succeeds == (not (old @resources).has(name) and price >= 0.0 and price.is_finite())
   claim if fails { identical(self, old self) }
+  claim if succeeds {
+    @resources.get(name) is some(added)
+      and added.price == price
+      and added.pending is none
+      and added.applied is none
+  }
+
+  claim every other: Text {
+    other == name or identical(@resources.get(other), (old @resources).get(other))
+  }
 
   if @resources.has(name) { fail :duplicate_resource(name) }
   @resources[name] = Resource.new(NonNegative.of(price) else fail :bad_price)
@@ -107,7 +138,12 @@ pub fn Controller.add_resource(edit self, name: Str, price: F64 = 0.0) fails Pro
 
 // Forgets a resource that no flow uses.
 pub fn Controller.remove_resource(edit self, name: Str) fails Problem {
+  claim succeeds
+    == ((old @resources).has(name) and every _, flow in @flows { not flow.route.names.has(name) })
   claim if fails { identical(self, old self) } else { not @resources.has(name) }
+  claim every other: Text {
+    other == name or identical(@resources.get(other), (old @resources).get(other))
+  }
 
   if @flows.any((_, flow) => flow.route.names.has(name)) { fail :resource_in_use(name) }
   if @resources.swap_remove(name) is none { fail :unknown_resource(name) }
@@ -140,7 +176,11 @@ pub fn Controller.set_flow(edit self, name: Str, flow: Flow) fails Problem {
 
 // Forgets a flow. The others take up its share as the reports show that there's room.
 pub fn Controller.remove_flow(edit self, name: Str) fails Problem {
+  claim succeeds == (old @flows).has(name)
   claim if fails { identical(self, old self) } else { not @flows.has(name) }
+  claim every other: Text {
+    other == name or identical(@flows.get(other), (old @flows).get(other))
+  }
 
   if @flows.swap_remove(name) is none { fail :unknown_flow(name) }
 }
@@ -186,8 +226,6 @@ pub fn Controller.update(edit self, now: MonotonicTime) {
     @resources.get(name) is some(after) and follows_report(before, after, now, @tuning.max_age)
   }
 
-  claim identical(@flows, old @flows)
-
   // These are all worked out first, so that no resource sees another's new price.
   markets = @markets()
   for at, market in markets { @resources.value_at(at).update(market, @tuning, now) }
@@ -211,8 +249,19 @@ fn Controller.markets(self) -> List<Market> {
 }
 
 // These two list the names in no particular order.
-pub fn Controller.resource_names(self) -> List<Text> { @resources.keys() }
-pub fn Controller.flow_names(self) -> List<Text> { @flows.keys() }
+pub fn Controller.resource_names(self) -> List<Text> {
+  claim result.size == @resources.size
+  claim every name: Text { result.has(name) == @resources.has(name) }
+
+  @resources.keys()
+}
+
+pub fn Controller.flow_names(self) -> List<Text> {
+  claim result.size == @flows.size
+  claim every name: Text { result.has(name) == @flows.has(name) }
+
+  @flows.keys()
+}
 
 pub fn Controller.price(self, resource: Str) -> F64 fails Problem {
   claim fails == not @resources.has(resource)
