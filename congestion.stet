@@ -287,6 +287,12 @@ pub fn Controller.rate(self, flow: Str) -> F64 fails Problem {
     @flows[flow].demand.min_rate <= result <= @flows[flow].demand.max_rate
   }
 
+  claim if succeeds {
+    demand = @flows[flow].demand
+    paid = total_price(@resources, @flows[flow].route.names)
+    is_fair_rate(result, demand.weight, demand.min_rate, demand.max_rate, paid)
+  }
+
   found = @flows.get(flow) else fail :unknown_flow(flow)
   found.demand.rate_at(route_price(@resources, found.route))
 }
@@ -301,6 +307,9 @@ pub fn Controller.bottleneck(self, flow: Str) -> Text? fails Problem {
       names.has(dearest)
         and @resources[dearest].price > 0.0
         and every name in names { @resources[name].price <= @resources[dearest].price }
+        and every name in names {
+          if name < dearest { @resources[name].price < @resources[dearest].price }
+        }
     } else {
       every name in names { @resources[name].price == 0.0 }
     }
@@ -314,8 +323,15 @@ pub fn Controller.bottleneck(self, flow: Str) -> Text? fails Problem {
 fn route_price(resources: Map<Text, Resource>, route: Route) -> F64 {
   proved require every name in route.names { resources.has(name) }
 
+  claim identical(result, total_price(resources, route.names))
+
   var total = 0.0
-  for name in route.names { total += resources[name].price }
+  for at, name in route.names {
+    invariant identical(total, total_price(resources, route.names[..at]))
+
+    total += resources[name].price
+  }
+
   total
 }
 
@@ -330,6 +346,25 @@ pub spec fn Controller.has_flow(self, name: Str, declared: Flow) -> Bool {
     and every resource: Text {
       flow.route.names.has(resource) == declared.resources.has(resource)
     }
+}
+
+// The sum of these resources' prices, added up from the first to the last.
+spec fn total_price(resources: Map<Text, Resource>, names: [Text]) -> F64 {
+  claim result >= 0.0
+
+  last = names.last() else return 0.0
+  total_price(resources, names[..names.size - 1]) + (resources.get(last)?.price else 0.0)
+}
+
+// Whether the rate is the weight over the total price, or else the bound that this is beyond.
+spec fn is_fair_rate(rate: F64, weight: F64, min_rate: F64, max_rate: F64, total: F64) -> Bool {
+  if total == 0.0 or weight / total > max_rate {
+    rate == max_rate
+  } else if weight / total < min_rate {
+    rate == min_rate
+  } else {
+    rate == weight / total
+  }
 }
 
 pub spec fn Controller.max_age(self) -> Duration { @tuning.max_age }
