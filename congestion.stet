@@ -367,6 +367,10 @@ spec fn is_fair_rate(rate: F64, weight: F64, min_rate: F64, max_rate: F64, total
   }
 }
 
+pub spec fn Controller.price_of(self, name: Str) -> F64 { @resources.get(name)?.price else 0.0 }
+
+pub spec fn Controller.total_price(self, names: [Text]) -> F64 { total_price(@resources, names) }
+
 pub spec fn Controller.max_age(self) -> Duration { @tuning.max_age }
 
 pub spec fn Controller.route_of(self, name: Str) -> [Text] {

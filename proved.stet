@@ -61,3 +61,74 @@ pub proof fn more_weight_never_buys_less(light: Demand, heavy: Demand, price: F6
 
   if price > 0.0 { prove light.weight / price <= heavy.weight / price }
 }
+
+// The same two rules, for the rates that a user gets. These controllers may be any two, such as one
+// before and after an update.
+pub proof fn congestion_never_speeds_a_flow_up(
+  before: Controller,
+  after: Controller,
+  name: Text,
+  flow: Flow,
+) {
+  require before.has_flow(name, flow), after.has_flow(name, flow)
+  require every resource in flow.resources { before.price_of(resource) <= after.price_of(resource) }
+
+  claim after.rate(name) <= before.rate(name)
+
+  route = before.route_of(name)
+  same_members_sorted(route, after.route_of(name), (a, b) => a < b)
+  higher_prices_add_up_to_more(before, after, route)
+  a_higher_price_never_buys_more(
+    Demand { weight: flow.weight, min_rate: flow.min_rate, max_rate: flow.max_rate },
+    before.total_price(route),
+    after.total_price(route),
+  )
+}
+
+pub proof fn a_more_important_flow_is_never_slower(
+  controller: Controller,
+  light_name: Text,
+  light: Flow,
+  heavy_name: Text,
+  heavy: Flow,
+) {
+  require controller.has_flow(light_name, light), controller.has_flow(heavy_name, heavy)
+  require light.weight <= heavy.weight
+  require light.min_rate == heavy.min_rate, light.max_rate == heavy.max_rate
+  require every resource: Text {
+    light.resources.has(resource) == heavy.resources.has(resource)
+  }
+
+  claim controller.rate(light_name) <= controller.rate(heavy_name)
+
+  route = controller.route_of(light_name)
+  same_members_sorted(route, controller.route_of(heavy_name), (a, b) => a < b)
+  total = controller.total_price(route)
+  if total > 0.0 { prove light.weight / total <= heavy.weight / total }
+}
+
+proof fn higher_prices_add_up_to_more(low: Controller, high: Controller, names: [Text]) {
+  require every name in names { low.price_of(name) <= high.price_of(name) }
+
+  claim low.total_price(names) <= high.total_price(names)
+
+  if names.last() is some(last) {
+    rest = names[..names.size - 1]
+    higher_prices_add_up_to_more(low, high, rest)
+    addition_keeps_order(
+      low.total_price(rest),
+      high.total_price(rest),
+      low.price_of(last),
+      high.price_of(last),
+    )
+  }
+}
+
+proof fn addition_keeps_order(a: F64, above_a: F64, b: F64, above_b: F64) {
+  require 0.0 <= a <= above_a, 0.0 <= b <= above_b
+
+  claim a + b <= above_a + above_b
+
+  prove a + b <= above_a + b
+  prove above_a + b <= above_a + above_b
+}
