@@ -44,11 +44,11 @@ demo/main.stet goes on to a capacity that drops and a resource that stops report
 | `add_resource(name, price = 0.0)` | Declares a resource. Pass a price from an earlier run to carry on from there. |
 | `set_flow(name, flow)` | Declares or replaces a flow: its `resources`, `weight` (1), `min_rate` (0) and `max_rate`. |
 | `remove_flow(name)`, `remove_resource(name)` | Forget one. A resource can't be removed while a flow uses it. |
-| `report(resource, report)` | Records a `load` and a `capacity`. It's ignored, and returns false, unless it was measured later than the resource's latest report. |
+| `report(resource, report)` | Records a `load` and a `capacity`. It's ignored, and returns false, unless it was measured later than the resource's other reports. One that's still waiting and is dated more than `max_age` after it doesn't count, since that may be from a wrong clock. |
 | `update(now)` | Moves the price of each resource that has a new report that isn't stale. |
 | `rate(flow)`, `price(resource)` | Return the current ones. |
 | `bottleneck(flow)` | Names the flow's most expensive resource, or none if they're all free. |
-| `is_stale(resource, now)` | Says whether the resource's latest report is stale, or it has none. |
+| `is_stale(resource, now)` | Says whether the resource's reports are stale, or it has none. |
 | `flow_names()`, `resource_names()` | List what's declared. |
 
 An unknown name or a number out of range fails with a `Problem`, and changes nothing. With 100,000 flows of five resources each, among 10,000 resources, a round of reports and an update takes about 15 ms.

@@ -6,7 +6,7 @@ must not panic
 
 import ./flows { Demand, NonNegative, Positive, Route }
 import ./pace { Patience }
-import ./resources { Gain, Market, Reading, Resource, Tuning, follows_report }
+import ./resources { Gain, Market, Reading, Resource, Tuning, follows_report, is_among, is_recent }
 
 pub type Flow = flows.Flow
 
@@ -124,7 +124,7 @@ pub fn Controller.add_resource(edit self, name: Str, price: F64 = 0.0) fails Pro
   claim if succeeds {
     @resources.get(name) is some(added)
       and added.price == price
-      and added.pending is none
+      and added.pending.is_empty()
       and added.applied is none
   }
 
@@ -185,8 +185,9 @@ pub fn Controller.remove_flow(edit self, name: Str) fails Problem {
   if @flows.swap_remove(name) is none { fail :unknown_flow(name) }
 }
 
-// Records a measurement for the next update, in place of any other that's waiting. If it wasn't
-// measured later than the resource's latest report, it's ignored, and this returns false.
+// Records a measurement for the next update. It's ignored, and this returns false, unless it was
+// measured later than the resource's other reports. One that's waiting and is dated more than
+// max_age after it doesn't count, since that may be from a wrong clock.
 pub fn Controller.report(edit self, resource: Str, report: Report) -> ignorable Bool fails Problem {
   claim succeeds
     == (@resources.has(resource)
@@ -196,16 +197,29 @@ pub fn Controller.report(edit self, resource: Str, report: Report) -> ignorable 
       and report.capacity.is_finite())
   claim if fails { identical(self, old self) }
   claim if succeeds {
-    result
-      == not ((old @resources)[resource].latest() is some(latest)
-        and report.measured_at <= latest.measured_at)
+    before = (old @resources)[resource]
+    is_late = (before.applied is some(used) and report.measured_at <= used.measured_at)
+      or any other in before.pending {
+        0s <= other.measured_at - report.measured_at <= @tuning.max_age
+      }
+
+    result == not is_late
   }
 
   claim if succeeds and result {
-    @resources[resource].pending is some(reading)
-      and reading.load == report.load
-      and reading.capacity == report.capacity
-      and reading.measured_at == report.measured_at
+    before = (old @resources)[resource]
+    after = @resources[resource]
+    reading = Reading {
+      load: report.load,
+      capacity: report.capacity,
+      measured_at: report.measured_at,
+    }
+
+    is_among(reading, after.pending)
+      and identical(after.applied, before.applied)
+      and every other in after.pending {
+        identical(other, reading) or is_among(other, before.pending)
+      }
   }
 
   claim every other: Text {
@@ -216,7 +230,7 @@ pub fn Controller.report(edit self, resource: Str, report: Report) -> ignorable 
   load = NonNegative.of(report.load) else fail :bad_report
   capacity = NonNegative.of(report.capacity) else fail :bad_report
   edit found = @resources.get(resource) else fail :unknown_resource(resource)
-  found.receive(Reading { load, capacity, measured_at: report.measured_at })
+  found.receive(Reading { load, capacity, measured_at: report.measured_at }, @tuning.max_age)
 }
 
 // Moves the price of each resource that has a new report that isn't stale. A report is only used
@@ -273,11 +287,10 @@ pub fn Controller.price(self, resource: Str) -> F64 fails Problem {
   found.price
 }
 
-// Whether the resource's price is being held because its latest report is stale, or it has none.
+// Whether the resource's price is being held because its reports are stale, or it has none.
 pub fn Controller.is_stale(self, resource: Str, now: MonotonicTime) -> Bool fails Problem {
   found = @resources.get(resource) else fail :unknown_resource(resource)
-  latest = found.latest() else return true
-  not latest.is_fresh(now, @tuning.max_age)
+  not found.has_fresh_report(now, @tuning.max_age)
 }
 
 // Returns the flow's weight divided by the sum of its resources' prices, kept within its bounds.
@@ -372,6 +385,18 @@ pub spec fn Controller.price_of(self, name: Str) -> F64 { @resources.get(name)?.
 pub spec fn Controller.total_price(self, names: [Text]) -> F64 { total_price(@resources, names) }
 
 pub spec fn Controller.max_age(self) -> Duration { @tuning.max_age }
+
+// Whether a report that's dated after this time is waiting for an update, and is fresh.
+pub spec fn Controller.has_later_report(
+  self,
+  name: Str,
+  time: MonotonicTime,
+  now: MonotonicTime,
+) -> Bool {
+  @resources.get(name) is some(resource) and any reading in resource.pending {
+    reading.measured_at > time and is_recent(reading.measured_at, now, @tuning.max_age)
+  }
+}
 
 pub spec fn Controller.route_of(self, name: Str) -> [Text] {
   if @flows.get(name) is some(flow) { flow.route.names } else { [] }

@@ -120,9 +120,10 @@ fn overloaded(time: Duration) -> Report {
 
 fn idle(time: Duration) -> Report { Report { load: 0.0, capacity: 50.0, measured_at: at(time) } }
 
-// Reports on the disk a second after its latest report, updates, and returns its new price.
+// Reports on the disk a second after the last report that was used, updates, and returns its new
+// price.
 fn Controller.step(edit self, load: F64, capacity: F64) -> F64 {
-  now = (@resources["disk"].latest()?.measured_at else at(0s)) + 1s
+  now = (@resources["disk"].applied?.measured_at else at(0s)) + 1s
   @report("disk", Report { load, capacity, measured_at: now })
   @update(now)
   @price("disk")
@@ -259,6 +260,50 @@ test "a report from the far future moves nothing, and doesn't shut out the ones 
   expect controller.price("disk") == 1.0 and controller.is_stale("disk", at(0s))
   controller.report("disk", overloaded(1s))
   controller.update(at(1s))
+  expect controller.price("disk") == 1.25
+}
+
+test "a report from the far future does no harm, though no update has dropped it yet" {
+  var controller = disk_at(1.0, Settings { max_age: 5s })
+  expect controller.report("disk", overloaded(1s))
+  controller.report("disk", idle(99_999s))
+  if each(false, true) { expect controller.report("disk", overloaded(1.5s)) }
+  expect not controller.is_stale("disk", at(2s))
+  controller.update(at(2s))
+  expect controller.price("disk") == 1.25 and not controller.is_stale("disk", at(2s))
+}
+
+test "a busy reporter whose clock is wrong doesn't crowd out one whose clock is right" {
+  var controller = disk_at(1.0)
+  turn = each(0, 50, 99)
+  for count in 0..100 {
+    if count == turn { expect controller.report("disk", overloaded(1s)) }
+    controller.report("disk", idle(1h + 1s * count))
+  }
+
+  controller.update(at(2s))
+  expect controller.price("disk") == 1.25
+}
+
+test "a report outlasts seven wrong clocks, and gets in after any number" {
+  var controller = disk_at(1.0)
+  controller.report("disk", overloaded(1s))
+  for hours in 1..=7 { controller.report("disk", idle(1h * hours)) }
+  controller.update(at(1s))
+  expect controller.price("disk") == 1.25
+
+  for hours in 1..=100 { controller.report("disk", idle(1h * hours)) }
+  expect controller.report("disk", overloaded(2s))
+  controller.update(at(2s))
+  expect controller.price("disk") == 1.5625
+}
+
+test "after a long time with no update, the latest report is the one that counts" {
+  var controller = disk_at(1.0)
+  for hours in 0..100 { controller.report("disk", idle(1h * hours)) }
+  controller.report("disk", overloaded(100h))
+  for hours in 0..100 { controller.report("disk", idle(1h * hours)) }
+  controller.update(at(100h))
   expect controller.price("disk") == 1.25
 }
 

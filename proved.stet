@@ -27,17 +27,22 @@ pub proof fn like_flows_get_the_same_rate(
   )
 }
 
-// Makes a report and an update, and returns the resource's price before and after them.
+// Makes a report and an update, and returns the resource's price before and after them. The report
+// decides which way that goes, unless it's dated far ahead or a later one is waiting and is fresh.
 pub fn report_and_update(
   edit controller: Controller,
   resource: Text,
   report: Report,
   now: MonotonicTime,
 ) -> (F64, F64)? {
-  claim if succeeds and result is some((before, after)) {
+  spec max_age = (old controller).max_age()
+  spec is_latest = report.measured_at - now <= max_age
+    and not (old controller).has_later_report(resource, report.measured_at, now)
+
+  claim if succeeds and is_latest and result is some((before, after)) {
     (report.load <= report.capacity or after >= before)
       and (report.load >= report.capacity or after <= before)
-      and (now - report.measured_at <= (old controller).max_age() or after == before)
+      and (now - report.measured_at <= max_age or after == before)
   }
 
   before = controller.price(resource)

@@ -7,10 +7,15 @@ import ./pace { Pace, Patience }
 // much harm.
 const max_step = 0.5
 
+// A resource holds one report for each clock that it seems to be hearing from. There's a limit, so
+// that reports don't pile up if the updates stop.
+pub const max_pending = 8
+
 pub type Gain = F64 where 0.0 < it <= 1.0
 
 // The settings, once they've been checked.
 pub data Tuning { max_age: Duration, gain: Gain, patience: Patience, negligible_rate: Positive }
+  where max_age >= 0s
 
 // A report whose numbers have been checked.
 pub data Reading { load: NonNegative, capacity: NonNegative, measured_at: MonotonicTime }
@@ -21,6 +26,12 @@ pub fn Reading.is_fresh(self, now: MonotonicTime, max_age: Duration) -> Bool {
   claim result == (-max_age <= now - @measured_at <= max_age)
 
   (now - @measured_at).abs() <= max_age
+}
+
+// Whether this makes the other reading needless. One that's more than max_age later doesn't, since
+// it may be from a wrong clock, and only an update knows the time.
+fn Reading.supersedes(self, other: Reading, max_age: Duration) -> Bool {
+  0s <= @measured_at - other.measured_at <= max_age
 }
 
 // The excess demand, from -1 for an idle resource to 1 for one that has a load and no capacity.
@@ -72,30 +83,71 @@ pub fn Market.join(edit self, other: Market) {
 
 pub type Resource {
   pub readonly price: NonNegative,
-  // The report that the next update will use.
-  pub readonly pending: Reading? = none,
+  // The next update will use the latest of these that's fresh. There's usually just one.
+  pub readonly pending: List<Reading> = [],
   // The last report that an update used.
   pub readonly applied: Reading? = none,
   pace: Pace = Pace.new(),
 }
+  claim @pending.size <= max_pending
+
+  // So no measurement is used twice, or after a later one.
+  claim if @applied is some(applied) {
+    every reading in @pending { reading.measured_at > applied.measured_at }
+  }
 
 pub fn Resource.new(price: NonNegative) -> Resource { Resource { price } }
 
-pub fn Resource.latest(self) -> Reading? { @pending else @applied }
+pub fn Resource.has_fresh_report(self, now: MonotonicTime, max_age: Duration) -> Bool {
+  (@applied is some(applied) and applied.is_fresh(now, max_age))
+    or @pending.any(reading => reading.is_fresh(now, max_age))
+}
 
 // Keeps the reading for the next update, unless it's a repeat or a newer one got here first.
-pub fn Resource.receive(edit self, reading: Reading) -> Bool {
-  if @latest() is some(latest) and reading.measured_at <= latest.measured_at { return false }
-  @pending = reading
+pub fn Resource.receive(edit self, reading: Reading, max_age: Duration) -> Bool {
+  if @applied is some(applied) and reading.measured_at <= applied.measured_at { return false }
+  if @pending.any(other => other.supersedes(reading, max_age)) { return false }
+
+  @pending.retain(other => not reading.supersedes(other, max_age))
+  if @pending.size == max_pending and @pending.find_min_by(other => other.measured_at) is some(at) {
+    @pending[at] = reading
+  } else {
+    @pending.push(reading)
+  }
+
   true
 }
 
-// Moves the price by the report that's waiting, if there is one and it's fresh.
+// Moves the price by the latest fresh report that's waiting, if there is one, and drops the rest.
 pub fn Resource.update(edit self, market: Market, tuning: Tuning, now: MonotonicTime) {
   claim follows_report(old self, self, now, tuning.max_age)
 
-  reading = @pending.take() else return
-  if not reading.is_fresh(now, tuning.max_age) { return }
+  latest = latest_fresh(@pending, now, tuning.max_age)
+  @pending.clear()
+  if latest is some(reading) { @apply(reading, market, tuning) }
+}
+
+fn latest_fresh(readings: [Reading], now: MonotonicTime, max_age: Duration) -> Reading? {
+  claim if result is some(found) {
+    is_among(found, readings) and is_recent(found.measured_at, now, max_age)
+  }
+
+  claim every other in readings {
+    if is_recent(other.measured_at, now, max_age) {
+      result is some(found) and other.measured_at <= found.measured_at
+    }
+  }
+
+  latest = try readings.max_by(reading => (reading.is_fresh(now, max_age), reading.measured_at))
+  if latest.is_fresh(now, max_age) { latest } else { none }
+}
+
+fn Resource.apply(edit self, reading: Reading, market: Market, tuning: Tuning) {
+  proved require @pending.is_empty()
+
+  claim @pending.is_empty() and @applied is some(used) and identical(used, reading)
+  claim reading.load < reading.capacity or @price >= old @price
+  claim reading.load > reading.capacity or @price <= old @price
 
   excess = reading.excess()
   at_last_capacity = Reading { ..reading, capacity: @applied?.capacity else reading.capacity }
@@ -111,19 +163,34 @@ pub fn Resource.update(edit self, market: Market, tuning: Tuning, now: Monotonic
   }
 }
 
-// What an update may do to a price. It only falls on a new, fresh report of spare capacity, and
-// only rises on a new, fresh report of an overload.
+// What an update does with a resource's reports, and may do to its price. It uses the latest new
+// one that's fresh. The price only falls if that shows spare capacity, and only rises if it shows
+// an overload.
 pub spec fn follows_report(
   before: Resource,
   after: Resource,
   now: MonotonicTime,
   max_age: Duration,
 ) -> Bool {
-  if before.pending is some(reading) and -max_age <= now - reading.measured_at <= max_age {
-    after.pending is none
-      and (reading.load < reading.capacity or after.price >= before.price)
-      and (reading.load > reading.capacity or after.price <= before.price)
-  } else {
-    after.pending is none and after.price == before.price
-  }
+  after.pending.is_empty()
+    and if any reading in before.pending { is_recent(reading.measured_at, now, max_age) } {
+      after.applied is some(used)
+        and is_among(used, before.pending)
+        and is_recent(used.measured_at, now, max_age)
+        and every other in before.pending {
+          if is_recent(other.measured_at, now, max_age) { other.measured_at <= used.measured_at }
+        }
+        and (used.load < used.capacity or after.price >= before.price)
+        and (used.load > used.capacity or after.price <= before.price)
+    } else {
+      after.price == before.price and identical(after.applied, before.applied)
+    }
+}
+
+pub spec fn is_recent(time: MonotonicTime, now: MonotonicTime, max_age: Duration) -> Bool {
+  -max_age <= now - time <= max_age
+}
+
+pub spec fn is_among(reading: Reading, readings: [Reading]) -> Bool {
+  any other in readings { identical(other, reading) }
 }
