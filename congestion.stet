@@ -217,9 +217,20 @@ pub fn Controller.report(edit self, resource: Str, report: Report) -> ignorable 
 
     is_among(reading, after.pending)
       and identical(after.applied, before.applied)
+      and after.pending.size <= before.pending.size + 1
       and every other in after.pending {
         identical(other, reading) or is_among(other, before.pending)
       }
+  }
+
+  // A waiting report only makes way for one that's a little later, or when there's no room.
+  claim if succeeds {
+    before = (old @resources)[resource].pending
+    every other in before {
+      is_among(other, @resources[resource].pending)
+        or 0s < report.measured_at - other.measured_at <= @tuning.max_age
+        or (before.size == 8 and every each in before { other.measured_at <= each.measured_at })
+    }
   }
 
   claim every other: Text {
@@ -289,6 +300,14 @@ pub fn Controller.price(self, resource: Str) -> F64 fails Problem {
 
 // Whether the resource's price is being held because its reports are stale, or it has none.
 pub fn Controller.is_stale(self, resource: Str, now: MonotonicTime) -> Bool fails Problem {
+  claim fails == not @resources.has(resource)
+  claim if succeeds {
+    known = @resources[resource]
+    result
+      == not ((known.applied is some(used) and is_recent(used.measured_at, now, @tuning.max_age))
+        or any reading in known.pending { is_recent(reading.measured_at, now, @tuning.max_age) })
+  }
+
   found = @resources.get(resource) else fail :unknown_resource(resource)
   not found.has_fresh_report(now, @tuning.max_age)
 }
@@ -396,6 +415,37 @@ pub spec fn Controller.has_later_report(
   @resources.get(name) is some(resource) and any reading in resource.pending {
     reading.measured_at > time and is_recent(reading.measured_at, now, @tuning.max_age)
   }
+}
+
+// Whether no report is waiting, and the last one that was used is from before this time.
+pub spec fn Controller.is_ready_for(self, name: Str, time: MonotonicTime) -> Bool {
+  @resources.get(name) is some(resource)
+    and resource.pending.is_empty()
+    and if resource.applied is some(used) { used.measured_at < time }
+}
+
+pub spec fn Controller.last_used(self, name: Str, report: Report) -> Bool {
+  @resources.get(name)?.applied is some(used) and is_reading_of(used, report)
+}
+
+// Whether this report is waiting for an update, and no other that's waiting is fresh.
+pub spec fn Controller.is_only_fresh_report(
+  self,
+  name: Str,
+  report: Report,
+  now: MonotonicTime,
+) -> Bool {
+  @resources.get(name) is some(resource)
+    and any reading in resource.pending { is_reading_of(reading, report) }
+    and every reading in resource.pending {
+      is_reading_of(reading, report) or not is_recent(reading.measured_at, now, @tuning.max_age)
+    }
+}
+
+spec fn is_reading_of(reading: Reading, report: Report) -> Bool {
+  reading.load == report.load
+    and reading.capacity == report.capacity
+    and reading.measured_at == report.measured_at
 }
 
 pub spec fn Controller.route_of(self, name: Str) -> [Text] {

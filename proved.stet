@@ -51,6 +51,47 @@ pub fn report_and_update(
   (before, controller.price(resource))
 }
 
+// Whenever `is_stale` says so, the price holds.
+pub fn a_stale_resource_keeps_its_price(
+  edit controller: Controller,
+  resource: Text,
+  now: MonotonicTime,
+) -> Bool {
+  require controller.resource_names().has(resource)
+
+  claim succeeds and result
+
+  was_stale = controller.is_stale(resource, now)
+  before = controller.price(resource)
+  controller.update(now)
+  not was_stale or controller.price(resource) == before
+}
+
+// A true report and one from a clock that's far ahead arrive between two updates, in either order.
+// The update goes by the true one.
+pub fn a_wrong_clock_does_no_harm(
+  edit controller: Controller,
+  resource: Text,
+  right: Report,
+  wrong: Report,
+  is_wrong_first: Bool,
+  now: MonotonicTime,
+) {
+  proved require controller.is_ready_for(resource, right.measured_at)
+  proved require 0s <= now - right.measured_at <= controller.max_age()
+  proved require wrong.measured_at - now > controller.max_age()
+
+  claim if succeeds { controller.last_used(resource, right) }
+
+  if is_wrong_first { controller.report(resource, wrong) }
+  is_accepted = controller.report(resource, right)
+  prove is_accepted
+  prove controller.is_only_fresh_report(resource, right, now)
+  if not is_wrong_first { controller.report(resource, wrong) }
+  prove controller.is_only_fresh_report(resource, right, now)
+  controller.update(now)
+}
+
 // Congestion never rewards a flow, and nor does being less important.
 pub proof fn a_higher_price_never_buys_more(demand: Demand, low: F64, high: F64) {
   require 0.0 <= low <= high
