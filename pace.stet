@@ -5,7 +5,7 @@
 
 // The range of the pace. A damped price never stops altogether, and a stalled one is fast enough at
 // the top when only 1% of its load responds.
-const slowest = 1.0 / 64.0
+const slowest = 1e-6
 const fastest = 256.0
 
 // A price is making too little headway if each excess is more than this fraction of the last.
@@ -47,7 +47,7 @@ pub fn Pace.observe(edit self, excess: F64, excess_at_last_capacity: F64, patien
   } else if excess.sign() != @last_excess.sign() {
     has_overshot = excess_at_last_capacity.sign() == excess.sign()
     @factor = min(@factor, 1.0)  // Extra speed is only for the direction that needed it.
-    if has_overshot { @factor = max(@factor / 2.0, slowest) }
+    if has_overshot { @factor = max(@factor / 2.0, floor_for(patience)) }
     @wait = patience
   } else if @wait > 0 {
     @wait -= 1
@@ -57,4 +57,12 @@ pub fn Pace.observe(edit self, excess: F64, excess_at_last_capacity: F64, patien
   }
 
   @last_excess = excess
+}
+
+// How far overshoots can bring the pace down. The longer the lag, the slower a price has to move in
+// order not to swing. Noise brings it all the way down, so this is no lower than the lag needs.
+fn floor_for(patience: Patience) -> F64 {
+  claim slowest <= result <= 1.0
+
+  max(1.0 / F64(max(patience, 64)), slowest)
 }

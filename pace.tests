@@ -1,7 +1,7 @@
-// The factor after these excesses, with a steady capacity and a patience of 2.
-fn factor_after(excesses: [F64]) -> F64 {
+// The factor after these excesses, with a steady capacity.
+fn factor_after(excesses: [F64], patience: Patience = 2) -> F64 {
   var pace = Pace.new()
-  for excess in excesses { pace.observe(excess, excess, 2) }
+  for excess in excesses { pace.observe(excess, excess, patience) }
   pace.factor
 }
 
@@ -10,6 +10,13 @@ test "each overshoot halves the pace, down to a floor" {
   expect factor_after([0.2, -0.2]) == 0.5
   expect factor_after([0.2, -0.2, 0.2]) == 0.25
   expect factor_after(List.filled_by(50, i => if i % 2 == 0 { 0.2 } else { -0.2 })) == 1.0 / 64.0
+}
+
+test "more patience lowers the floor, but never to a stop" {
+  swings = List.filled_by(50, i => if i % 2 == 0 { 0.2 } else { -0.2 })
+  expect factor_after(swings, 64) == 1.0 / 64.0
+  expect factor_after(swings, 400) == 1.0 / 400.0
+  expect factor_after(swings, Int.max_value()) == 1e-6
 }
 
 test "a moment of balance doesn't hide an overshoot" {

@@ -18,7 +18,17 @@ test "with more patience, they settle under a very long lag" {
   var world = shared_disk(Settings { ..usual, patience: 4 * lag })
   world.lag = lag
   world.run(40 * lag)
-  expect world.stays_at([25.0, 75.0])
+  expect world.stays_at([25.0, 75.0], updates: 20 * lag)
+}
+
+// At 1/64 of these gains, a price would still be too fast for these lags.
+test "enough patience lets a price slow down as far as its lag needs" {
+  set_time_limit(120s)
+  (lag, gain) = each((100, 1.0), (200, 0.5), (1000, 1.0))
+  var world = shared_disk(Settings { ..usual, gain, patience: 4 * lag })
+  world.lag = lag
+  world.run(30 * lag)
+  expect world.stays_at([25.0, 75.0], updates: 20 * lag)
 }
 
 test "noisy reports barely shake the rates, but a real drop in capacity is met at once" {

@@ -16,7 +16,7 @@ pub data World {
   // The largest error in a measured load, as a fraction of it.
   noise: F64 = 0.0,
   rng: random.Rng = random.new(1),
-  past_loads: List<List<F64>> = [],
+  past_loads: Deque<List<F64>> = Deque(),
   now: MonotonicTime = MonotonicTime.distant_past(),
 }
 
@@ -51,8 +51,8 @@ fn World.loads(self) -> List<F64> {
 pub fn World.run(edit self, updates: Int) {
   for _ in 0..updates {
     @now += 1s
-    @past_loads.push(@loads())
-    if @past_loads.size > @lag + 1 { _ = @past_loads.remove(0) }
+    @past_loads.push_back(@loads())
+    if @past_loads.size > @lag + 1 { _ = @past_loads.pop_front() }
     for resource, true_load in @past_loads[0] {
       load = true_load * (1.0 + @noise * (2.0 * @rng.float() - 1.0))
       report = Report { load, capacity: @capacities[resource], measured_at: @now }
@@ -63,9 +63,14 @@ pub fn World.run(edit self, updates: Int) {
   }
 }
 
-// Whether every rate is near the expected one, after each of the next 50 updates.
-pub fn World.stays_at(edit self, expected: [F64], tolerance: F64 = 0.01) -> Bool {
-  for _ in 0..50 {
+// Whether every rate is near the expected one, after each of the next updates.
+pub fn World.stays_at(
+  edit self,
+  expected: [F64],
+  tolerance: F64 = 0.01,
+  updates: Int = 50,
+) -> Bool {
+  for _ in 0..updates {
     @run(1)
     for at, rate in @rates() {
       if not (rate - expected[at]).abs() <= tolerance * expected[at] { return false }
