@@ -23,6 +23,9 @@ const memory = 0.95
 
 pub type Patience = Int where it >= 1
 
+// An excess this small is rounding error, so its turns aren't swings.
+pub fn is_balanced(excess: F64) -> Bool { excess.abs() <= 1e-9 }
+
 pub type Pace {
   pub readonly factor: F64 = 1.0,
   last_excess: F64 = 0.0,
@@ -39,7 +42,7 @@ pub fn Pace.new() -> Pace { Pace {} }
 pub fn Pace.observe(edit self, excess: F64, excess_at_last_capacity: F64, patience: Patience) {
   is_shock = excess.abs() > shock_ratio * @recent_peak
   @recent_peak = max(excess.abs(), memory * @recent_peak)
-  if excess == 0.0 { return }
+  if is_balanced(excess) { return }
 
   if is_shock {
     @factor = 1.0
@@ -50,7 +53,7 @@ pub fn Pace.observe(edit self, excess: F64, excess_at_last_capacity: F64, patien
     if has_overshot { @factor = max(@factor / 2.0, floor_for(patience)) }
     @wait = patience
   } else if @wait > 0 {
-    @wait -= 1
+    @wait = min(@wait, patience) - 1  // The patience may have dropped since the wait began.
   } else if @factor < 1.0 or excess.abs() > stall_ratio * @last_excess.abs() {
     // The longer the lag, the longer it takes to find out that the pace has grown too much.
     @factor = min(@factor * (1.0 + growth_per_patience / F64(patience)), fastest)

@@ -23,6 +23,10 @@ test "a moment of balance doesn't hide an overshoot" {
   expect factor_after([0.2, 0.0, -0.2]) == 0.5
 }
 
+test "rounding error isn't an overshoot" {
+  expect factor_after([0.2, -1e-12, 1e-12, -1e-12]) == 1.0
+}
+
 test "a turn that the capacity caused isn't an overshoot" {
   var pace = Pace.new()
   pace.observe(0.2, 0.2, 2)
@@ -33,6 +37,13 @@ test "a turn that the capacity caused isn't an overshoot" {
 test "the pace picks up once the patience runs out" {
   expect factor_after([0.2, -0.2, -0.2, -0.2]) == 0.5
   expect factor_after([0.2, -0.2, -0.2, -0.2, -0.2]) == 0.875
+}
+
+test "a wait is cut short when the patience drops" {
+  var pace = Pace.new()
+  for excess in [0.2, -0.2] { pace.observe(excess, excess, 1000) }
+  for _ in 0..3 { pace.observe(-0.2, -0.2, 2) }
+  expect pace.factor == 0.875
 }
 
 test "an excess far beyond the recent ones ends the damping at once" {

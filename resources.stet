@@ -2,6 +2,7 @@
 
 import ./flows { Demand, NonNegative, Positive }
 import ./pace { Pace, Patience }
+import ./swings { Swings }
 
 // No update moves a price by more than this fraction of its scale, so one wild measurement can't do
 // much harm.
@@ -49,6 +50,9 @@ pub type Market {
   // At this price all of the flows are as slow as they go. A price that rose past it would relieve
   // nothing, and would have to come all the way back before any flow could speed up.
   ceiling: NonNegative = 0.0,
+  // The sum of the flows' rates. Its moves tell a swing that prices caused from one that they
+  // didn't.
+  total_rate: F64 = 0.0,
 }
 
 pub fn Market.new() -> Market { Market {} }
@@ -67,7 +71,11 @@ pub fn Market.of_flow(
   price_of_max_rate = demand.weight / demand.max_rate
   price_of_min_rate = demand.weight / max(demand.min_rate, negligible_rate)
   share = max(route_price, price_of_max_rate) / F64(route_size)
-  Market { least_share: representable(share), ceiling: representable(price_of_min_rate) }
+  Market {
+    least_share: representable(share),
+    ceiling: representable(price_of_min_rate),
+    total_rate: demand.rate_at(route_price),
+  }
 }
 
 // A weight over a rate can overflow or round to zero, though both are finite and positive.
@@ -79,6 +87,7 @@ fn representable(price: F64) -> Positive {
 pub fn Market.join(edit self, other: Market) {
   if other.least_share is some(share) { @least_share = min(share, @least_share else share) }
   @ceiling = max(@ceiling, other.ceiling)
+  @total_rate += other.total_rate
 }
 
 pub type Resource {
@@ -88,6 +97,7 @@ pub type Resource {
   // The last report that an update used.
   pub readonly applied: Reading? = none,
   pace: Pace = Pace.new(),
+  swings: Swings = Swings.new(),
 }
   claim @pending.size <= max_pending
 
@@ -151,7 +161,8 @@ fn Resource.apply(edit self, reading: Reading, market: Market, tuning: Tuning) {
 
   excess = reading.excess()
   at_last_capacity = Reading { ..reading, capacity: @applied?.capacity else reading.capacity }
-  @pace.observe(excess, at_last_capacity.excess(), tuning.patience)
+  patience = @swings.observe(excess, at_last_capacity.excess(), market.total_rate, tuning.patience)
+  @pace.observe(excess, at_last_capacity.excess(), patience)
   @applied = reading
 
   step = min(tuning.gain * @pace.factor * excess.abs(), max_step)

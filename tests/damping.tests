@@ -1,5 +1,6 @@
 // Systems whose prices would never stop swinging if they weren't damped.
 import congestion { Settings }
+import math { tau }
 import ./world { World, flow, usual }
 
 fn shared_disk(settings: Settings = usual) -> World {
@@ -29,6 +30,79 @@ test "enough patience lets a price slow down as far as its lag needs" {
   world.lag = lag
   world.run(30 * lag)
   expect world.stays_at([25.0, 75.0], updates: 20 * lag)
+}
+
+test "rates settle and stay settled, though the lag is far beyond what the patience suits" {
+  set_time_limit(120s)
+  lag = each(10, 12, 40, 200)
+  var world = shared_disk(Settings { ..usual, gain: each(0.1, 0.5, 1.0) })
+  world.lag = lag
+  world.run(50 * lag)
+  expect world.stays_at([25.0, 75.0], updates: 200 * lag)
+}
+
+test "they settle under a long lag when most of the load doesn't respond" {
+  set_time_limit(120s)
+  (lag, patience) = each((16, 16), (100, 16), (100, 400))
+  var world = shared_disk(Settings { ..usual, gain: 1.0, patience })
+  world.foreground = each(100.0, 1000.0)
+  world.capacities = [world.foreground + 100.0]
+  world.lag = lag
+  world.run(120 * lag)
+  expect world.stays_at([25.0, 75.0], updates: 200 * lag)
+}
+
+// A price has to cross a wide range in which the flow stays at its maximum. That makes a long
+// swing, even with a patience that suits the lag.
+test "a flow whose maximum is just over the capacity settles" {
+  (lag, patience) = each((6, 16), (10, 40), (40, 160))
+  capacity = each(96.5, 99.4)
+  var world = World.new([capacity], [flow([0], max_rate: 100.0)], Settings { ..usual, patience })
+  world.lag = lag
+  world.run(500 * lag)
+  expect world.stays_at([capacity], 0.001, updates: 200 * lag)
+}
+
+// Takes the foreground load smoothly up to a peak and back to zero, and returns the furthest that
+// the flows got from using just the room that it left them.
+fn worst_error_in_drift(edit world: World, peak: F64, period: Int) -> F64 {
+  most = world.flows.sum(flow => flow.max_rate)
+  var worst = 0.0
+  for count in 0..period {
+    world.foreground = peak * (1.0 - (tau * F64(count) / F64(period)).cos()) / 2.0
+    world.run(1)
+    room = min(world.capacities[0] - world.foreground, most)
+    worst = max(worst, (world.rates().sum() - room).abs())
+  }
+
+  worst
+}
+
+// With no learning at all, the error is 3.2. Trying more patience on a drift can double that for a
+// while, and patience that a real lag taught takes a few turns of the drift to forget.
+test "a price that has learned to wait follows a drifting load again once the lag is gone" {
+  var world = shared_disk()
+  (lag, turns_to_forget) = each((0, 0), (40, 4))
+  world.lag = lag
+  world.run(2000)
+
+  world.lag = 0
+  for _ in 0..turns_to_forget { _ = worst_error_in_drift(edit world, 60.0, 500) }
+  for _ in 0..40 { expect worst_error_in_drift(edit world, 60.0, 500) <= 7.0 }
+}
+
+test "a slow drift doesn't get further and further ahead of the price" {
+  set_time_limit(120s)
+  (peak, period) = each((50.0, 2000), (90.0, 2000), (70.0, 10_000))
+
+  // With the lower maximum the resource is idle for part of each turn, and is slow to wake up.
+  (max_rate, limit) = each((40.0, 10.0), (200.0, 4.0))
+  var world = World.new([100.0], [flow([0], max_rate: 30.0), flow([0], 3.0, max_rate: max_rate)])
+  world.lag = each(0, 3)
+  world.run(100)
+  for _ in 0..30 {
+    expect worst_error_in_drift(edit world, peak, period) <= limit
+  }
 }
 
 test "noisy reports barely shake the rates, but a real drop in capacity is met at once" {

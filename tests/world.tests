@@ -52,7 +52,7 @@ pub fn World.run(edit self, updates: Int) {
   for _ in 0..updates {
     @now += 1s
     @past_loads.push_back(@loads())
-    if @past_loads.size > @lag + 1 { _ = @past_loads.pop_front() }
+    while @past_loads.size > @lag + 1 { _ = @past_loads.pop_front() }
     for resource, true_load in @past_loads[0] {
       load = true_load * (1.0 + @noise * (2.0 * @rng.float() - 1.0))
       report = Report { load, capacity: @capacities[resource], measured_at: @now }
