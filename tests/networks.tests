@@ -62,11 +62,11 @@ fn random_world(edit rng: random.Rng) -> World {
 }
 
 // Runs until the rates stay within 1% of the fair ones, or until the updates run out.
-fn settles_within(edit world: World, updates: Int) -> Bool {
+fn settles_within(edit world: World, updates: Int, hold: Int = 50) -> Bool {
   fair = fair_rates(world.capacities, world.flows)
   deadline = world.now + 1s * updates
   while world.now <= deadline {
-    if world.stays_at(fair) { return true }
+    if world.stays_at(fair, updates: hold) { return true }
   }
 
   false
@@ -77,9 +77,18 @@ fn settles_within(edit world: World, updates: Int) -> Bool {
 test "a network settles at its fair rates, and again when its capacities change" (seed: u32) {
   set_time_limit(120s)
   var rng = random.new(seed), world = random_world(edit rng)
-  expect settles_within(edit world, 100_000)
+  expect settles_within(edit world, 100_000, hold: 500)
   world.capacities = random_capacities(edit rng, world.capacities.size)
-  expect settles_within(edit world, 100_000)
+  expect settles_within(edit world, 100_000, hold: 500)
+}
+
+// A swinging rate can rest near the fair one for a long time, so this watches for far longer than a
+// swing lasts.
+test "a network stays settled under a lag that's too long for its patience" (seed: u32) {
+  set_time_limit(120s)
+  var rng = random.new(seed), world = random_world(edit rng)
+  world.lag = 5 + rng.below(36)
+  expect settles_within(edit world, 25_000 * world.lag, hold: 100 * world.lag)
 }
 
 test "nine networks in ten settle within 100 updates" {
