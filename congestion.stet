@@ -6,7 +6,10 @@ must not panic
 
 import ./flows { Demand, NonNegative, Positive, Route }
 import ./pace { Patience }
-import ./resources { Gain, Market, Reading, Resource, Tuning, follows_report, is_among, is_recent }
+import ./resources {
+  Gain, Market, Reading, Resource, Tuning, answers, follows_report, has_new_report, is_among,
+  is_recent, slowest_price,
+}
 
 pub type Flow = flows.Flow
 
@@ -251,6 +254,26 @@ pub fn Controller.update(edit self, now: MonotonicTime) {
     @resources.get(name) is some(after) and follows_report(before, after, now, @tuning.max_age)
   }
 
+  // A price does move, in answer to a new report. It rises for as long as that could slow any flow.
+  claim every name, before in old @resources {
+    if has_new_report(before, now, @tuning.max_age) {
+      @resources.get(name) is some(after)
+        and after.applied is some(used)
+        and answers(before.price, after.price, used, 0.0, @tuning.gain)
+        and every _, flow in @flows {
+          if flow.route.names.has(name) {
+            answers(
+              before.price,
+              after.price,
+              used,
+              slowest_price(flow.demand, @tuning.negligible_rate),
+              @tuning.gain,
+            )
+          }
+        }
+    }
+  }
+
   // These are all worked out first, so that no resource sees another's new price.
   markets = @markets()
   for at, market in markets { @resources.value_at(at).update(market, @tuning, now) }
@@ -259,6 +282,12 @@ pub fn Controller.update(edit self, now: MonotonicTime) {
 // Returns each resource's market, in the order of the resources.
 fn Controller.markets(self) -> List<Market> {
   claim result.size == @resources.size
+  claim every _, flow in @flows {
+    every name in flow.route.names {
+      @resources.position(name) is some(at)
+        and result[at].ceiling >= slowest_price(flow.demand, @tuning.negligible_rate)
+    }
+  }
 
   var markets = List.filled(@resources.size, Market.new())
   for _, flow in @flows {

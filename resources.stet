@@ -37,7 +37,9 @@ fn Reading.supersedes(self, other: Reading, max_age: Duration) -> Bool {
 
 // The excess demand, from -1 for an idle resource to 1 for one that has a load and no capacity.
 fn Reading.excess(self) -> F64 {
-  claim result.is_finite()
+  claim -1.0 <= result <= 1.0
+  claim if is_clearly_over(@load, @capacity) { result >= 0.0005 }
+  claim if is_clearly_over(@capacity, @load) { result <= -0.0005 }
 
   if @load == @capacity { 0.0 } else { (@load - @capacity) / max(@load, @capacity) }
 }
@@ -49,11 +51,13 @@ pub type Market {
   least_share: Positive? = none,
   // At this price all of the flows are as slow as they go. A price that rose past it would relieve
   // nothing, and would have to come all the way back before any flow could speed up.
-  ceiling: NonNegative = 0.0,
+  pub readonly ceiling: NonNegative = 0.0,
   // The sum of the flows' rates. Its moves tell a swing that prices caused from one that they
   // didn't.
   total_rate: F64 = 0.0,
 }
+  claim @ceiling == 0.0 or @least_share is not none
+  claim if @least_share is some(share) { share >= F64.smallest_normal() }
 
 pub fn Market.new() -> Market { Market {} }
 
@@ -64,6 +68,8 @@ pub fn Market.of_flow(
   route_price: F64,
   negligible_rate: Positive,
 ) -> Market {
+  claim result.ceiling >= slowest_price(demand, negligible_rate)
+
   // A flow that's paused neither loads its resources nor responds to their prices.
   if demand.max_rate <= negligible_rate { return Market {} }
 
@@ -85,6 +91,8 @@ fn representable(price: F64) -> Positive {
 }
 
 pub fn Market.join(edit self, other: Market) {
+  claim @ceiling >= old @ceiling and @ceiling >= other.ceiling
+
   if other.least_share is some(share) { @least_share = min(share, @least_share else share) }
   @ceiling = max(@ceiling, other.ceiling)
   @total_rate += other.total_rate
@@ -131,6 +139,9 @@ pub fn Resource.receive(edit self, reading: Reading, max_age: Duration) -> Bool 
 // Moves the price by the latest fresh report that's waiting, if there is one, and drops the rest.
 pub fn Resource.update(edit self, market: Market, tuning: Tuning, now: MonotonicTime) {
   claim follows_report(old self, self, now, tuning.max_age)
+  claim if has_new_report(old self, now, tuning.max_age) {
+    @applied is some(used) and answers(old @price, @price, used, market.ceiling, tuning.gain)
+  }
 
   latest = latest_fresh(@pending, now, tuning.max_age)
   @pending.clear()
@@ -158,6 +169,7 @@ fn Resource.apply(edit self, reading: Reading, market: Market, tuning: Tuning) {
   claim @pending.is_empty() and @applied is some(used) and identical(used, reading)
   claim reading.load < reading.capacity or @price >= old @price
   claim reading.load > reading.capacity or @price <= old @price
+  claim answers(old @price, @price, reading, market.ceiling, tuning.gain)
 
   excess = reading.excess()
   at_last_capacity = Reading { ..reading, capacity: @applied?.capacity else reading.capacity }
@@ -165,13 +177,71 @@ fn Resource.apply(edit self, reading: Reading, market: Market, tuning: Tuning) {
   @pace.observe(excess, at_last_capacity.excess(), patience)
   @applied = reading
 
-  step = min(tuning.gain * @pace.factor * excess.abs(), max_step)
-  change = step * max(@price, market.least_share else 0.0)
+  step = step_for(tuning.gain, @pace.factor, excess)
+  scale = max(@price, market.least_share else 0.0)
   if reading.load > reading.capacity {
-    @price = max(@price, min(@price + change, market.ceiling))
+    @price = raised(@price, step, scale, market.ceiling)
   } else if reading.load < reading.capacity {
-    @price = max(@price - change, 0.0)
+    @price = lowered(@price, step, scale)
   }
+}
+
+type Step = F64 where 0.0 <= it <= max_step
+
+// How far to move a price, as a fraction of its scale.
+fn step_for(gain: Gain, factor: F64, excess: F64) -> Step {
+  proved require 1e-6 <= factor <= 256.0, -1.0 <= excess <= 1.0
+
+  claim if gain >= 0.001 and excess.abs() >= 0.0005 { result >= 1e-13 }
+
+  min(gain * factor * excess.abs(), max_step)
+}
+
+fn raised(price: NonNegative, step: Step, scale: NonNegative, ceiling: NonNegative) -> NonNegative {
+  proved require scale >= price
+
+  claim result >= price
+  claim if step >= 1e-13 and price < ceiling and scale >= F64.smallest_normal() {
+    if price == 0.0 or is_moderate(price) { result > price }
+  }
+
+  prove step * scale >= step * price
+  prove price + step * scale >= price + step * price
+  prove if step >= 1e-13 and is_moderate(price) { price + step * price > price }
+  prove if step >= 1e-13 and scale >= F64.smallest_normal() { step * scale > 0.0 } by {
+    product_keeps_order(1e-13, step, F64.smallest_normal(), scale)
+  }
+
+  max(price, min(price + step * scale, ceiling))
+}
+
+fn lowered(price: NonNegative, step: Step, scale: NonNegative) -> NonNegative {
+  proved require scale >= price
+
+  claim result <= price
+  claim if step >= 1e-13 and is_moderate(price) { result < price }
+
+  prove step * scale >= step * price
+  prove price - step * scale <= price - step * price
+  prove if step >= 1e-13 and is_moderate(price) { price - step * price < price }
+  max(price - step * scale, 0.0)
+}
+
+proof fn product_keeps_order(a: F64, above_a: F64, b: F64, above_b: F64) {
+  require 0.0 < a <= above_a, 0.0 < b <= above_b
+
+  claim a * b <= above_a * above_b
+
+  prove a * b <= above_a * b
+  prove above_a * b <= above_a * above_b
+}
+
+// Rounding can swallow a move that's tiny beside the price, so the claims that a price does move
+// leave out extreme numbers, and loads within 0.1% of the capacity.
+pub spec fn is_moderate(x: F64) -> Bool { 1e-30 <= x <= 1e30 }
+
+pub spec fn is_clearly_over(high: F64, low: F64) -> Bool {
+  is_moderate(high) and 0.0 <= low <= 0.999 * high
 }
 
 // What an update does with a resource's reports, and may do to its price. It uses the latest new
@@ -184,7 +254,7 @@ pub spec fn follows_report(
   max_age: Duration,
 ) -> Bool {
   after.pending.is_empty()
-    and if any reading in before.pending { is_recent(reading.measured_at, now, max_age) } {
+    and if has_new_report(before, now, max_age) {
       after.applied is some(used)
         and is_among(used, before.pending)
         and is_recent(used.measured_at, now, max_age)
@@ -196,6 +266,25 @@ pub spec fn follows_report(
     } else {
       after.price == before.price and identical(after.applied, before.applied)
     }
+}
+
+pub spec fn has_new_report(resource: Resource, now: MonotonicTime, max_age: Duration) -> Bool {
+  any reading in resource.pending { is_recent(reading.measured_at, now, max_age) }
+}
+
+// What an update has to do to a price, however damped it is. Spare capacity lowers it, and an
+// overload raises it if it's below this ceiling.
+pub spec fn answers(before: F64, after: F64, used: Reading, ceiling: F64, gain: F64) -> Bool {
+  if gain >= 0.001 and (before == 0.0 or is_moderate(before)) {
+    (if is_clearly_over(used.capacity, used.load) and before > 0.0 { after < before })
+      and (if is_clearly_over(used.load, used.capacity) and before < ceiling { after > before })
+  }
+}
+
+// Up to this price, a higher one could still slow the flow. It's zero for a paused flow.
+pub spec fn slowest_price(demand: Demand, negligible_rate: F64) -> F64 {
+  if demand.max_rate <= negligible_rate { return 0.0 }
+  min(demand.weight / max(demand.min_rate, negligible_rate), F64.max_value())
 }
 
 pub spec fn is_recent(time: MonotonicTime, now: MonotonicTime, max_age: Duration) -> Bool {
