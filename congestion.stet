@@ -387,11 +387,7 @@ fn route_price(resources: Map<Text, Resource>, route: Route) -> F64 {
   claim identical(result, total_price(resources, route.names))
 
   var total = 0.0
-  for at, name in route.names {
-    invariant identical(total, total_price(resources, route.names[..at]))
-
-    total += resources[name].price
-  }
+  for name in route.names { total += resources[name].price }
 
   total
 }

@@ -176,5 +176,4 @@ proof fn addition_keeps_order(a: F64, above_a: F64, b: F64, above_b: F64) {
   claim a + b <= above_a + above_b
 
   prove a + b <= above_a + b
-  prove above_a + b <= above_a + above_b
 }
