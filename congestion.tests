@@ -154,6 +154,13 @@ test "an overloaded price stops where its flow is at its minimum, but doesn't fa
   expect price_after(9.0, 100.0, 1.0) == 9.0
 }
 
+test "with several flows, it stops where the last of them is at its minimum" {
+  var controller = disk_at(1.0)
+  controller.set_flow("other", Flow { resources: ["disk"], min_rate: 0.125, max_rate: 100.0 })
+  for _ in 0..50 { _ = controller.step(1.0, 0.0) }
+  expect controller.price("disk") == 8.0
+}
+
 test "the gain scales a step, up to half of the price" {
   var gentle = disk_at(1.0, Settings { ..usual, gain: 0.125 })
   var eager = disk_at(1.0, Settings { ..usual, gain: 1.0 })
@@ -184,6 +191,13 @@ test "a price doesn't rise when it has no flow to slow, but it can still fall" {
   controller.set_flow("job", each(paused, elsewhere))
   expect controller.step(100.0, 50.0) == 1.0
   expect controller.step(0.0, 50.0) < 1.0
+}
+
+test "a flow is paused if its maximum is at most the negligible rate" {
+  (max_rate, is_paused) = each((0.125, true), (0.126, false))
+  var controller = disk_at(1.0, Settings { ..usual, negligible_rate: 0.125 })
+  controller.set_flow("job", Flow { resources: ["disk"], max_rate })
+  expect (controller.step(100.0, 50.0) == 1.0) == is_paused
 }
 
 test "a bad report is refused, and doesn't replace a good one" {

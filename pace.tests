@@ -25,6 +25,7 @@ test "a moment of balance doesn't hide an overshoot" {
 
 test "rounding error isn't an overshoot" {
   expect factor_after([0.2, -1e-12, 1e-12, -1e-12]) == 1.0
+  expect factor_after([0.2, -1e-8]) == 0.5
 }
 
 test "a turn that the capacity caused isn't an overshoot" {
@@ -48,10 +49,14 @@ test "a wait is cut short when the patience drops" {
 
 test "an excess far beyond the recent ones ends the damping at once" {
   expect factor_after([0.1, -0.1, 0.1, each(0.5, -0.5)]) == 1.0
+  expect factor_after([0.1, -0.1, 0.1, 0.31]) == 1.0
+  expect factor_after([0.1, -0.1, 0.1, 0.29]) == 0.25
 }
 
 test "the pace doesn't pick up while the excess is shrinking quickly" {
   expect factor_after([0.8, 0.4, 0.2, 0.1, 0.05, 0.025]) == 1.0
+  expect factor_after([0.5, 0.5, 0.5, 0.44]) == 1.0
+  expect factor_after([0.5, 0.5, 0.5, 0.46]) == 1.75
 }
 
 test "a stalled price speeds up to a limit, and loses that speed as soon as it overshoots" {

@@ -55,3 +55,29 @@ test "it's forgotten when the excess gets much worse than it was" {
   expect swings.observe(0.14, 0.14, 0.8, 2) == 32
   expect swings.observe(0.16, 0.16, 1.0, 2) == 2
 }
+
+test "an excess from long before the learning doesn't hide that it has got worse" {
+  var swings = Swings.new()
+  _ = swings.swing(5)
+  _ = swings.observe(0.9, 0.9, 1.0, 2)
+  _ = swings.observe(0.1, 0.1, 1.0, 2)
+  _ = swings.swing(20, length: 2)
+  expect swings.swing(16) == 32
+  expect swings.observe(0.16, 0.16, 0.8, 2) == 2
+}
+
+test "a large excess late in a swing only sets the standard if the rates were still moving" {
+  (move, patience) = each((0.1, 32), (0.0, 2))
+  var swings = Swings.new()
+  _ = swings.swing(7)
+  _ = swings.observe(0.9, 0.9, swings.last_total_rate + move, 2)
+  _ = swings.observe(0.1, 0.1, 1.0, 2)
+  expect swings.swing(14) == 32
+  expect swings.observe(0.3, 0.3, 0.8, 2) == patience
+}
+
+test "under a lag, the move that causes a turn may come in the swing before" {
+  var swings = having_learned()
+  expect swings.observe(-0.01, -0.01, 1.0, 2) == 32
+  expect swings.observe(0.01, 0.01, 1.0, 2) == 32
+}
