@@ -116,6 +116,17 @@ test "noisy reports barely shake the rates, but a real drop in capacity is met a
   expect world.stays_at([10.0, 30.0], 0.1)
 }
 
+// Noise makes turns that the rates didn't cause, so a price can't count on the patience it learns.
+test "with a patience to suit the lag, noisy reports don't bring the swings back" {
+  set_time_limit(120s)
+  lag = each(12, 40, 200)
+  var world = shared_disk(Settings { ..usual, patience: 4 * lag })
+  world.lag = lag
+  world.noise = each(0.001, 0.1)
+  world.run(100 * lag)
+  expect world.stays_at([25.0, 75.0], 0.03, updates: 500 * lag)
+}
+
 test "a damped price follows a small change that lasts" {
   var world = shared_disk()
   world.noise = 0.1
