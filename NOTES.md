@@ -5,6 +5,9 @@
 - **What is fair?** Here it's weighted proportional fairness: a flow's rate is its weight divided by the sum of its resources' prices, kept within its bounds.
 - **When is a report stale?** Here it's when the report was measured more than `max_age` before the update that would use it. The user has to choose `max_age`.
 - **Must an overloaded resource's price rise?** The spec only says that it never falls. Here it stops rising once a higher price could slow no flow, or the flows would be starved long after the overload had ended.
+- **Is a slow swing a lag or a drift?** From the loads alone they look alike, and the spec asks both to damp swings and to follow a changing capacity. Here settling wins: a price that keeps swinging waits longer, and gives that up if it does harm. The cost is that a load which drifts up and down every 50 to 100 reports is followed up to twice as loosely.
+- **Does rule 7 have to hold with noisy reports and too little `patience`?** It doesn't today. Noise makes a price forget the patience that it learned, so the user still has to set `patience` to four times the lag. Keeping it through noise would also keep it through a slow drift, which the price would then fail to follow.
+- **Should `report` be given the time?** It could then refuse a report that's dated far ahead. It isn't, so that callers needn't change, and 8 or more different wrong clocks between two updates can still push out a true report that came before them.
 
 ## Rules that must always hold
 1. No price is ever negative, infinite or NaN.
@@ -17,7 +20,7 @@
 
 ## Other rules that a user would notice
 - A load that equals the capacity leaves the price alone, even if both are zero. A capacity of zero with any load is an overload.
-- A report that's exactly `max_age` old is still fresh. One dated more than `max_age` ahead of the update counts as stale, and is dropped. Even before then, it doesn't shut out or replace a report that was measured by the time of that update.
+- A report that's exactly `max_age` old is still fresh. One dated more than `max_age` ahead of the update counts as stale, and is dropped. Even before then, it doesn't shut out a report that was measured by the time of that update, and only replaces one if there's no room.
 - Of several reports between two updates, only the latest fresh one counts. Of two that were measured at the same time, the first to arrive counts.
 - A report replaces those waiting that were measured up to `max_age` before it. Reports that are further apart wait side by side, since only an update knows which clock was right. A resource holds 8 of those, and then each new one replaces the earliest.
 - A resource's price doesn't rise if it has no flows, or only paused ones, whose `max_rate` is at most `negligible_rate`. It can still fall.

@@ -57,26 +57,42 @@ An unknown name or a number out of range fails with a `Problem`, and changes not
 |-|-|-|
 | `max_age` | None | A report that was measured longer ago than this is stale. |
 | `gain` | 0.5 | The fraction of the excess demand that one update tries to remove, above 0 and at most 1. |
-| `patience` | 16 | How many reports in a row have to point the same way before a damped price picks up speed. |
+| `patience` | 16 | How many reports in a row have to point the same way before a damped price picks up speed. A price that keeps swinging learns to wait longer. |
 | `negligible_rate` | 1e-9 | A price stops rising once it alone would hold each of its flows to this rate, or to the flow's minimum. |
 
 ## Getting good results
 - **Make sure that an overload can show.** Only the ratio of load to capacity matters, so each resource can have its own unit. Throughput never exceeds the true capacity, so report the demand, or use a target below the limit, as in `load: fraction_busy, capacity: 0.8`.
 - **Give each flow a realistic `max_rate`.** Resources start out free, so flows start at their maximums, and it takes about six updates to cut a rate to a tenth.
-- **Set `patience` to at least four times your lag,** which is the number of updates that a new rate takes to show in the reports. A price that overshoots moves half as fast afterward, which is what damps it, and with too little patience it speeds up again and keeps swinging. Don't set it much higher, though. A load or a capacity that drifts up and down again within about `3 * patience` reports looks like a swing too, so the price holds near its average and doesn't follow it.
+- **Set `patience` to about four times your lag,** which is the number of updates that a new rate takes to show in the reports. A price that overshoots moves half as fast afterward, which is what damps it, and rates then usually settle in 10 to 25 times the lag. With too little patience it speeds up again, and has to learn to wait. That takes 30 to 80 times the lag, and the swings are wide until then. Noisy reports make it forget what it learned, so with those, too little patience lets the swings keep coming back: at the default, that shows from a lag of about 12 with 10% noise, 24 with 3%, and 200 with any. Settling can take over 100 times the lag, whatever the patience, if most of the load doesn't respond or the flows' maximums barely exceed the capacity. A price never slows below a millionth of its full pace, which is too fast for a lag of more than about a million updates.
+- **Don't set `patience` much higher than that.** A load or a capacity that drifts up and down again within about `6 * patience` reports looks like a swing too, so the price follows it poorly or holds near its average. Slower drifts are followed, though the error can double for a while as the price tries out more patience.
 - **Minimum rates win over capacity.** If they add up to more than a resource can do, it stays overloaded.
 
 ## What's proved
-- A price is never negative, infinite or NaN.
-- Only `update` moves a price. It lowers one only if that resource's latest report is new and shows spare capacity, so an overloaded resource's price never falls. It raises one only if that report shows an overload.
-- A resource keeps its price if its report is stale, or it has no new one.
-- Flows with the same weight, bounds and resources get exactly the same rate, in whatever order they listed the resources.
-- A rate is always within its flow's bounds. The formula for a rate never gives more for a higher total price, or less for a higher weight.
-- A flow's bottleneck is one of its own resources, has a price, and costs at least as much as the others. It has none only if they're all free.
+Prices:
+- A price is never negative, infinite or NaN. A new resource has the price that it was given.
+- Only `update` moves a price, and it goes by the latest fresh report that's waiting. It lowers the price only if that shows spare capacity, so an overloaded resource's price never falls. It raises the price only if that shows an overload.
+- Prices do move, however damped they are. Spare capacity lowers a price that's above zero. An overload raises a price until it alone would hold each of the resource's flows to its minimum, or to `negligible_rate`. This is proved where the load and the capacity differ by at least 0.1%, the gain is at least 0.001, the larger of the load and the capacity is between 1e-30 and 1e30, and the price is zero or in that range too.
+
+Reports:
+- `is_stale` is true exactly when neither a waiting report nor the last one used is within `max_age` of the time. The resource then keeps its price, as it does if it has no new report.
+- A late or repeated report is ignored, by the rule in the table, and any other valid one is kept. No report is used twice, or after a later one.
+- A waiting report only gives way to one that's up to `max_age` later, or if it's the earliest of 8 that are waiting. If just two arrive between updates, a new, fresh one that was measured by the time of the update and one dated far ahead, the update uses the fresh one, in whichever order they came.
+
+Rates:
+- `rate` returns the flow's weight over the sum of its resources' prices, or the bound that this is beyond. So it's always within the flow's bounds.
+- Flows with the same weight, bounds and resources get exactly the same rate, in whatever order they listed the resources. If only the weight differs, the heavier flow is never slower.
+- A flow never speeds up unless one of its resources got cheaper, or it was replaced.
+- A flow's bottleneck is one of its own resources, has a price, and costs at least as much as the others. A tie goes to the name that sorts first. It has none only if they're all free.
+
+Calls:
+- A call is refused exactly when a number is out of range, a name is unknown, a resource's name is taken, or a resource to be removed is in use. A refused call changes nothing.
+- A flow stays as it was declared until it's replaced or removed, and a resource stays until it's removed. Declaring, removing or reporting on one leaves all of the others alone. The two lists of names are exact.
 - No call panics.
 
 ## What's only tested
-- That prices do move, and by how much, and that a flow's total price is the sum of its resources'.
-- That rates settle within 1% of the fair ones. This is tested on generated networks of up to 6 resources and 10 flows, with a lag of up to 4 updates, against a separate solver. Nine in ten settle within 100 updates, and a few whose capacities nearly tie take thousands.
-- Damping, under lags of up to 40 updates and under noisy reports, and recovery from an outage.
-- That late and repeated reports are ignored, and what `is_stale` returns.
+- How far a price moves, that it stops rising once it could slow no flow, and which `Problem` a refusal gives.
+- That rates settle within 1% of the fair ones, and stay there. This is tested on generated networks of up to 6 resources and 10 flows, with the default settings and a lag of up to 40 updates, against a separate solver. With a lag of up to 4, nine in ten settle within 100 updates, and a few whose capacities nearly tie take thousands. In each test the lag is fixed, and is the same for every resource.
+- Damping on one resource: under lags of up to 200 updates with the default patience, and up to 1,000 with a patience to suit, and with a drifting load or an outage. Noisy reports are only tested with a patience that suits the lag.
+- Longer mixes of late, repeated and misdated reports, against a plain search for the one that should count.
+
+Nothing is left to a check at run time, apart from refusing bad input.
