@@ -63,6 +63,22 @@ test "a flow whose maximum is just over the capacity settles" {
   expect world.stays_at([capacity], 0.001, updates: 200 * lag)
 }
 
+test "under a long lag, a 2% drop in capacity barely moves the rates" {
+  var world = shared_disk(Settings { ..usual, patience: 160 })
+  world.lag = 40
+  world.run(2000)
+  world.capacities = [98.0]
+  expect world.stays_at([24.5, 73.5], 0.03, updates: 2000)
+}
+
+test "rates settle when the jobs only look them up now and then" {
+  var world = shared_disk(Settings { ..usual, patience: 4 * (40 + 30) })
+  world.lag = 40
+  world.poll_period = 30
+  world.run(5000)
+  expect world.stays_at([25.0, 75.0], updates: 5000)
+}
+
 // Takes the foreground load smoothly up to a peak and back to zero, and returns the furthest that
 // the flows got from using just the room that it left them.
 fn worst_error_in_drift(edit world: World, peak: F64, period: Int) -> F64 {

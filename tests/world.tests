@@ -5,6 +5,8 @@ import random
 
 pub const usual = Settings { max_age: 10s }
 
+type Period = Int where it >= 1
+
 pub data World {
   controller: Controller,
   flows: List<Flow>,
@@ -13,9 +15,12 @@ pub data World {
   foreground: F64 = 0.0,
   // How many updates it takes for a new rate to show in the reports.
   lag: Size = 0,
+  // The jobs only look up their rates once in this many updates.
+  poll_period: Period = 1,
   // The largest error in a measured load, as a fraction of it.
   noise: F64 = 0.0,
   rng: random.Rng = random.new(1),
+  updates: Int = 0,
   past_loads: Deque<List<F64>> = Deque(),
   now: MonotonicTime = MonotonicTime.distant_past(),
 }
@@ -51,7 +56,9 @@ fn World.loads(self) -> List<F64> {
 pub fn World.run(edit self, updates: Int) {
   for _ in 0..updates {
     @now += 1s
-    @past_loads.push_back(@loads())
+    are_rates_held = @updates % @poll_period != 0
+    @updates += 1
+    @past_loads.push_back(if are_rates_held { @past_loads[@past_loads.size - 1] } else { @loads() })
     while @past_loads.size > @lag + 1 { _ = @past_loads.pop_front() }
     for resource, true_load in @past_loads[0] {
       load = true_load * (1.0 + @noise * (2.0 * @rng.float() - 1.0))
