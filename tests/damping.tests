@@ -79,6 +79,69 @@ test "rates settle when the jobs only look them up now and then" {
   expect world.stays_at([25.0, 75.0], updates: 5000)
 }
 
+type Lag = Int where 0 <= it <= 100
+type PollPeriod = Int where 1 <= it <= 40
+type Percent = Int where 1 <= it <= 5
+type Upset = capacity_drops | capacity_grows | load_arrives | load_blips
+
+// The patience is as the README advises. The flows can use up to twice the capacity.
+fn settled_disk(lag: Lag, poll_period: PollPeriod) -> World {
+  flows = [flow([0], max_rate: 50.0), flow([0], 3.0, max_rate: 150.0)]
+  patience = max(usual.patience, 4 * (lag + poll_period))
+  var world = World.new([100.0], flows, Settings { ..usual, patience })
+  world.lag = lag
+  world.poll_period = poll_period
+  world.run(20 * patience)
+  world
+}
+
+test "with a patience to suit the lag, a small upset only makes a small swing, which dies away" (
+  lag: Lag,
+  poll_period: PollPeriod,
+  upset: Upset,
+  percent: Percent,
+) {
+  set_time_limit(120s)
+  var world = settled_disk(lag, poll_period)
+  size = F64(percent)
+  span = 50 * (lag + poll_period)
+  match upset {
+    :capacity_drops => world.capacities[0] -= size
+    :capacity_grows => world.capacities[0] += size
+    :load_arrives => world.foreground = size
+    :load_blips => {
+      world.foreground = size
+      world.run(poll_period)
+      world.foreground = 0.0
+    }
+  }
+
+  room = world.capacities[0] - world.foreground
+  fair = [room / 4.0, 3.0 * room / 4.0]
+  expect world.stays_at(fair, 3.0 * size / 100.0, updates: span)
+  expect world.stays_at(fair, 0.001, updates: span)
+}
+
+// The price speeds up while it crosses the range in which the flows stay at their maximums, so it
+// overshoots by up to a third, even with little lag.
+test "a slight overload after an idle time makes no wider a swing under a long lag" (
+  lag: Lag,
+  poll_period: PollPeriod,
+  percent: Percent,
+) {
+  set_time_limit(120s)
+  var world = settled_disk(lag, poll_period)
+  span = 100 * (lag + poll_period)
+  world.capacities = [400.0]
+  world.run(span)
+
+  capacity = 200.0 - 2.0 * F64(percent)
+  world.capacities = [capacity]
+  fair = [capacity / 4.0, 3.0 * capacity / 4.0]
+  expect world.stays_at(fair, 0.4, updates: span)
+  expect world.stays_at(fair, 0.001, updates: span)
+}
+
 // Takes the foreground load smoothly up to a peak and back to zero, and returns the furthest that
 // the flows got from using just the room that it left them.
 fn worst_error_in_drift(edit world: World, peak: F64, period: Int) -> F64 {
