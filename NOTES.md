@@ -27,6 +27,6 @@
 - A resource that a flow lists twice is paid for once. A flow with no resources gets its maximum rate.
 - Of two resources that cost the same, the bottleneck is the one whose name sorts first.
 - A flow that's at one of its bounds still has a bottleneck, if any of its resources has a price.
-- An excess that's over three times any recent one ends the damping at once. A turn that a jump in the reported capacity explains isn't counted as an overshoot.
+- An excess that's over three times any recent one ends the damping at once, though the gain is still scaled down for a `patience` above 16. A turn that a jump in the reported capacity explains isn't counted as an overshoot.
 - A price whose swings keep outlasting its patience doubles that patience at each one after the sixth. It forgets what it learned at a turn that the rates didn't cause, or when its excess gets 1.5 times as bad as it was before.
 - A price whose excess is barely shrinking speeds up, once its patience has run out.

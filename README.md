@@ -57,14 +57,14 @@ An unknown name or a number out of range fails with a `Problem`, and changes not
 |-|-|-|
 | `max_age` | None | A report that was measured longer ago than this is stale. |
 | `gain` | 0.5 | The fraction of the excess demand that one update tries to remove, above 0 and at most 1. |
-| `patience` | 16 | How many reports in a row have to point the same way before a damped price picks up speed. A price that keeps swinging learns to wait longer. |
+| `patience` | 16 | How many reports in a row have to point the same way before a damped price picks up speed. Above 16, it also scales the gain down by `16 / patience`, to suit the longer lag. A price that keeps swinging learns to wait longer. |
 | `negligible_rate` | 1e-9 | A price stops rising once it alone would hold each of its flows to this rate, or to the flow's minimum. |
 
 ## Getting good results
 - **Make sure that an overload can show.** Only the ratio of load to capacity matters, so each resource can have its own unit. Throughput never exceeds the true capacity, so report the demand, or use a target below the limit, as in `load: fraction_busy, capacity: 0.8`.
-- **Give each flow a realistic `max_rate`.** Resources start out free, so flows start at their maximums, and it takes about six updates to cut a rate to a tenth.
-- **Set `patience` to about four times your lag,** which is the number of updates that a new rate takes to show in the reports. A price that overshoots moves half as fast afterward, which is what damps it, and rates then usually settle in 10 to 25 times the lag. With too little patience it speeds up again, and has to learn to wait. That takes 30 to 80 times the lag, and the swings are wide until then. Noisy reports make it forget what it learned, so with those, too little patience lets the swings keep coming back: at the default, that shows from a lag of about 12 with 10% noise, 24 with 3%, and 200 with any. Settling can take over 100 times the lag, whatever the patience, if most of the load doesn't respond or the flows' maximums barely exceed the capacity. A price never slows below a millionth of its full pace, which is too fast for a lag of more than about a million updates.
-- **Don't set `patience` much higher than that.** A load or a capacity that drifts up and down again within about `6 * patience` reports looks like a swing too, so the price follows it poorly or holds near its average. Slower drifts are followed, though the error can double for a while as the price tries out more patience.
+- **Give each flow a realistic `max_rate`.** Resources start out free, so flows start at their maximums, and at the default settings it takes about six updates to cut a rate to a tenth.
+- **Set `patience` to about four times your lag,** which is the number of updates that a new rate takes to show in the reports. A price that overshoots moves half as fast afterward, which is what damps it, and rates then usually settle in 10 to 25 times the lag. With too little patience it speeds up again, and has to learn to wait. That takes 30 to 80 times the lag, and the swings are wide until then. Noisy reports make it forget what it learned, so with those, too little patience lets the swings keep coming back: at the default, that shows from a lag of about 12 with 10% noise, 24 with 3%, and 200 with any. Settling can take over 100 times the lag, whatever the patience, if most of the load doesn't respond or the flows' maximums barely exceed the capacity. A price never slows below a millionth of the gain, which is too fast for a lag of more than about a million updates.
+- **Don't set `patience` much higher than that.** It slows every price down. A load or a capacity that drifts up and down again within about `6 * patience` reports looks like a swing too, so the price follows it poorly or holds near its average. Slower drifts are followed, though the error can double for a while as the price tries out more patience.
 - **Minimum rates win over capacity.** If they add up to more than a resource can do, it stays overloaded.
 
 ## What's proved
@@ -93,6 +93,7 @@ Calls:
 - How far a price moves, that it stops rising once it could slow no flow, and which `Problem` a refusal gives.
 - That rates settle within 1% of the fair ones, and stay there. This is tested on generated networks of up to 6 resources and 10 flows, with the default settings and a lag of up to 40 updates, against a separate solver. With a lag of up to 4, nine in ten settle within 100 updates, and a few whose capacities nearly tie take thousands. In each test the lag is fixed, and is the same for every resource.
 - Damping on one resource: under lags of up to 200 updates with the default patience, and up to 1,000 with a patience to suit, and with a drifting load or an outage. Noisy reports are only tested with a patience that suits the lag.
+- With the default gain, a patience that suits the lag, and jobs that may only look up their rates every 40 updates: that a change of up to 5% in a settled resource's load or capacity moves its rates by at most three times that, and that they settle again. A slight overload after an idle time can cut them by up to 40% for a while.
 - Longer mixes of late, repeated and misdated reports, against a plain search for the one that should count.
 
 Nothing is left to a check at run time, apart from refusing bad input.

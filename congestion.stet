@@ -24,6 +24,7 @@ pub data Settings {
   gain: F64 = 0.5,
   // How many reports in a row have to point the same way before a damped price picks up speed. Make
   // it at least four times the number of updates that a new rate takes to show in the reports.
+  // Above 16, it also scales the gain down in proportion.
   patience: Int = 16,
   // Prices don't rise to push a flow below this rate, even if its minimum is lower.
   negligible_rate: F64 = 1e-9,
@@ -136,7 +137,7 @@ pub fn Controller.add_resource(edit self, name: Str, price: F64 = 0.0) fails Pro
   }
 
   if @resources.has(name) { fail :duplicate_resource(name) }
-  @resources[name] = Resource.new(NonNegative.of(price) else fail :bad_price)
+  @resources[name] = Resource.new(NonNegative.of(price) else fail :bad_price, @tuning.patience)
 }
 
 // Forgets a resource that no flow uses.

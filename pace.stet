@@ -8,6 +8,9 @@
 const slowest = 1e-6
 const fastest = 256.0
 
+// The whole gain suits a lag that needs no more patience than this.
+const patience_for_whole_gain = 16
+
 // A price is making too little headway if each excess is more than this fraction of the last.
 const stall_ratio = 0.9
 
@@ -18,8 +21,9 @@ const growth_per_patience = 1.5
 // An excess this many times any recent one is news, and not another swing or more noise.
 const shock_ratio = 3.0
 
-// How much of a past excess is still remembered after each report.
-const memory = 0.95
+// How much of a past excess is forgotten with each report, at a full pace of 1. A slower price
+// makes longer swings, and has to remember the last one in order not to take the next for a shock.
+const forgetting = 0.05
 
 pub type Patience = Int where it >= 1
 
@@ -27,34 +31,42 @@ pub type Patience = Int where it >= 1
 pub fn is_balanced(excess: F64) -> Bool { excess.abs() <= 1e-9 }
 
 pub type Pace {
-  pub readonly factor: F64 = 1.0,
+  pub readonly factor: F64,
+  // The pace of a price that's neither damped nor stalled.
+  full: F64,
   last_excess: F64 = 0.0,
   recent_peak: F64 = 0.0,
   // How many more reports have to point the same way before the pace picks up.
   wait: Int = 0,
 }
   claim slowest <= @factor <= fastest
+  claim slowest <= @full <= 1.0
 
-pub fn Pace.new() -> Pace { Pace {} }
+// The patience in the settings says how long the lag is. A price keeps moving for that long before
+// it sees any effect, so unless it's slower in proportion, any small excess starts a wide swing.
+pub fn Pace.new(patience: Patience) -> Pace {
+  full = (F64(patience_for_whole_gain) / F64(patience)).clamp(slowest, 1.0)
+  Pace { factor: full, full }
+}
 
 // Takes in one report. The second excess is what its load would have been against the capacity in
 // the report before, which tells a price that overshot from a capacity that moved.
 pub fn Pace.observe(edit self, excess: F64, excess_at_last_capacity: F64, patience: Patience) {
   is_shock = excess.abs() > shock_ratio * @recent_peak
-  @recent_peak = max(excess.abs(), memory * @recent_peak)
+  @recent_peak = max(excess.abs(), (1.0 - forgetting * @full) * @recent_peak)
   if is_balanced(excess) { return }
 
   if is_shock {
-    @factor = 1.0
+    @factor = @full
     @wait = patience
   } else if excess.sign() != @last_excess.sign() {
     has_overshot = excess_at_last_capacity.sign() == excess.sign()
-    @factor = min(@factor, 1.0)  // Extra speed is only for the direction that needed it.
+    @factor = min(@factor, @full)  // Extra speed is only for the direction that needed it.
     if has_overshot { @factor = max(@factor / 2.0, floor_for(patience)) }
     @wait = patience
   } else if @wait > 0 {
     @wait = min(@wait, patience) - 1  // The patience may have dropped since the wait began.
-  } else if @factor < 1.0 or excess.abs() > stall_ratio * @last_excess.abs() {
+  } else if @factor < @full or excess.abs() > stall_ratio * @last_excess.abs() {
     // The longer the lag, the longer it takes to find out that the pace has grown too much.
     @factor = min(@factor * (1.0 + growth_per_patience / F64(patience)), fastest)
   }

@@ -1,6 +1,6 @@
 // The factor after these excesses, with a steady capacity.
 fn factor_after(excesses: [F64], patience: Patience = 2) -> F64 {
-  var pace = Pace.new()
+  var pace = Pace.new(patience)
   for excess in excesses { pace.observe(excess, excess, patience) }
   pace.factor
 }
@@ -19,6 +19,12 @@ test "more patience lowers the floor, but never to a stop" {
   expect factor_after(swings, Int.max_value()) == 1e-6
 }
 
+test "patience beyond 16 lowers the full pace in proportion, and a shock only goes back to that" {
+  (patience, full) = each((1, 1.0), (16, 1.0), (32, 0.5), (160, 0.1), (Int.max_value(), 1e-6))
+  expect factor_after([], patience) == full
+  expect factor_after([0.1, -0.1, 0.1, 0.5], patience) == full
+}
+
 test "a moment of balance doesn't hide an overshoot" {
   expect factor_after([0.2, 0.0, -0.2]) == 0.5
 }
@@ -29,7 +35,7 @@ test "rounding error isn't an overshoot" {
 }
 
 test "a turn that the capacity caused isn't an overshoot" {
-  var pace = Pace.new()
+  var pace = Pace.new(2)
   pace.observe(0.2, 0.2, 2)
   pace.observe(-0.2, 0.1, 2)
   expect pace.factor == 1.0
@@ -41,7 +47,7 @@ test "the pace picks up once the patience runs out" {
 }
 
 test "a wait is cut short when the patience drops" {
-  var pace = Pace.new()
+  var pace = Pace.new(2)
   for excess in [0.2, -0.2] { pace.observe(excess, excess, 1000) }
   for _ in 0..3 { pace.observe(-0.2, -0.2, 2) }
   expect pace.factor == 0.875

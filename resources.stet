@@ -104,7 +104,7 @@ pub type Resource {
   pub readonly pending: List<Reading> = [],
   // The last report that an update used.
   pub readonly applied: Reading? = none,
-  pace: Pace = Pace.new(),
+  pace: Pace,
   swings: Swings = Swings.new(),
 }
   claim @pending.size <= max_pending
@@ -114,7 +114,9 @@ pub type Resource {
     every reading in @pending { reading.measured_at > applied.measured_at }
   }
 
-pub fn Resource.new(price: NonNegative) -> Resource { Resource { price } }
+pub fn Resource.new(price: NonNegative, patience: Patience) -> Resource {
+  Resource { price, pace: Pace.new(patience) }
+}
 
 pub fn Resource.has_fresh_report(self, now: MonotonicTime, max_age: Duration) -> Bool {
   (@applied is some(applied) and applied.is_fresh(now, max_age))
