@@ -1,5 +1,5 @@
 // Systems whose prices would never stop swinging if they weren't damped.
-import congestion { Settings }
+import congestion { Report, Settings }
 import math { tau }
 import ./world { World, flow, usual }
 
@@ -39,6 +39,21 @@ test "rates settle and stay settled, though the lag is far beyond what the patie
   world.lag = lag
   world.run(50 * lag)
   expect world.stays_at([25.0, 75.0], updates: 200 * lag)
+}
+
+test "a price still learns to wait after its flows have had the largest rates that there are" {
+  var world = shared_disk()
+  for name in ["0", "1"] {
+    world.controller.set_flow(name, flow([0], max_rate: F64.max_value()))
+  }
+
+  world.controller.report("0", Report { load: 0.0, capacity: 100.0, measured_at: world.now })
+  world.controller.update(world.now)
+
+  for at, flow in world.flows { world.controller.set_flow("{at}", flow) }
+  world.lag = 12
+  world.run(1000)
+  expect world.stays_at([25.0, 75.0], updates: 1000)
 }
 
 test "they settle under a long lag when most of the load doesn't respond" {
