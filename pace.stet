@@ -26,16 +26,18 @@ const shock_ratio = 3.0
 const forgetting = 0.05
 
 pub type Patience = Int where it >= 1
+pub type Excess = F64 where -1.0 <= it <= 1.0
+pub type Fraction = F64 where 0.0 <= it <= 1.0
 
 // An excess this small is rounding error, so its turns aren't swings.
-pub fn is_balanced(excess: F64) -> Bool { excess.abs() <= 1e-9 }
+pub fn is_balanced(excess: Excess) -> Bool { excess.abs() <= 1e-9 }
 
 pub type Pace {
   pub readonly factor: F64,
   // The pace of a price that's neither damped nor stalled.
   full: F64,
-  last_excess: F64 = 0.0,
-  recent_peak: F64 = 0.0,
+  last_excess: Excess = 0.0,
+  recent_peak: Fraction = 0.0,
   // How many more reports have to point the same way before the pace picks up.
   wait: Int = 0,
 }
@@ -51,7 +53,12 @@ pub fn Pace.new(patience: Patience) -> Pace {
 
 // Takes in one report. The second excess is what its load would have been against the capacity in
 // the report before, which tells a price that overshot from a capacity that moved.
-pub fn Pace.observe(edit self, excess: F64, excess_at_last_capacity: F64, patience: Patience) {
+pub fn Pace.observe(
+  edit self,
+  excess: Excess,
+  excess_at_last_capacity: Excess,
+  patience: Patience,
+) {
   is_shock = excess.abs() > shock_ratio * @recent_peak
   @recent_peak = max(excess.abs(), (1.0 - forgetting * @full) * @recent_peak)
   if is_balanced(excess) { return }

@@ -1,7 +1,7 @@
 // How one resource moves its price in answer to its load.
 
 import ./flows { Demand, NonNegative, Positive }
-import ./pace { Pace, Patience }
+import ./pace { Excess, Pace, Patience }
 import ./swings { Swings }
 
 // No update moves a price by more than this fraction of its scale, so one wild measurement can't do
@@ -36,8 +36,7 @@ fn Reading.supersedes(self, other: Reading, max_age: Duration) -> Bool {
 }
 
 // The excess demand, from -1 for an idle resource to 1 for one that has a load and no capacity.
-fn Reading.excess(self) -> F64 {
-  claim -1.0 <= result <= 1.0
+fn Reading.excess(self) -> Excess {
   claim if is_clearly_over(@load, @capacity) { result >= 0.0005 }
   claim if is_clearly_over(@capacity, @load) { result <= -0.0005 }
 
@@ -54,7 +53,7 @@ pub type Market {
   pub readonly ceiling: NonNegative = 0.0,
   // The sum of the flows' rates. Its moves tell a swing that prices caused from one that they
   // didn't.
-  total_rate: F64 = 0.0,
+  total_rate: NonNegative = 0.0,
 }
   claim @ceiling == 0.0 or @least_share is not none
   claim if @least_share is some(share) { share >= F64.smallest_normal() }
@@ -191,8 +190,8 @@ fn Resource.apply(edit self, reading: Reading, market: Market, tuning: Tuning) {
 type Step = F64 where 0.0 <= it <= max_step
 
 // How far to move a price, as a fraction of its scale.
-fn step_for(gain: Gain, factor: F64, excess: F64) -> Step {
-  proved require 1e-6 <= factor <= 256.0, -1.0 <= excess <= 1.0
+fn step_for(gain: Gain, factor: F64, excess: Excess) -> Step {
+  proved require 1e-6 <= factor <= 256.0
 
   claim if gain >= 0.001 and excess.abs() >= 0.0005 { result >= 1e-13 }
 

@@ -5,7 +5,8 @@
 // A load that drifts up and down makes long swings too, and there waiting only does harm. The two
 // look alike at first, so the learned patience is forgotten at the first sign of a drift.
 
-import ./pace { Patience, is_balanced }
+import ./flows { NonNegative }
+import ./pace { Excess, Fraction, Patience, is_balanced }
 
 // This many long swings are let pass before any patience is learned.
 const excused_swings = 6
@@ -25,14 +26,14 @@ const excess_memory = 0.8
 type SwingCount = Int where 0 <= it <= excused_swings
 
 pub type Swings {
-  last_excess: F64 = 0.0,
-  last_total_rate: F64 = 0.0,
+  last_excess: Excess = 0.0,
+  last_total_rate: NonNegative = 0.0,
   // How many more reports the current swing has to last in order to be a long one.
   reports_left: Int = 0,
   long_swings: SwingCount = 0,
   // This is in the total rate from one report to the next, as a fraction of it.
-  largest_move: F64 = 0.0,
-  worst_excess: F64 = 0.0,
+  largest_move: Fraction = 0.0,
+  worst_excess: Fraction = 0.0,
   learned: Patience? = none,
 }
 
@@ -42,9 +43,9 @@ pub fn Swings.new() -> Swings { Swings {} }
 // excesses are as for `Pace.observe`. Returns the patience to use, given the one in the settings.
 pub fn Swings.observe(
   edit self,
-  excess: F64,
-  excess_at_last_capacity: F64,
-  total_rate: F64,
+  excess: Excess,
+  excess_at_last_capacity: Excess,
+  total_rate: NonNegative,
   patience: Patience,
 ) -> Patience {
   claim result >= patience
@@ -79,8 +80,10 @@ fn Swings.patience(self, least: Patience) -> Patience { max(least, @learned else
 
 fn Swings.is_long(self) -> Bool { @reports_left < 0 }
 
-// Ends one swing and starts the next.
-fn Swings.turn(edit self, excess: F64, excess_at_last_capacity: F64, patience: Patience) {
+// Ends one swing and starts the next. What's remembered of the earlier ones fades.
+fn Swings.turn(edit self, excess: Excess, excess_at_last_capacity: Excess, patience: Patience) {
+  claim @largest_move <= old @largest_move and @worst_excess <= old @worst_excess
+
   was_caused_by_rates = excess_at_last_capacity.sign() == excess.sign()
     and (excess_at_last_capacity - @last_excess).abs() <= response_limit * @largest_move
   was_long = @is_long()
