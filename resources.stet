@@ -94,7 +94,9 @@ pub fn Market.join(edit self, other: Market) {
 
   if other.least_share is some(share) { @least_share = min(share, @least_share else share) }
   @ceiling = max(@ceiling, other.ceiling)
-  @total_rate += other.total_rate
+
+  // A flow with no real limit may have the largest rate that there is, and two of those overflow.
+  @total_rate = min(@total_rate + other.total_rate, F64.max_value())
 }
 
 pub type Resource {
