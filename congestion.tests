@@ -299,6 +299,29 @@ test "a busy reporter whose clock is wrong doesn't crowd out one whose clock is 
   expect controller.price("disk") == 1.25
 }
 
+test "a report isn't lost to a run of later ones that ends too far ahead" {
+  var controller = disk_at(1.0, Settings { max_age: 5s })
+  for time in each([1s, 5s, 9s], [5s, 1s, 9s]) { controller.report("disk", overloaded(time)) }
+  expect not controller.is_stale("disk", at(2s))
+  controller.update(at(2s))
+  expect controller.price("disk") == 1.25
+}
+
+test "a clock that's just over max_age ahead doesn't hide an overload that a true one reports" {
+  var controller = disk_at(1.0, Settings { max_age: 5s })
+  for second in 1..=30 {
+    time = 1s * second
+    controller.report("disk", overloaded(time + 5.2s))
+    controller.report("disk", overloaded(time + 0.5s))
+    if second % 3 == 0 {
+      controller.report("disk", overloaded(time + 0.9s + 5.2s))
+      controller.update(at(time + 0.9s))
+    }
+  }
+
+  expect controller.price("disk") == 4.0
+}
+
 test "a report outlasts seven wrong clocks, and gets in after any number" {
   var controller = disk_at(1.0)
   controller.report("disk", overloaded(1s))
