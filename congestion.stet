@@ -237,6 +237,17 @@ pub fn Controller.report(edit self, resource: Str, report: Report) -> ignorable 
     }
   }
 
+  // However many take each other's places, no measurement is lost while there's room.
+  claim if succeeds and @is_unused(resource, report.measured_at) {
+    @has_report_for(resource, report.measured_at)
+  }
+
+  claim every time: MonotonicTime {
+    if (old self).waiting_count(resource) < 8 and (old self).has_report_for(resource, time) {
+      @has_report_for(resource, time)
+    }
+  }
+
   claim every other: Text {
     (succeeds and result and other == resource)
       or identical(@resources.get(other), (old @resources).get(other))
@@ -441,6 +452,22 @@ pub spec fn Controller.has_later_report(
   @resources.get(name) is some(resource) and any reading in resource.pending {
     reading.measured_at > time and is_recent(reading.measured_at, now, @tuning.max_age)
   }
+}
+
+// Whether a report from this time is waiting, or one that can stand in for it. That one is up to
+// max_age later, so it's fresh whenever a true report from this time is.
+pub spec fn Controller.has_report_for(self, name: Str, time: MonotonicTime) -> Bool {
+  @resources.get(name) is some(resource)
+    and any reading in resource.pending { 0s <= reading.measured_at - time <= @tuning.max_age }
+}
+
+pub spec fn Controller.waiting_count(self, name: Str) -> Int {
+  if @resources.get(name) is some(resource) { resource.pending.size } else { 0 }
+}
+
+// Whether no update has used a report from this time or later.
+pub spec fn Controller.is_unused(self, name: Str, time: MonotonicTime) -> Bool {
+  if @resources.get(name)?.applied is some(used) { used.measured_at < time }
 }
 
 // Whether no report is waiting, and the last one that was used is from before this time.

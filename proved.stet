@@ -92,6 +92,34 @@ pub fn a_wrong_clock_does_no_harm(
   controller.update(now)
 }
 
+// A true report is one of up to 8 that arrive between two updates, and the others have any dates.
+// The update goes by the true one, or by a later one that's fresh.
+pub fn a_true_report_is_never_lost(
+  edit controller: Controller,
+  resource: Text,
+  reports: [Report],
+  position: Size,
+  now: MonotonicTime,
+) {
+  proved require position < reports.size <= 8
+  proved require controller.is_ready_for(resource, reports[position].measured_at)
+  proved require 0s <= now - reports[position].measured_at <= controller.max_age()
+
+  spec time = reports[position].measured_at
+
+  claim if succeeds { not controller.is_unused(resource, time) }
+
+  for at, report in reports {
+    invariant controller.max_age() == (old controller).max_age()
+    invariant controller.waiting_count(resource) <= at and controller.is_unused(resource, time)
+    invariant at <= position or controller.has_report_for(resource, time)
+
+    controller.report(resource, report)
+  }
+
+  controller.update(now)
+}
+
 // Congestion never rewards a flow, and nor does being less important.
 pub proof fn a_higher_price_never_buys_more(demand: Demand, low: F64, high: F64) {
   require 0.0 <= low <= high
