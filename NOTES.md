@@ -21,8 +21,8 @@
 ## Other rules that a user would notice
 - A load that equals the capacity leaves the price alone, even if both are zero. A capacity of zero with any load is an overload.
 - A report that's exactly `max_age` old is still fresh. One dated more than `max_age` ahead of the update counts as stale, and is dropped. Even before then, it doesn't shut out a report that was measured by the time of that update, and only replaces one if there's no room.
-- Of several reports between two updates, only the latest fresh one counts. Of two that were measured at the same time, the first to arrive counts.
-- A report replaces those waiting that were measured up to `max_age` before it. Reports that are further apart wait side by side, since only an update knows which clock was right. A resource holds 8 of those, and then each new one replaces the earliest.
+- Of the reports that are waiting at an update, only the latest fresh one counts. Of two that were measured at the same time, the first to arrive counts.
+- Reports wait side by side, since only an update knows which clock was right. One is dropped early if it's between two that are within `max_age` of each other. A resource holds 8, and then each new one replaces the earliest that has another up to `max_age` after it, or else the earliest of all.
 - A resource's price doesn't rise if it has no flows, or only paused ones, whose `max_rate` is at most `negligible_rate`. It can still fall.
 - A resource that a flow lists twice is paid for once. A flow with no resources gets its maximum rate.
 - Of two resources that cost the same, the bottleneck is the one whose name sorts first.

@@ -76,7 +76,7 @@ Prices:
 Reports:
 - `is_stale` is true exactly when neither a waiting report nor the last one used is within `max_age` of the time. The resource then keeps its price, as it does if it has no new report.
 - A late or repeated report is ignored, by the rule in the table, and any other valid one is kept. No report is used twice, or after a later one.
-- A waiting report only gives way to one that's up to `max_age` later, or if it's the earliest of 8 that are waiting. If just two arrive between updates, a new, fresh one that was measured by the time of the update and one dated far ahead, the update uses the fresh one, in whichever order they came.
+- A waiting report only gives way to one that's up to `max_age` later, or if it's the earliest of 8 that are waiting. If up to 8 arrive between updates, with any dates, and one is new, fresh and measured by the time of the update, the update uses that one or a later fresh one. If just two arrive between updates, a new, fresh one that was measured by the time of the update and one dated far ahead, the update uses the fresh one, in whichever order they came.
 
 Rates:
 - `rate` returns the flow's weight over the sum of its resources' prices, or the bound that this is beyond. So it's always within the flow's bounds.

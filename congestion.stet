@@ -227,12 +227,14 @@ pub fn Controller.report(edit self, resource: Str, report: Report) -> ignorable 
       }
   }
 
-  // A waiting report only makes way for one that's a little later, or when there's no room.
+  // A waiting report only makes way for one that's a little later, or when there's no room. Then it
+  // has to be the earliest, or leave one waiting that's a little later.
   claim if succeeds {
     before = (old @resources)[resource].pending
     every other in before {
       is_among(other, @resources[resource].pending)
         or 0s < report.measured_at - other.measured_at <= @tuning.max_age
+        or (before.size == 8 and @has_report_for(resource, other.measured_at))
         or (before.size == 8 and every each in before { other.measured_at <= each.measured_at })
     }
   }

@@ -322,6 +322,18 @@ test "a clock that's just over max_age ahead doesn't hide an overload that a tru
   expect controller.price("disk") == 4.0
 }
 
+test "a report outlasts seven wrong clocks that each report many times" {
+  var controller = disk_at(1.0)
+  turn = each(0, 1, 15, 29)
+  for count in 0..30 {
+    if count == turn { expect controller.report("disk", overloaded(1s)) }
+    for hours in 1..=7 { controller.report("disk", idle(1h * hours + 1s * count)) }
+  }
+
+  controller.update(at(2s))
+  expect controller.price("disk") == 1.25
+}
+
 test "a report outlasts seven wrong clocks, and gets in after any number" {
   var controller = disk_at(1.0)
   controller.report("disk", overloaded(1s))

@@ -8,8 +8,8 @@ import ./swings { Swings }
 // much harm.
 const max_step = 0.5
 
-// A resource holds one report for each clock that it seems to be hearing from. There's a limit, so
-// that reports don't pile up if the updates stop.
+// A resource holds a few reports, since only an update knows which clock was right. There's a
+// limit, so that they don't pile up if the updates stop.
 pub const max_pending = 8
 
 pub type Gain = F64 where 0.0 < it <= 1.0
@@ -29,8 +29,8 @@ pub fn Reading.is_fresh(self, now: MonotonicTime, max_age: Duration) -> Bool {
   (now - @measured_at).abs() <= max_age
 }
 
-// Whether this makes the other reading needless. One that's more than max_age later doesn't, since
-// it may be from a wrong clock, and only an update knows the time.
+// Whether this can stand in for the other reading. One that's more than max_age later doesn't,
+// since it may be from a wrong clock, and only an update knows the time.
 fn Reading.supersedes(self, other: Reading, max_age: Duration) -> Bool {
   0s <= @measured_at - other.measured_at <= max_age
 }
@@ -101,7 +101,7 @@ pub fn Market.join(edit self, other: Market) {
 
 pub type Resource {
   pub readonly price: NonNegative,
-  // The next update will use the latest of these that's fresh. There's usually just one.
+  // The next update will use the latest of these that's fresh. There are usually one or two.
   pub readonly pending: List<Reading> = [],
   // The last report that an update used.
   pub readonly applied: Reading? = none,
@@ -129,14 +129,34 @@ pub fn Resource.receive(edit self, reading: Reading, max_age: Duration) -> Bool 
   if @applied is some(applied) and reading.measured_at <= applied.measured_at { return false }
   if @pending.any(other => other.supersedes(reading, max_age)) { return false }
 
-  @pending.retain(other => not reading.supersedes(other, max_age))
-  if @pending.size == max_pending and @pending.find_min_by(other => other.measured_at) is some(at) {
+  if @place_for(reading, max_age) is some(at) {
     @pending[at] = reading
   } else {
     @pending.push(reading)
   }
 
   true
+}
+
+// The position of the waiting report that this reading should replace, if any.
+fn Resource.place_for(self, reading: Reading, max_age: Duration) -> Int? {
+  // Of those that it supersedes, the earliest stays. Otherwise a run of readings, each a little
+  // later than the last, could take the place of a true one and end too far ahead to be used.
+  between = @pending.find_where(other => @pending.any(earlier => {
+    earlier.measured_at < other.measured_at < reading.measured_at
+      and reading.supersedes(earlier, max_age)
+  }))
+
+  if between is not none or @pending.size < max_pending { return between }
+
+  // There's no room, so the earliest goes, of those that are superseded if there are any.
+  @pending.find_min_by(other => {
+    is_superseded = reading.supersedes(other, max_age) or @pending.any(later => {
+      later.measured_at > other.measured_at and later.supersedes(other, max_age)
+    })
+
+    (not is_superseded, other.measured_at)
+  })
 }
 
 // Moves the price by the latest fresh report that's waiting, if there is one, and drops the rest.
