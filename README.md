@@ -74,7 +74,7 @@ Prices:
 - Prices do move, however damped they are. Spare capacity lowers a price that's above zero. An overload raises a price until it alone would hold each of the resource's flows to its minimum, or to `negligible_rate`. This is proved where the load and the capacity differ by at least 0.1%, the gain is at least 0.001, the larger of the load and the capacity is between 1e-30 and 1e30, and the price is zero or in that range too.
 
 Reports:
-- `is_stale` is true exactly when neither a waiting report nor the last one used is within `max_age` of the time. The resource then keeps its price, as it does if it has no new report.
+- `is_stale` is true exactly when neither a waiting report nor the last one used is within `max_age` of the time. The resource then keeps its price and its damping, as it does if it has no new report, so updating more often than reports come in doesn't undo either.
 - A late or repeated report is ignored, by the rule in the table, and any other valid one is kept. No report is used twice, or after a later one.
 - A waiting report only gives way to one that's up to `max_age` later, or if it's the earliest of 8 that are waiting. If up to 8 arrive between updates, with any dates, and one is new, fresh and measured by the time of the update, the update uses that one or a later fresh one. If just two arrive between updates, a new, fresh one that was measured by the time of the update and one dated far ahead, the update uses the fresh one, in whichever order they came.
 

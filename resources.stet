@@ -269,7 +269,7 @@ pub spec fn is_clearly_over(high: F64, low: F64) -> Bool {
 
 // What an update does with a resource's reports, and may do to its price. It uses the latest new
 // one that's fresh. The price only falls if that shows spare capacity, and only rises if it shows
-// an overload.
+// an overload. With no such report, the price and its damping stay as they were.
 pub spec fn follows_report(
   before: Resource,
   after: Resource,
@@ -287,7 +287,10 @@ pub spec fn follows_report(
         and (used.load < used.capacity or after.price >= before.price)
         and (used.load > used.capacity or after.price <= before.price)
     } else {
-      after.price == before.price and identical(after.applied, before.applied)
+      after.price == before.price
+        and identical(after.applied, before.applied)
+        and identical(after.pace, before.pace)
+        and identical(after.swings, before.swings)
     }
 }
 
