@@ -1,13 +1,14 @@
 # Notes
 
 ## Open questions about the spec
-- **Who knows a resource's capacity?** The spec says that it keeps changing, and that the user reports loads. Here each report gives the load and the capacity at that time. Only their ratio matters, so a user who can't know the true capacity reports utilization against a target.
+- **Should a bursty load be judged by its average?** It isn't today. Each report's excess counts for at most 100% either way, so that one wild measurement can't do much harm. But then a resource that's idle in every other report is never slowed, even at ten times its capacity on average, and the user has to average the load first. Counting an overload in full would mend that, and let an outlier cut the rates much further.
+- **Who knows a resource's capacity?** The spec says that it keeps changing, and that the user reports loads. Here each report gives the load and the capacity at that time. A price goes by their ratio, so a user who can't know the true capacity reports utilization against a target.
 - **What is fair?** Here it's weighted proportional fairness: a flow's rate is its weight divided by the sum of its resources' prices, kept within its bounds.
 - **When is a report stale?** Here it's when the report was measured more than `max_age` before the update that would use it. The user has to choose `max_age`.
-- **Must an overloaded resource's price rise?** The spec only says that it never falls. Here it stops rising once a higher price could slow no flow, or the flows would be starved long after the overload had ended.
-- **Is a slow swing a lag or a drift?** From the loads alone they look alike, and the spec asks both to damp swings and to follow a changing capacity. Here settling wins: a price that keeps swinging waits longer, and gives that up if it does harm. The cost is that a load which drifts up and down every 50 to 100 reports is followed up to twice as loosely.
-- **Does rule 7 have to hold with noisy reports and too little `patience`?** It doesn't today. Noise makes a price forget the patience that it learned, so the user still has to set `patience` to four times the lag. Keeping it through noise would also keep it through a slow drift, which the price would then fail to follow.
-- **Should `report` be given the time?** It could then refuse a report that's dated far ahead. It isn't, so that callers needn't change, and 8 or more different wrong clocks between two updates can still push out a true report that came before them.
+- **Must an overloaded resource's price rise?** The spec only says that it never falls. Here it stops rising once each flow's weight over that price alone is down to the flow's minimum, or to `negligible_rate`. Otherwise the flows would be starved long after the overload had ended. That includes a flow whose rate is fixed, though no price can slow it, so that its bottleneck is still named. The cost is that a tiny fixed flow delays the others' recovery, in one case from 4 updates to 19.
+- **Is a slow swing a lag or a drift?** From the loads alone they look alike, and the spec asks both to damp swings and to follow a changing capacity. Here settling wins: a price that keeps swinging waits longer, and gives that up if it does harm. The cost is that a load which drifts up and down every 50 to 100 reports is followed up to about three times as loosely.
+- **Does rule 7 have to hold with too little `patience`?** Today it only does if the load follows the rates smoothly and in proportion. Noise, rounding, a lag that varies, jobs that look up their rates now and then, a load that grows faster than the rates, and a change of unit or capacity can each make a price forget the patience that it learned. So the user still has to set `patience` to four times the lag. Keeping what it learned through those would also keep it through a drifting or switching load, which the price would then fail to follow, and no setting could mend that.
+- **Should `report` be given the time?** It could then refuse a report that's dated ahead. It isn't, so that callers needn't change, and that leaves two gaps. Once 8 reports are waiting, more from wrong clocks can push out a true one. And a report that's up to `max_age` ahead is taken as true: it can lower the price of a resource that's really overloaded, and true reports are then ignored until its time comes, while `is_stale` says false.
 
 ## Rules that must always hold
 1. No price is ever negative, infinite or NaN.

@@ -61,17 +61,18 @@ An unknown name or a number out of range fails with a `Problem`, and changes not
 | `negligible_rate` | 1e-9 | A price stops rising once it alone would hold each of its flows to this rate, or to the flow's minimum. |
 
 ## Getting good results
-- **Make sure that an overload can show.** Only the ratio of load to capacity matters, so each resource can have its own unit. Throughput never exceeds the true capacity, so report the demand, or use a target below the limit, as in `load: fraction_busy, capacity: 0.8`.
+- **Make sure that an overload can show.** A price goes by the ratio of load to capacity, so each resource can have its own unit. Keep to that unit: report amounts per second, and not totals over intervals of varying length. Throughput never exceeds the true capacity, so report the demand, or use a target below the limit, as in `load: fraction_busy, capacity: 0.8`.
+- **Average a bursty load before you report it.** An idle report lowers a price by as much as the worst overload raises it. So a resource that's idle in one report of four settles about 13% over its capacity, and one that's idle in every other report is never slowed at all.
 - **Give each flow a realistic `max_rate`.** Resources start out free, so flows start at their maximums, and at the default settings it takes about six updates to cut a rate to a tenth.
-- **Set `patience` to about four times your lag,** which is the number of updates that a new rate takes to show in the reports. A price that overshoots moves half as fast afterward, which is what damps it, and rates then usually settle in 10 to 25 times the lag. With too little patience it speeds up again, and has to learn to wait. That takes 30 to 80 times the lag, and the swings are wide until then. Noisy reports make it forget what it learned, so with those, too little patience lets the swings keep coming back: at the default, that shows from a lag of about 12 with 10% noise, 24 with 3%, and 200 with any. Settling can take over 100 times the lag, whatever the patience, if most of the load doesn't respond or the flows' maximums barely exceed the capacity. A price never slows below a millionth of the gain, which is too fast for a lag of more than about a million updates.
-- **Don't set `patience` much higher than that.** It slows every price down. A load or a capacity that drifts up and down again within about `6 * patience` reports looks like a swing too, so the price follows it poorly or holds near its average. Slower drifts are followed, though the error can double for a while as the price tries out more patience.
+- **Set `patience` to about four times your lag,** which is the number of updates that a new rate takes to show in the reports, including any time before the job looks it up. A price that overshoots moves half as fast afterward, which is what damps it, and rates then usually settle in 10 to 25 times the lag. With too little patience it speeds up again, and has to learn to wait. That takes 30 to 80 times the lag, and the swings are wide until then. Don't count on the learning, which only works if the load follows the rates smoothly and in proportion. With noisy or rounded reports, a lag that varies, jobs that look up their rates now and then, a load that grows faster than the rates, or a capacity that keeps changing, too little patience can let the swings go on for good. At the default, that shows from a lag of about 12. Settling can take over 100 times the lag, whatever the patience, if most of the load doesn't respond or the flows' maximums barely exceed the capacity. A price never slows below a millionth of the gain, which is too fast for a lag of more than about a million updates.
+- **Don't set `patience` much higher than that.** It slows every price down: recovering from a long outage takes about 40 updates at the default, and 300 at a patience of 160. A load or a capacity that drifts up and down again within about `6 * patience` reports looks like a swing too, so the price follows it poorly or holds near its average. Slower drifts are followed, though the error can double or triple for a while as the price tries out more patience.
 - **Minimum rates win over capacity.** If they add up to more than a resource can do, it stays overloaded.
 
 ## What's proved
 Prices:
 - A price is never negative, infinite or NaN. A new resource has the price that it was given.
 - Only `update` moves a price, and it goes by the latest fresh report that's waiting. It lowers the price only if that shows spare capacity, so an overloaded resource's price never falls. It raises the price only if that shows an overload.
-- Prices do move, however damped they are. Spare capacity lowers a price that's above zero. An overload raises a price until it alone would hold each of the resource's flows to its minimum, or to `negligible_rate`. This is proved where the load and the capacity differ by at least 0.1%, the gain is at least 0.001, the larger of the load and the capacity is between 1e-30 and 1e30, and the price is zero or in that range too.
+- Prices do move, however damped they are. Spare capacity lowers a price that's above zero. An overload raises a price until it alone would hold each of the resource's flows to its minimum, or to `negligible_rate`, leaving out those whose maximum is no more than that rate. This is proved where the load and the capacity differ by at least 0.1%, the gain is at least 0.001, the larger of the load and the capacity is between 1e-30 and 1e30, and the price is zero or in that range too.
 
 Reports:
 - `is_stale` is true exactly when neither a waiting report nor the last one used is within `max_age` of the time. The resource then keeps its price and its damping, as it does if it has no new report, so updating more often than reports come in doesn't undo either.
@@ -90,10 +91,10 @@ Calls:
 - No call panics.
 
 ## What's only tested
-- How far a price moves, that it stops rising once it could slow no flow, and which `Problem` a refusal gives.
+- How far a price moves, that it stops rising at the limit that `negligible_rate` and the minimums set, and which `Problem` a refusal gives.
 - That rates settle within 1% of the fair ones, and stay there. This is tested on generated networks of up to 6 resources and 10 flows, with the default settings and a lag of up to 40 updates, against a separate solver. With a lag of up to 4, nine in ten settle within 100 updates, and a few whose capacities nearly tie take thousands. In each test the lag is fixed, and is the same for every resource.
 - Damping on one resource: under lags of up to 200 updates with the default patience, and up to 1,000 with a patience to suit, and with a drifting load or an outage. Noisy reports are only tested with a patience that suits the lag.
 - With the default gain, a patience that suits the lag, and jobs that may only look up their rates every 40 updates: that a change of up to 5% in a settled resource's load or capacity moves its rates by at most three times that, and that they settle again. A slight overload after an idle time can cut them by up to 40% for a while.
-- Longer mixes of late, repeated and misdated reports, against a plain search for the one that should count.
+- Longer mixes of late and repeated reports, and ones dated hours ahead, against a plain search for the one that should count.
 
 Nothing is left to a check at run time, apart from refusing bad input.

@@ -14,7 +14,7 @@ import ./resources {
 pub type Flow = flows.Flow
 
 // One measurement of a resource. The load and the capacity can be in any one unit, which needn't be
-// the flows', because only their ratio matters.
+// the flows'. Keep to it from one report to the next, or the damping takes that for a new capacity.
 pub data Report { load: F64, capacity: F64, measured_at: MonotonicTime }
 
 pub data Settings {
@@ -26,7 +26,8 @@ pub data Settings {
   // it at least four times the number of updates that a new rate takes to show in the reports.
   // Above 16, it also scales the gain down in proportion.
   patience: Int = 16,
-  // Prices don't rise to push a flow below this rate, even if its minimum is lower.
+  // A price stops rising once it alone would hold each of its flows to this rate, or to the flow's
+  // minimum. The lighter flows, and those that pay other prices too, may be slower than this.
   negligible_rate: F64 = 1e-9,
 }
 
