@@ -94,7 +94,7 @@ Calls:
 - How far a price moves, that it stops rising at the limit that `negligible_rate` and the minimums set, and which `Problem` a refusal gives.
 - That rates settle within 1% of the fair ones, and stay there. This is tested on generated networks of up to 6 resources and 10 flows, with the default settings and a lag of up to 40 updates, against a separate solver. With a lag of up to 4, nine in ten settle within 100 updates, and a few whose capacities nearly tie take thousands. In each test the lag is fixed, and is the same for every resource.
 - Damping on one resource: under lags of up to 200 updates with the default patience, and up to 1,000 with a patience to suit, and with a drifting load or an outage. Noisy reports are only tested with a patience that suits the lag.
-- With the default gain, a patience that suits the lag, and jobs that may only look up their rates every 40 updates: that a change of up to 5% in a settled resource's load or capacity moves its rates by at most three times that, and that they settle again. A slight overload after an idle time can cut them by up to 40% for a while.
+- With the default gain, a lag of up to 100, jobs that look up their rates every 1 to 40 updates, and a patience to suit: that a change of up to 5% in a settled resource's load or capacity moves its rates by at most three times that, and that they settle again. A slight overload after an idle time can cut them by up to 40% for a while.
 - Longer mixes of late and repeated reports, and ones dated hours ahead, against a plain search for the one that should count.
 
 Nothing is left to a check at run time, apart from refusing bad input.
