@@ -2,13 +2,6 @@
 
 ## Open questions about the spec
 - **Should a bursty load be judged by its average?** It isn't today. Each report's excess counts for at most 100% either way, so that one wild measurement can't do much harm. But then a resource that's idle in every other report is never slowed, even at ten times its capacity on average, and the user has to average the load first. Counting an overload in full would mend that, and let an outlier cut the rates much further.
-- **Who knows a resource's capacity?** The spec says that it keeps changing, and that the user reports loads. Here each report gives the load and the capacity at that time. A price goes by their ratio, so a user who can't know the true capacity reports utilization against a target.
-- **What is fair?** Here it's weighted proportional fairness: a flow's rate is its weight divided by the sum of its resources' prices, kept within its bounds.
-- **When is a report stale?** Here it's when the report was measured more than `max_age` before the update that would use it. The user has to choose `max_age`.
-- **Must an overloaded resource's price rise?** The spec only says that it never falls. Here it stops rising once each flow's weight over that price alone is down to the flow's minimum, or to `negligible_rate`. Otherwise the flows would be starved long after the overload had ended. That includes a flow whose rate is fixed, though no price can slow it, so that its bottleneck is still named. The cost is that a tiny fixed flow delays the others' recovery, in one case from 4 updates to 19.
-- **Is a slow swing a lag or a drift?** From the loads alone they look alike, and the spec asks both to damp swings and to follow a changing capacity. Here settling wins: a price that keeps swinging waits longer, and gives that up if it does harm. The cost is that a load which drifts up and down every 50 to 100 reports is followed up to about three times as loosely.
-- **Does rule 7 have to hold with too little `patience`?** Today it only does if the load follows the rates smoothly and in proportion. Noise, rounding, a lag that varies, jobs that look up their rates now and then, a load that grows faster than the rates, and a change of unit or capacity can each make a price forget the patience that it learned. So the user still has to set `patience` to four times the lag. Keeping what it learned through those would also keep it through a drifting or switching load, which the price would then fail to follow, and no setting could mend that.
-- **Should `report` be given the time?** It could then refuse a report that's dated ahead. It isn't, so that callers needn't change, and that leaves two gaps. Once 8 reports are waiting, more from wrong clocks can push out a true one. And a report that's up to `max_age` ahead is taken as true: it can lower the price of a resource that's really overloaded, and true reports are then ignored until its time comes, while `is_stale` says false.
 
 ## Rules that must always hold
 1. No price is ever negative, infinite or NaN.
@@ -17,7 +10,7 @@
 4. Flows with the same weight, bounds and resources get exactly the same rate.
 5. No flow is told to go below its minimum rate or above its maximum.
 6. A flow's bottleneck is one of its own resources, and none of the others costs more.
-7. While capacities hold still, rates settle at the fair ones, and don't keep swinging.
+7. While capacities hold still, and `patience` is at least four times the lag, rates settle at the fair ones, and don't keep swinging.
 
 ## Other rules that a user would notice
 - A load that equals the capacity leaves the price alone, even if both are zero. A capacity of zero with any load is an overload.
@@ -25,9 +18,11 @@
 - Of the reports that are waiting at an update, only the latest fresh one counts. Of two that were measured at the same time, the first to arrive counts.
 - Reports wait side by side, since only an update knows which clock was right. One is dropped early if it's between two that are within `max_age` of each other. A resource holds 8, and then each new one replaces the earliest that has another up to `max_age` after it, or else the earliest of all.
 - A resource's price doesn't rise if it has no flows, or only paused ones, whose `max_rate` is at most `negligible_rate`. It can still fall.
+- A flow whose rate is fixed counts toward how far an overloaded price rises, though no price can slow it, so that its bottleneck is still named. A tiny one therefore delays the others' recovery.
 - A resource that a flow lists twice is paid for once. A flow with no resources gets its maximum rate.
 - Of two resources that cost the same, the bottleneck is the one whose name sorts first.
 - A flow that's at one of its bounds still has a bottleneck, if any of its resources has a price.
 - An excess that's over three times any recent one ends the damping at once, though the gain is still scaled down for a `patience` above 16. A turn that a jump in the reported capacity explains isn't counted as an overshoot.
+- Where a slow swing could be a lag or a drift, settling wins over following the drift.
 - A price whose swings keep outlasting its patience doubles that patience at each one after the sixth. It forgets what it learned at a turn that the rates didn't cause, or when its excess gets 1.5 times as bad as it was before.
 - A price whose excess is barely shrinking speeds up, once its patience has run out.

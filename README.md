@@ -55,7 +55,7 @@ An unknown name or a number out of range fails with a `Problem`, and changes not
 
 | Setting | Default | Meaning |
 |-|-|-|
-| `max_age` | None | A report that was measured longer ago than this is stale. |
+| `max_age` | You choose | A report that was measured longer ago than this is stale. |
 | `gain` | 0.5 | The fraction of the excess demand that one update tries to remove, above 0 and at most 1. |
 | `patience` | 16 | How many reports in a row have to point the same way before a damped price picks up speed. Above 16, it also scales the gain down by `16 / patience`, to suit the longer lag. A price that keeps swinging learns to wait longer. |
 | `negligible_rate` | 1e-9 | A price stops rising once it alone would hold each of its flows to this rate, or to the flow's minimum. |
@@ -64,8 +64,9 @@ An unknown name or a number out of range fails with a `Problem`, and changes not
 - **Make sure that an overload can show.** A price goes by the ratio of load to capacity, so each resource can have its own unit. Keep to that unit: report amounts per second, and not totals over intervals of varying length. Throughput never exceeds the true capacity, so report the demand, or use a target below the limit, as in `load: fraction_busy, capacity: 0.8`.
 - **Average a bursty load before you report it.** An idle report lowers a price by as much as the worst overload raises it. So a resource that's idle in one report of four settles about 13% over its capacity, and one that's idle in every other report is never slowed at all.
 - **Give each flow a realistic `max_rate`.** Resources start out free, so flows start at their maximums, and at the default settings it takes about six updates to cut a rate to a tenth.
-- **Set `patience` to about four times your lag,** which is the number of updates that a new rate takes to show in the reports, including any time before the job looks it up. A price that overshoots moves half as fast afterward, which is what damps it, and rates then usually settle in 10 to 25 times the lag. With too little patience it speeds up again, and has to learn to wait. That takes 30 to 80 times the lag, and the swings are wide until then. Don't count on the learning, which only works if the load follows the rates smoothly and in proportion. With noisy or rounded reports, a lag that varies, jobs that look up their rates now and then, a load that grows faster than the rates, or a capacity that keeps changing, too little patience can let the swings go on for good. At the default, that shows from a lag of about 12. Settling can take over 100 times the lag, whatever the patience, if most of the load doesn't respond or the flows' maximums barely exceed the capacity. A price never slows below a millionth of the gain, which is too fast for a lag of more than about a million updates.
+- **Set `patience` to about four times your lag,** which is the number of updates that a new rate takes to show in the reports, including any time before the job looks it up. Rates are only promised to settle with at least that much. A price that overshoots moves half as fast afterward, which is what damps it, and rates then usually settle in 10 to 25 times the lag. With too little patience it speeds up again, and has to learn to wait. That takes 30 to 80 times the lag, and the swings are wide until then. Don't count on the learning, which only works if the load follows the rates smoothly and in proportion. With noisy or rounded reports, a lag that varies, jobs that look up their rates now and then, a load that grows faster than the rates, or a capacity that keeps changing, too little patience can let the swings go on for good. At the default, that shows from a lag of about 12. Settling can take over 100 times the lag, whatever the patience, if most of the load doesn't respond or the flows' maximums barely exceed the capacity. A price never slows below a millionth of the gain, which is too fast for a lag of more than about a million updates.
 - **Don't set `patience` much higher than that.** It slows every price down: recovering from a long outage takes about 40 updates at the default, and 300 at a patience of 160. A load or a capacity that drifts up and down again within about `6 * patience` reports looks like a swing too, so the price follows it poorly or holds near its average. Slower drifts are followed, though the error can double or triple for a while as the price tries out more patience.
+- **Date your reports by the clock that you give `update`.** `report` isn't given the time, so it can't refuse one that's dated ahead, and that sets two limits. Eight reports from wrong clocks between two updates can push out a true one. And a report that's dated up to `max_age` ahead is taken as true: it can lower the price of a resource that's really overloaded, and it shuts out reports with earlier dates, while `is_stale` says false.
 - **Minimum rates win over capacity.** If they add up to more than a resource can do, it stays overloaded.
 
 ## What's proved
