@@ -1,0 +1,85 @@
+// One simulated disk, whose jobs needn't spread their work evenly over time. It only uses the
+// package's public calls.
+import congestion { Controller, Flow, Report, Settings }
+import random
+
+// How a job turns its rate into a load. Each of these comes to the rate on average.
+pub type Habit =
+  | steady
+  // The rate times each of these in turn.
+  | cycle(List<F64>)
+  // It saves up its allowance, and writes as many whole chunks of this size as that pays for.
+  | chunks(F64)
+  // The rate times a fresh draw from the exponential distribution.
+  | exponential
+
+pub data Job { habit: Habit = :steady, weight: F64 = 1.0, max_rate: F64 = 1e3, balance: F64 = 0.0 }
+
+pub data Disk {
+  controller: Controller,
+  jobs: List<Job>,
+  capacity: F64 = 100.0,
+  // How many updates it takes for a load to show in the reports.
+  lag: Size = 0,
+  rng: random.Rng = random.new(1),
+  updates: Int = 0,
+  past_loads: Deque<F64> = Deque(),
+  now: MonotonicTime = MonotonicTime.distant_past() + 24h,
+}
+
+// The jobs' flows are named by their positions.
+pub fn Disk.new(jobs: [Job], lag: Size = 0, gain: F64 = 0.5) -> Disk {
+  var controller = Controller.new(Settings { max_age: 5s, gain })
+  controller.add_resource("disk")
+  for at, job in jobs {
+    flow = Flow { resources: ["disk"], weight: job.weight, max_rate: job.max_rate }
+    controller.set_flow("{at}", flow)
+  }
+
+  Disk { controller, jobs, lag }
+}
+
+pub fn Disk.rate(self, job: Int = 0) -> F64 { @controller.rate("{job}") }
+
+pub fn Disk.price(self) -> F64 { @controller.price("disk") }
+
+fn Job.work(edit self, rate: F64, second: Int, edit rng: random.Rng) -> F64 {
+  match @habit {
+    :steady => rate
+    :cycle(multiples) => rate * multiples[second % multiples.size]
+    :chunks(size) => {
+      @balance += rate
+      written = size * (@balance / size).floor()
+      @balance = max(@balance - written, 0.0)
+      written
+    }
+    :exponential => -rate * (1.0 - rng.float()).ln()
+  }
+}
+
+// Runs the jobs for a second, reports and updates, and returns the true load. The report can be
+// made to give a wrong one.
+pub fn Disk.step(edit self, wrong_load: F64? = none) -> ignorable F64 {
+  var load = 0.0
+  for at in 0..@jobs.size {
+    rate = @rate(at)
+    load += @jobs[at].work(rate, @updates, edit @rng)
+  }
+
+  @past_loads.push_back(load)
+  while @past_loads.size > @lag + 1 { _ = @past_loads.pop_front() }
+
+  @updates += 1
+  @now += 1s
+  report = Report { load: wrong_load else @past_loads[0], capacity: @capacity, measured_at: @now }
+  @controller.report("disk", report)
+  @controller.update(@now)
+  load
+}
+
+// Makes this many steps, and returns the mean load.
+pub fn Disk.run(edit self, updates: Int) -> ignorable F64 {
+  var total = 0.0
+  for _ in 0..updates { total += @step() }
+  total / F64(updates)
+}
