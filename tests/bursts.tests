@@ -1,5 +1,42 @@
 // Loads that come in bursts, and the steady ones that mustn't pay for the care that those need.
-import ./disk { Disk, Job }
+import ./disk { Disk, Habit, Job }
+
+// All of the work is done in one report of each period.
+fn one_in(period: Size) -> Habit {
+  :cycle(List.filled_by(period, i => if i == 0 { F64(period) } else { 0.0 }))
+}
+
+// The mean load over the 800 updates that follow the next 800.
+fn settled_mean(edit disk: Disk) -> F64 {
+  disk.run(800)
+  disk.run(800)
+}
+
+test "a job that's busy in every other report is held to the capacity on average" {
+  var disk = Disk.new([Job { habit: one_in(2) }], lag: each(0, 4))
+  expect 90.0 <= settled_mean(edit disk) <= 110.0
+}
+
+test "so is one that's busy in one report of 16" {
+  var disk = Disk.new([Job { habit: one_in(16) }])
+  expect 90.0 <= settled_mean(edit disk) <= 110.0
+}
+
+test "so is one that saves up its allowance, and writes in large chunks" {
+  var disk = Disk.new([Job { habit: :chunks(1024.0) }])
+  expect 90.0 <= settled_mean(edit disk) <= 110.0
+}
+
+test "so is one whose load varies at random" {
+  var disk = Disk.new([Job { habit: :exponential }])
+  expect 90.0 <= settled_mean(edit disk) <= 110.0
+}
+
+test "a bursty job and a steady one share the capacity by weight" {
+  var disk = Disk.new([Job { habit: one_in(10) }, Job { weight: 3.0 }])
+  expect 90.0 <= settled_mean(edit disk) <= 110.0
+  expect disk.rate(1).is_near(3.0 * disk.rate(0), 1e-9)
+}
 
 // The lowest rate in the next 800 updates, and how many of them pass before it's within 5% of 100
 // for good.
