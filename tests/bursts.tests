@@ -1,4 +1,5 @@
 // Loads that come in bursts, and the steady ones that mustn't pay for the care that those need.
+import random
 import ./disk { Disk, Habit, Job }
 
 // All of the work is done in one report of each period.
@@ -36,6 +37,88 @@ test "a bursty job and a steady one share the capacity by weight" {
   var disk = Disk.new([Job { habit: one_in(10) }, Job { weight: 3.0 }])
   expect 90.0 <= settled_mean(edit disk) <= 110.0
   expect disk.rate(1).is_near(3.0 * disk.rate(0), 1e-9)
+}
+
+type Lag = Int where 0 <= it <= 4
+type Period = Int where 1 <= it <= 16
+type Percent = Int where 0 <= it <= 100
+type Weight = Int where 1 <= it <= 9
+
+// The kinds of load that are to be judged by their average.
+type Pattern =
+  // The period, how much of it is busy, and the load in the rest as a percentage of the busy one.
+  | on_and_off(Period, Period, Percent)
+  // Each report of the period has a load of its own, which the seed decides.
+  | ragged(Period, u64)
+  | random_draws(u64)
+
+fn cycle_of(levels: [F64]) -> Habit {
+  mean = levels.sum() / F64(levels.size)
+  :cycle(levels.map(level => level / mean))
+}
+
+// The job is given the pattern's habit.
+fn disk_with(pattern: Pattern, lag: Lag, job: Job = Job {}, others: [Job] = []) -> Disk {
+  var rng = random.new(1)
+  habit = match pattern {
+    :on_and_off(period, busy, rest) =>
+      cycle_of(List.filled_by(period, i => if i < busy { 100.0 } else { F64(rest) }))
+    :ragged(period, seed) => {
+      rng = random.new(seed)
+      cycle_of(List.filled_by(period, _ => (1.0 - rng.float()).powi(4)))
+    }
+    :random_draws(seed) => {
+      rng = random.new(seed)
+      :exponential
+    }
+  }
+
+  var jobs: List<Job> = [Job { ..job, habit }]
+  jobs.extend(others)
+  Disk { ..Disk.new(jobs, lag), rng }
+}
+
+type Maximum = just_over | usual | huge
+
+test "any bursty load comes within 10% of the capacity on average, and stays there" (
+  pattern: Pattern,
+  lag: Lag,
+  maximum: Maximum,
+) {
+  set_time_limit(120s)
+  max_rate = match maximum {
+    :just_over => 120.0
+    :usual => 1e3
+    :huge => 1e9
+  }
+
+  var disk = disk_with(pattern, lag, Job { max_rate })
+  disk.run(800)
+  for _ in 0..3 { expect 90.0 <= disk.run(800) <= 110.0 }
+}
+
+test "any bursty job shares the capacity with a steady one by weight" (
+  pattern: Pattern,
+  lag: Lag,
+  bursty: Weight,
+  steady: Weight,
+) {
+  set_time_limit(120s)
+  var disk = disk_with(pattern, lag, Job { weight: F64(bursty) }, [Job { weight: F64(steady) }])
+  expect 90.0 <= settled_mean(edit disk) <= 110.0
+  expect (disk.rate(0) / F64(bursty)).is_near(disk.rate(1) / F64(steady), 1e-9)
+}
+
+test "a bursty load follows a change in the capacity, and recovers from an outage" (
+  pattern: Pattern,
+  lag: Lag,
+) {
+  set_time_limit(120s)
+  var disk = disk_with(pattern, lag)
+  disk.capacity = each(0.0, 10.0, 900.0)
+  disk.run(400)
+  disk.capacity = 100.0
+  expect 90.0 <= settled_mean(edit disk) <= 110.0
 }
 
 // The lowest rate in the next 800 updates, and how many of them pass before it's within 5% of 100
