@@ -1,16 +1,18 @@
 # Notes
 
 ## Open questions about the spec
-- **Should a bursty load be judged by its average?** It isn't today. Each report's excess counts for at most 100% either way, so that one wild measurement can't do much harm. But then a resource that's idle in every other report is never slowed, even at ten times its capacity on average, and the user has to average the load first. Counting an overload in full would mend that, and let an outlier cut the rates much further.
+None.
 
 ## Rules that must always hold
 1. No price is ever negative, infinite or NaN.
-2. An overloaded resource's price never falls.
+2. An overloaded resource's price never falls, whatever its average.
 3. A resource with a stale report, or with none, keeps its last price.
 4. Flows with the same weight, bounds and resources get exactly the same rate.
 5. No flow is told to go below its minimum rate or above its maximum.
 6. A flow's bottleneck is one of its own resources, and none of the others costs more.
 7. While capacities hold still, and `patience` is at least four times the lag, rates settle at the fair ones, and don't keep swinging.
+8. Bursts don't let flows take more than a resource's capacity on average, within the limits that README.md gives.
+9. No single report cuts a rate by more than a third, where the flow's one resource has settled.
 
 ## Other rules that a user would notice
 - A load that equals the capacity leaves the price alone, even if both are zero. A capacity of zero with any load is an overload.
@@ -22,7 +24,11 @@
 - A resource that a flow lists twice is paid for once. A flow with no resources gets its maximum rate.
 - Of two resources that cost the same, the bottleneck is the one whose name sorts first.
 - A flow that's at one of its bounds still has a bottleneck, if any of its resources has a price.
-- An excess that's over three times any recent one ends the damping at once, though the gain is still scaled down for a `patience` above 16. A turn that a jump in the reported capacity explains isn't counted as an overshoot.
+- Unless the load is bursty, an excess that's over three times any recent one ends the damping at once, though the gain is still scaled down for a `patience` above 16. A turn that a jump in the reported capacity explains isn't counted as an overshoot.
 - Where a slow swing could be a lag or a drift, settling wins over following the drift.
 - A price whose swings keep outlasting its patience doubles that patience at each one after the sixth. It forgets what it learned at a turn that the rates didn't cause, or when its excess gets 1.5 times as bad as it was before.
 - A price whose excess is barely shrinking speeds up, once its patience has run out.
+- A burst is an overload that's more than a quarter of the capacity above a report of spare capacity since the last burst. One that a drop in the reported capacity explains doesn't count.
+- A load is bursty after three bursts that each came within 16 reports of the last. It stops being so after 32 reports without one, or when two excesses in a row are over 1.5 times any in the 15 reports before them.
+- While a load is bursty, a report only counts for what the 15 before it don't make up for, and moves the price at 1/32 of the gain, or of 0.5 if that's less. One that's wholly made up for still moves the price its own way, at a millionth of the gain.
+- No burst counts for more than 64 times the capacity. One that's more than 8 times the capacity above each of the last 16 reports is taken as wild, and counts as twice the capacity.

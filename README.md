@@ -62,7 +62,7 @@ An unknown name or a number out of range fails with a `Problem`, and changes not
 
 ## Getting good results
 - **Make sure that an overload can show.** A price goes by the ratio of load to capacity, so each resource can have its own unit. Keep to that unit: report amounts per second, and not totals over intervals of varying length. Throughput never exceeds the true capacity, so report the demand, or use a target below the limit, as in `load: fraction_busy, capacity: 0.8`.
-- **Average a bursty load before you report it.** An idle report lowers a price by as much as the worst overload raises it. So a resource that's idle in one report of four settles about 13% over its capacity, and one that's idle in every other report is never slowed at all.
+- **Bursts need to come at least once in 16 reports.** A load that keeps bursting is judged by its average, so report just what you measure. At the default settings, with a lag of up to 4, that holds for a load that repeats every 16 reports or fewer, and for one that varies at random, as widely as the exponential distribution. Within 800 updates its average comes within 10% of the capacity, and stays there. The price moves more slowly meanwhile. A slower cycle can't be told from a load that comes and goes, and can leave the resource far over its capacity on average. For one of those, measure over longer intervals.
 - **Give each flow a realistic `max_rate`.** Resources start out free, so flows start at their maximums, and at the default settings it takes about six updates to cut a rate to a tenth.
 - **Set `patience` to about four times your lag,** which is the number of updates that a new rate takes to show in the reports, including any time before the job looks it up. Rates are only promised to settle with at least that much. A price that overshoots moves half as fast afterward, which is what damps it, and rates then usually settle in 10 to 25 times the lag. With too little patience it speeds up again, and has to learn to wait. That takes 30 to 80 times the lag, and the swings are wide until then. Don't count on the learning, which only works if the load follows the rates smoothly and in proportion. With noisy or rounded reports, a lag that varies, jobs that look up their rates now and then, a load that grows faster than the rates, or a capacity that keeps changing, too little patience can let the swings go on for good. At the default, that shows from a lag of about 12. Settling can take over 100 times the lag, whatever the patience, if most of the load doesn't respond or the flows' maximums barely exceed the capacity. A price never slows below a millionth of the gain, which is too fast for a lag of more than about a million updates.
 - **Don't set `patience` much higher than that.** It slows every price down: recovering from a long outage takes about 40 updates at the default, and 300 at a patience of 160. A load or a capacity that drifts up and down again within about `6 * patience` reports looks like a swing too, so the price follows it poorly or holds near its average. Slower drifts are followed, though the error can double or triple for a while as the price tries out more patience.
@@ -76,7 +76,7 @@ Prices:
 - Prices do move, however damped they are. Spare capacity lowers a price that's above zero. An overload raises a price until it alone would hold each of the resource's flows to its minimum, or to `negligible_rate`, leaving out those whose maximum is no more than that rate. This is proved where the load and the capacity differ by at least 0.1%, the gain is at least 0.001, the larger of the load and the capacity is between 1e-30 and 1e30, and the price is zero or in that range too.
 
 Reports:
-- `is_stale` is true exactly when neither a waiting report nor the last one used is within `max_age` of the time. The resource then keeps its price and its damping, as it does if it has no new report, so updating more often than reports come in doesn't undo either.
+- `is_stale` is true exactly when neither a waiting report nor the last one used is within `max_age` of the time. The resource then keeps its price, its damping and its record of bursts, as it does if it has no new report, so updating more often than reports come in doesn't undo any of them.
 - A late or repeated report is ignored, by the rule in the table, and any other valid one is kept. No report is used twice, or after a later one.
 - A waiting report only gives way to one that's up to `max_age` later, or if it's the earliest of 8 that are waiting. If up to 8 arrive between updates, with any dates, and one is new, fresh and measured by the time of the update, the update uses that one or a later fresh one. If just two arrive between updates, a new, fresh one that was measured by the time of the update and one dated far ahead, the update uses the fresh one, in whichever order they came.
 
@@ -96,6 +96,8 @@ Calls:
 - That rates settle within 1% of the fair ones, and stay there. This is tested on generated networks of up to 6 resources and 10 flows, with the default settings and a lag of up to 40 updates, against a separate solver. With a lag of up to 4, nine in ten settle within 100 updates, and a few whose capacities nearly tie take thousands. In each test the lag is fixed, and is the same for every resource.
 - Damping on one resource: under lags of up to 200 updates with the default patience, and up to 1,000 with a patience to suit, and with a drifting load or an outage. Noisy reports are only tested with a patience that suits the lag.
 - With the default gain, a lag of up to 100, jobs that look up their rates every 1 to 40 updates, and a patience to suit: that a change of up to 5% in a settled resource's load or capacity moves its rates by at most three times that, and that they settle again. A slight overload after an idle time can cut them by up to 40% for a while.
+- Bursts on one resource, with the default settings and a lag of up to 4: that generated cycles and random loads average within 10% of the capacity, also beside a steady flow, from a `max_rate` of ten million times the capacity, and after a change of capacity or an outage. A resource that then goes idle is free within 100 updates.
+- That a steady rate is back within 12 updates of one wild report, if there's no lag, and that a bursty job's rate barely moves for one. A wrong report that's small enough to pass for a burst takes up to 150 updates to wear off.
 - Longer mixes of late and repeated reports, and ones dated hours ahead, against a plain search for the one that should count.
 
 Nothing is left to a check at run time, apart from refusing bad input.

@@ -139,7 +139,7 @@ test "a price moves with the excess demand" {
   expect price_after(1.0, 50.0, 100.0) == 0.75
   expect price_after(1.0, 100.0, 100.0) == 1.0
   expect price_after(1.0, 0.0, 0.0) == 1.0
-  expect price_after(1.0, 5.0, 0.0) == 1.5
+  expect price_after(1.0, 5.0, each(0.0, -0.0)) == 1.5
   expect price_after(1.0, 0.0, 5.0) == 0.5
 }
 

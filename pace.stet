@@ -5,7 +5,7 @@
 
 // The range of the pace. A damped price never stops altogether, and a stalled one is fast enough at
 // the top when only 1% of its load responds.
-const slowest = 1e-6
+pub const slowest = 1e-6
 const fastest = 256.0
 
 // The whole gain suits a lag that needs no more patience than this.
@@ -35,7 +35,7 @@ pub fn is_balanced(excess: Excess) -> Bool { excess.abs() <= 1e-9 }
 pub type Pace {
   pub readonly factor: F64,
   // The pace of a price that's neither damped nor stalled.
-  full: F64,
+  pub readonly full: F64,
   last_excess: Excess = 0.0,
   recent_peak: Fraction = 0.0,
   // How many more reports have to point the same way before the pace picks up.

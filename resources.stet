@@ -1,12 +1,18 @@
 // How one resource moves its price in answer to its load.
 
+import ./bursts { Bursts, Net, Ratio, largest_ratio }
 import ./flows { Demand, NonNegative, Positive }
-import ./pace { Excess, Pace, Patience }
+import ./pace { Excess, Fraction, Pace, Patience, slowest }
 import ./swings { Swings }
 
 // No update moves a price by more than this fraction of its scale, so one wild measurement can't do
 // much harm.
 const max_step = 0.5
+
+// A bursty load's net excess can be many times the capacity, and takes a cycle to show. So it moves
+// a price at this fraction of the gain, and at no more than this fraction of the default gain.
+const bursty_pace = 1.0 / 32.0
+const largest_bursty_gain = 0.5
 
 // A resource holds a few reports, since only an update knows which clock was right. There's a
 // limit, so that they don't pile up if the updates stop.
@@ -41,6 +47,13 @@ fn Reading.excess(self) -> Excess {
   claim if is_clearly_over(@capacity, @load) { result <= -0.0005 }
 
   if @load == @capacity { 0.0 } else { (@load - @capacity) / max(@load, @capacity) }
+}
+
+fn Reading.ratio(self) -> Ratio {
+  claim @load < @capacity or result >= 1.0
+
+  if @load == @capacity { return 1.0 }
+  if @capacity > 0.0 { min(@load / @capacity, largest_ratio) } else { largest_ratio }
 }
 
 // What a resource needs to know about its flows in order to choose a price.
@@ -107,6 +120,7 @@ pub type Resource {
   pub readonly applied: Reading? = none,
   pace: Pace,
   swings: Swings = Swings.new(),
+  bursts: Bursts = Bursts.new(),
 }
   claim @pending.size <= max_pending
 
@@ -198,9 +212,16 @@ fn Resource.apply(edit self, reading: Reading, market: Market, tuning: Tuning) {
   at_last_capacity = Reading { ..reading, capacity: @applied?.capacity else reading.capacity }
   patience = @swings.observe(excess, at_last_capacity.excess(), market.total_rate, tuning.patience)
   @pace.observe(excess, at_last_capacity.excess(), patience)
+  bursty_net = @bursts.observe(reading.ratio(), at_last_capacity.excess())
   @applied = reading
 
-  step = step_for(tuning.gain, @pace.factor, excess)
+  step = if bursty_net is some(net) {
+    // However much is made up for, a price never slows below its slowest pace.
+    max(bursty_step(tuning.gain, @pace.full, net), step_for(tuning.gain, slowest, excess))
+  } else {
+    step_for(tuning.gain, @pace.factor, excess)
+  }
+
   scale = max(@price, market.least_share else 0.0)
   if reading.load > reading.capacity {
     @price = raised(@price, step, scale, market.ceiling)
@@ -218,6 +239,12 @@ fn step_for(gain: Gain, factor: F64, excess: Excess) -> Step {
   claim if gain >= 0.001 and excess.abs() >= 0.0005 { result >= 1e-13 }
 
   min(gain * factor * excess.abs(), max_step)
+}
+
+fn bursty_step(gain: Gain, full_pace: Fraction, net: Net) -> Step {
+  claim if net == 0.0 { result == 0.0 }
+
+  min(min(gain * full_pace, largest_bursty_gain) * bursty_pace * net.abs(), max_step)
 }
 
 fn raised(price: NonNegative, step: Step, scale: NonNegative, ceiling: NonNegative) -> NonNegative {
@@ -269,7 +296,7 @@ pub spec fn is_clearly_over(high: F64, low: F64) -> Bool {
 
 // What an update does with a resource's reports, and may do to its price. It uses the latest new
 // one that's fresh. The price only falls if that shows spare capacity, and only rises if it shows
-// an overload. With no such report, the price and its damping stay as they were.
+// an overload. With no such report, the price, its damping and its bursts stay as they were.
 pub spec fn follows_report(
   before: Resource,
   after: Resource,
@@ -291,6 +318,7 @@ pub spec fn follows_report(
         and identical(after.applied, before.applied)
         and identical(after.pace, before.pace)
         and identical(after.swings, before.swings)
+        and identical(after.bursts, before.bursts)
     }
 }
 

@@ -1,4 +1,5 @@
 // Loads that come in bursts, and the steady ones that mustn't pay for the care that those need.
+import congestion { Report }
 import random
 import ./disk { Disk, Habit, Job }
 
@@ -119,6 +120,54 @@ test "a bursty load follows a change in the capacity, and recovers from an outag
   disk.run(400)
   disk.capacity = 100.0
   expect 90.0 <= settled_mean(edit disk) <= 110.0
+}
+
+test "a resource that goes idle after any bursts becomes free" (pattern: Pattern, lag: Lag) {
+  set_time_limit(120s)
+  var disk = disk_with(pattern, lag)
+  disk.run(800)
+  disk.jobs[0].habit = :cycle([0.0])
+  disk.run(100)
+  expect disk.price() == 0.0
+}
+
+test "a bursty job's rate holds still once it has settled" {
+  var disk = Disk.new([Job { habit: one_in(each(2, 7, 16)) }], lag: each(0, 4))
+  disk.run(800)
+  for _ in 0..100 {
+    disk.step()
+    expect disk.rate().is_near(100.0, 0.1)
+  }
+}
+
+test "one wrong report cuts a bursty job's rate by a third at most, and a wild one barely does" {
+  (wrong_load, least) = each((500.0, 66.7), (2400.0, 66.7), (1e6, 95.0))
+  var disk = Disk.new([Job { habit: one_in(each(2, 16)) }], each(0, 4), gain: each(0.5, 1.0))
+  disk.run(800 + each(0, 1, 8, 15))
+  disk.step(wrong_load)
+  (lowest, wait) = lowest_rate_and_wait(edit disk)
+  expect lowest >= least and wait <= 150
+}
+
+test "reports that are stale, late or repeated count for nothing among bursts" {
+  var disk = Disk.new([Job { habit: one_in(4) }])
+  var twin = copy disk
+  load = each(0.0, 400.0)
+  for _ in 0..200 {
+    disk.step()
+    twin.step()
+
+    // The last of these is new, but is stale by the time of the update.
+    for age in [0s, 1s, -1s] {
+      disk.controller.report("disk", Report { load, capacity: 100.0, measured_at: disk.now - age })
+    }
+
+    disk.now += 10s
+    disk.controller.update(disk.now)
+    expect disk.price() == twin.price()
+  }
+
+  expect disk.rate() < 200.0
 }
 
 // The lowest rate in the next 800 updates, and how many of them pass before it's within 5% of 100

@@ -1,0 +1,106 @@
+// Judges a bursty load by its average. One report's excess can't do that, since it counts an idle
+// report for as much as the worst overload. So once a load keeps bursting, each report counts in
+// full, less whatever the reports just before it make up for. A price then holds still through a
+// cycle that fits the capacity, and only moves by what's left over.
+//
+// That's only safe if the price moves slowly, so a steady load is left to the pace.
+
+import ./pace { Excess }
+
+// The longest cycle that's judged by its average, in reports.
+const window = 16
+
+// A burst is an overload whose ratio is this far above that of a lull since the last burst.
+const least_swing = 0.25
+
+// A load is bursty after this many bursts that each came within a window of the last. A steady
+// load can overshoot too, but its swings die away or are longer.
+const bursts_needed = 3
+
+// It stays bursty until it has gone this long without one, since random bursts leave longer gaps.
+const longest_calm = 2 * window
+
+// Two excesses in a row that are this many times any other in the window show a change of level.
+const news_ratio = 1.5
+
+// A ratio that's this far above any in the window is wild, and only counts as a plain overload.
+const wild_margin = 8.0
+const plain_overload = 2.0
+
+// No burst counts for more than this. It's well above what any cycle needs to show an overload.
+pub const largest_ratio = 64.0
+
+// A load over its capacity.
+pub type Ratio = F64 where 0.0 <= it <= largest_ratio
+
+// How much of an overload or of spare capacity isn't made up for, as a multiple of the capacity.
+pub type Net = F64 where -largest_ratio <= it <= largest_ratio
+
+type BurstCount = Int where 0 <= it <= bursts_needed
+type Calm = Int where 0 <= it <= longest_calm
+
+data Sample { reported: Ratio, counted: Ratio }
+
+pub type Bursts {
+  // The latest comes first.
+  samples: [Sample; window] = [Sample { reported: 1.0, counted: 1.0 }; window],
+  // The lowest ratio since the last burst, or 1 if there hasn't been a lull.
+  trough: Ratio = 1.0,
+  count: BurstCount = 0,
+  // How many reports have come since the last burst.
+  calm: Calm = 0,
+}
+
+pub fn Bursts.new() -> Bursts { Bursts {} }
+
+// Takes in one report, and returns its net excess if the load is bursty. The excess at the last
+// capacity is as for `Pace.observe`, and tells a burst from a capacity that dropped.
+pub fn Bursts.observe(edit self, ratio: Ratio, excess_at_last_capacity: Excess) -> Net? {
+  has_gone_calm = @calm >= if @is_bursty() { longest_calm } else { window }
+  if has_gone_calm or @is_news(ratio) { @count = 0 }
+  @calm = min(@calm + 1, longest_calm)
+
+  @trough = min(@trough, ratio)
+  if @trough < 1.0 < ratio and ratio - @trough > least_swing {
+    @trough = 1.0
+    if excess_at_last_capacity > 0.0 {
+      @count = min(@count + 1, bursts_needed)
+      @calm = 0
+    }
+  }
+
+  is_wild = @samples.all(sample => ratio > sample.reported + wild_margin)
+  for i in reverse 1..window { @samples[i] = @samples[i - 1] }
+  @samples[0] = Sample { reported: ratio, counted: if is_wild { plain_overload } else { ratio } }
+
+  if @is_bursty() { @net() } else { none }
+}
+
+fn Bursts.is_bursty(self) -> Bool { @count == bursts_needed }
+
+// It takes two reports, so that a wild one can't hand a bursty load back to the pace.
+fn Bursts.is_news(self, ratio: Ratio) -> Bool {
+  lesser = min(imbalance(ratio), imbalance(@samples[0].reported))
+  @samples[1..].all(sample => lesser > news_ratio * imbalance(sample.reported))
+}
+
+// The size of the excess that goes with this ratio.
+fn imbalance(ratio: Ratio) -> F64 { (ratio - 1.0).abs() / max(ratio, 1.0) }
+
+// Adds up the excesses from the latest report back, and returns the running total that's nearest
+// to zero, or zero if they cross it. Over a cycle, these nets come to the cycle's total excess.
+fn Bursts.net(self) -> Net {
+  claim result.abs() <= (@samples[0].counted - 1.0).abs()
+  claim if result > 0.0 { @samples[0].counted > 1.0 }
+  claim if result < 0.0 { @samples[0].counted < 1.0 }
+
+  var total = @samples[0].counted - 1.0
+  var net: Net = total
+  for sample in @samples[1..] {
+    total += sample.counted - 1.0
+    if total.sign() != net.sign() { return 0.0 }
+    if total.abs() < net.abs() { net = total }
+  }
+
+  net
+}
