@@ -28,7 +28,8 @@ None.
 - Where a slow swing could be a lag or a drift, settling wins over following the drift.
 - A price whose swings keep outlasting its patience doubles that patience at each one after the sixth. It forgets what it learned at a turn that the rates didn't cause, or when its excess gets 1.5 times as bad as it was before.
 - A price whose excess is barely shrinking speeds up, once its patience has run out.
-- A burst is an overload that's more than a quarter of the capacity above a report of spare capacity since the last burst. One that a drop in the reported capacity explains doesn't count.
+- A burst is an overload that follows a lull, and is either more than a quarter of the capacity above it, or follows one with more than an eighth of the capacity spare. One that a drop in the reported capacity explains doesn't count.
 - A load is bursty after three bursts that each came within 16 reports of the last. It stops being so after 32 reports without one, or when two excesses in a row are over 1.5 times any in the 15 reports before them.
 - While a load is bursty, a report only counts for what the 15 before it don't make up for, and moves the price at 1/32 of the gain, or of 0.5 if that's less. One that's wholly made up for still moves the price its own way, at a millionth of the gain.
+- A bursty load's price falls up to 32 times as fast once it has built up more than 32 reports' worth of spare capacity that no burst made up for. An overload that nothing made up for takes twice its size off that.
 - No burst counts for more than 64 times the capacity. One that's more than 8 times the capacity above each of the last 16 reports is taken as wild, and counts as twice the capacity.

@@ -10,8 +10,10 @@ import ./pace { Excess }
 // The longest cycle that's judged by its average, in reports.
 const window = 16
 
-// A burst is an overload whose ratio is this far above that of a lull since the last burst.
+// A burst is an overload that follows a lull. Its ratio has to be this far above the lull's, unless
+// the lull is a deep one. Anything less is noise, whose plain excesses do average out.
 const least_swing = 0.25
+const deep_lull = 0.875
 
 // A load is bursty after this many bursts that each came within a window of the last. A steady
 // load can overshoot too, but its swings die away or are longer.
@@ -30,12 +32,23 @@ const plain_overload = 2.0
 // No burst counts for more than this. It's well above what any cycle needs to show an overload.
 pub const largest_ratio = 64.0
 
+// After an outage a price is many powers of ten too high, and bursts that no price can slow would
+// keep it creeping down. So it speeds up once its net spare capacity has come to this many reports'
+// worth. A net overload takes twice its size off that, so random lulls seldom add up to it.
+const usual_slack = 32.0
+const most_slack = 64.0
+const overload_weight = 2.0
+
 // A load over its capacity.
 pub type Ratio = F64 where 0.0 <= it <= largest_ratio
 
 // How much of an overload or of spare capacity isn't made up for, as a multiple of the capacity.
 pub type Net = F64 where -largest_ratio <= it <= largest_ratio
 
+// How many times as fast as usual a bursty load's price moves.
+pub type Haste = F64 where 1.0 <= it <= most_slack - usual_slack
+
+type Slack = F64 where 0.0 <= it <= most_slack
 type BurstCount = Int where 0 <= it <= bursts_needed
 type Calm = Int where 0 <= it <= longest_calm
 
@@ -49,6 +62,8 @@ pub type Bursts {
   count: BurstCount = 0,
   // How many reports have come since the last burst.
   calm: Calm = 0,
+  // The net spare capacity that has built up while the load has been bursty.
+  slack: Slack = 0.0,
 }
 
 pub fn Bursts.new() -> Bursts { Bursts {} }
@@ -61,7 +76,7 @@ pub fn Bursts.observe(edit self, ratio: Ratio, excess_at_last_capacity: Excess) 
   @calm = min(@calm + 1, longest_calm)
 
   @trough = min(@trough, ratio)
-  if @trough < 1.0 < ratio and ratio - @trough > least_swing {
+  if @trough < 1.0 < ratio and (ratio - @trough > least_swing or @trough < deep_lull) {
     @trough = 1.0
     if excess_at_last_capacity > 0.0 {
       @count = min(@count + 1, bursts_needed)
@@ -73,7 +88,22 @@ pub fn Bursts.observe(edit self, ratio: Ratio, excess_at_last_capacity: Excess) 
   for i in reverse 1..window { @samples[i] = @samples[i - 1] }
   @samples[0] = Sample { reported: ratio, counted: if is_wild { plain_overload } else { ratio } }
 
-  if @is_bursty() { @net() } else { none }
+  if not @is_bursty() {
+    @slack = 0.0
+    return none
+  }
+
+  net = @net()
+  spent = if net > 0.0 { overload_weight * net } else { net }
+  @slack = (@slack - spent).clamp(0.0, most_slack)
+  net
+}
+
+// The haste for the latest report. An overload has none, so that it can't cut the rates too far.
+pub fn Bursts.haste(self) -> Haste {
+  claim if @slack <= usual_slack { result == 1.0 }
+
+  if @samples[0].reported > 1.0 { 1.0 } else { max(@slack - usual_slack, 1.0) }
 }
 
 fn Bursts.is_bursty(self) -> Bool { @count == bursts_needed }

@@ -22,7 +22,8 @@ test "a load is bursty from its third burst, if they're at most 16 reports apart
   expect not after(9, lull_and_burst(17)).is_bursty()
 }
 
-test "a burst is an overload that's well above a lull" {
+test "a burst is an overload that's well above a lull, or that follows a deep one" {
+  expect after(9, [0.87, 1.01]).is_bursty()
   expect after(9, [0.875, 1.13]).is_bursty()
   expect not after(9, [0.875, 1.125]).is_bursty()
   expect not after(9, [0.0, 1.0]).is_bursty()
@@ -66,6 +67,19 @@ test "a report only counts for what the ones before it don't make up for" {
 test "a wild report counts as a plain overload, until it's repeated" {
   var bursts = after(9, [0.0, 2.0])
   expect bursts.nets([64.0, 64.0]).filter_map(net => net) == [1.0, 63.0]
+}
+
+test "spare capacity that builds up brings haste, and an overload takes it away twice as fast" {
+  // From the third burst on, each turn leaves half of a report's worth spare.
+  cycle: List<Ratio> = [0.0, 1.5]
+  (turns, haste) = each((50, 1.0), (90, 12.0), (500, 32.0))
+  var bursts = after(turns, cycle)
+  expect bursts.haste() == 1.0
+  bursts.nets([0.0])
+  expect bursts.haste() == haste
+
+  bursts.nets([9.0, 9.0, 9.0, 0.0])
+  expect bursts.haste() == 1.0
 }
 
 type Eighths = Int where 0 <= it <= 64

@@ -1,6 +1,6 @@
 // How one resource moves its price in answer to its load.
 
-import ./bursts { Bursts, Net, Ratio, largest_ratio }
+import ./bursts { Bursts, Haste, Net, Ratio, largest_ratio }
 import ./flows { Demand, NonNegative, Positive }
 import ./pace { Excess, Fraction, Pace, Patience, slowest }
 import ./swings { Swings }
@@ -217,7 +217,8 @@ fn Resource.apply(edit self, reading: Reading, market: Market, tuning: Tuning) {
 
   step = if bursty_net is some(net) {
     // However much is made up for, a price never slows below its slowest pace.
-    max(bursty_step(tuning.gain, @pace.full, net), step_for(tuning.gain, slowest, excess))
+    least = step_for(tuning.gain, slowest, excess)
+    max(bursty_step(tuning.gain, @pace.full, @bursts.haste(), net), least)
   } else {
     step_for(tuning.gain, @pace.factor, excess)
   }
@@ -241,10 +242,10 @@ fn step_for(gain: Gain, factor: F64, excess: Excess) -> Step {
   min(gain * factor * excess.abs(), max_step)
 }
 
-fn bursty_step(gain: Gain, full_pace: Fraction, net: Net) -> Step {
+fn bursty_step(gain: Gain, full_pace: Fraction, haste: Haste, net: Net) -> Step {
   claim if net == 0.0 { result == 0.0 }
 
-  min(min(gain * full_pace, largest_bursty_gain) * bursty_pace * net.abs(), max_step)
+  min(min(gain * full_pace, largest_bursty_gain) * bursty_pace * haste * net.abs(), max_step)
 }
 
 fn raised(price: NonNegative, step: Step, scale: NonNegative, ceiling: NonNegative) -> NonNegative {

@@ -25,7 +25,7 @@ test "so is one that's busy in one report of 16" {
 }
 
 test "so is one that saves up its allowance, and writes in large chunks" {
-  var disk = Disk.new([Job { habit: :chunks(1024.0) }])
+  var disk = Disk.new([Job { habit: :chunks(each(1024.0, 150.0, 1600.0)) }], lag: each(0, 4))
   expect 90.0 <= settled_mean(edit disk) <= 110.0
 }
 
@@ -117,6 +117,29 @@ test "a bursty load follows a change in the capacity, and recovers from an outag
   set_time_limit(120s)
   var disk = disk_with(pattern, lag)
   disk.capacity = each(0.0, 10.0, 900.0)
+  disk.run(400)
+  disk.capacity = 100.0
+  expect 90.0 <= settled_mean(edit disk) <= 110.0
+}
+
+// These bursts go on through the outage and after it, so the load never stops being bursty.
+test "a flow isn't starved after an outage by the bursts of a job whose rate is fixed" (
+  pattern: Pattern,
+  lag: Lag,
+) {
+  set_time_limit(120s)
+  fixed = each(10.0, 50.0, 70.0)
+  var disk = disk_with(pattern, lag, Job { min_rate: fixed, max_rate: fixed }, [Job {}])
+  disk.capacity = 0.0
+  disk.run(400)
+  disk.capacity = 100.0
+  expect 90.0 <= settled_mean(edit disk) <= 110.0
+}
+
+test "nor by bursts that take most of the capacity, and only just go over it" {
+  habit = cycle_of(List.filled_by(16, i => if i < 5 { 101.0 } else { 79.0 }))
+  var disk = Disk.new([Job { habit, min_rate: 86.0, max_rate: 86.0 }, Job {}], lag: each(0, 4))
+  disk.capacity = 0.0
   disk.run(400)
   disk.capacity = 100.0
   expect 90.0 <= settled_mean(edit disk) <= 110.0

@@ -13,7 +13,13 @@ pub type Habit =
   // The rate times a fresh draw from the exponential distribution.
   | exponential
 
-pub data Job { habit: Habit = :steady, weight: F64 = 1.0, max_rate: F64 = 1e3, balance: F64 = 0.0 }
+pub data Job {
+  habit: Habit = :steady,
+  weight: F64 = 1.0,
+  min_rate: F64 = 0.0,
+  max_rate: F64 = 1e3,
+  balance: F64 = 0.0,
+}
 
 pub data Disk {
   controller: Controller,
@@ -32,8 +38,8 @@ pub fn Disk.new(jobs: [Job], lag: Size = 0, gain: F64 = 0.5) -> Disk {
   var controller = Controller.new(Settings { max_age: 5s, gain })
   controller.add_resource("disk")
   for at, job in jobs {
-    flow = Flow { resources: ["disk"], weight: job.weight, max_rate: job.max_rate }
-    controller.set_flow("{at}", flow)
+    Job { weight, min_rate, max_rate, .. } = job
+    controller.set_flow("{at}", Flow { resources: ["disk"], weight, min_rate, max_rate })
   }
 
   Disk { controller, jobs, lag }
