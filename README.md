@@ -83,6 +83,7 @@ Reports:
 Rates:
 - `rate` returns the flow's weight over the sum of its resources' prices, or the bound that this is beyond. So it's always within the flow's bounds.
 - Flows with the same weight, bounds and resources get exactly the same rate, in whatever order they listed the resources. If only the weight differs, the heavier flow is never slower.
+- Whatever was reported, one update cuts the rate of a flow that has one resource by at most a third, give or take a millionth. This is proved where the flow's maximum is above `negligible_rate`, its weight and its maximum are between 1e-15 and 1e15, and the price is at most 1e30. What a wrong report does to later updates is only tested.
 - A flow never speeds up unless one of its resources got cheaper, or it was replaced.
 - A flow's bottleneck is one of its own resources, has a price, and costs at least as much as the others. A tie goes to the name that sorts first. It has none only if they're all free.
 
@@ -92,7 +93,7 @@ Calls:
 - No call panics.
 
 ## What's only tested
-- How far a price moves, that it stops rising at the limit that `negligible_rate` and the minimums set, and which `Problem` a refusal gives.
+- Just how far a price moves, that it stops rising at the limit that `negligible_rate` and the minimums set, and which `Problem` a refusal gives.
 - That rates settle within 1% of the fair ones, and stay there. This is tested on generated networks of up to 6 resources and 10 flows, with the default settings and a lag of up to 40 updates, against a separate solver. With a lag of up to 4, nine in ten settle within 100 updates, and a few whose capacities nearly tie take thousands. In each test the lag is fixed, and is the same for every resource.
 - Damping on one resource: under lags of up to 200 updates with the default patience, and up to 1,000 with a patience to suit, and with a drifting load or an outage. Noisy reports are only tested with a patience that suits the lag.
 - With the default gain, a lag of up to 100, jobs that look up their rates every 1 to 40 updates, and a patience to suit: that a change of up to 5% in a settled resource's load or capacity moves its rates by at most three times that, and that they settle again. A slight overload after an idle time can cut them by up to 40% for a while.

@@ -8,7 +8,7 @@ import ./flows { Demand, NonNegative, Positive, Route }
 import ./pace { Patience }
 import ./resources {
   Gain, Market, Reading, Resource, Tuning, answers, follows_report, has_new_report, is_among,
-  is_recent, slowest_price,
+  is_recent, rises_gently, share_of, slowest_price,
 }
 
 pub type Flow = flows.Flow
@@ -289,6 +289,18 @@ pub fn Controller.update(edit self, now: MonotonicTime) {
     }
   }
 
+  // It doesn't rise by much, beside what any flow that isn't paused was paying.
+  claim every _, flow in @flows {
+    every name in flow.route.names {
+      flow.demand.max_rate <= @tuning.negligible_rate
+        or rises_gently(
+          (old @resources)[name].price,
+          @resources[name].price,
+          share_paid(old @resources, flow),
+        )
+    }
+  }
+
   // These are all worked out first, so that no resource sees another's new price.
   markets = @markets()
   for at, market in markets { @resources.value_at(at).update(market, @tuning, now) }
@@ -301,6 +313,14 @@ fn Controller.markets(self) -> List<Market> {
     every name in flow.route.names {
       @resources.position(name) is some(at)
         and result[at].ceiling >= slowest_price(flow.demand, @tuning.negligible_rate)
+    }
+  }
+
+  claim every _, flow in @flows {
+    every name in flow.route.names {
+      @resources.position(name) is some(at)
+        and (flow.demand.max_rate <= @tuning.negligible_rate
+          or result[at].suits(share_paid(@resources, flow)))
     }
   }
 
@@ -428,6 +448,10 @@ spec fn total_price(resources: Map<Text, Resource>, names: [Text]) -> F64 {
   total_price(resources, names[..names.size - 1]) + (resources.get(last)?.price else 0.0)
 }
 
+spec fn share_paid(resources: Map<Text, Resource>, flow: CheckedFlow) -> F64 {
+  share_of(flow.demand, flow.route.names.size, total_price(resources, flow.route.names))
+}
+
 // Whether the rate is the weight over the total price, or else the bound that this is beyond.
 spec fn is_fair_rate(rate: F64, weight: F64, min_rate: F64, max_rate: F64, total: F64) -> Bool {
   if total == 0.0 or weight / total > max_rate {
@@ -444,6 +468,8 @@ pub spec fn Controller.price_of(self, name: Str) -> F64 { @resources.get(name)?.
 pub spec fn Controller.total_price(self, names: [Text]) -> F64 { total_price(@resources, names) }
 
 pub spec fn Controller.max_age(self) -> Duration { @tuning.max_age }
+
+pub spec fn Controller.negligible_rate(self) -> F64 { @tuning.negligible_rate }
 
 // Whether a report that's dated after this time is waiting for an update, and is fresh.
 pub spec fn Controller.has_later_report(

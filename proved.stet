@@ -2,6 +2,7 @@
 // is only here for its proofs, and the package's users can't import it.
 import ./congestion { Controller, Flow, Report }
 import ./flows { Demand }
+import ./resources { half_again, rises_gently, share_of }
 
 // This holds for any controller, so it holds whatever has happened since the flows were declared.
 pub proof fn like_flows_get_the_same_rate(
@@ -118,6 +119,101 @@ pub fn a_true_report_is_never_lost(
   }
 
   controller.update(now)
+}
+
+// Whatever was reported, an update leaves a flow with one resource at least two thirds of its rate,
+// less rounding. A paused flow is left out, since prices take no notice of it.
+pub fn no_report_cuts_a_rate_by_more_than_a_third(
+  edit controller: Controller,
+  name: Text,
+  flow: Flow,
+  now: MonotonicTime,
+) {
+  proved require controller.has_flow(name, flow), controller.route_of(name).size == 1
+  proved require flow.max_rate > controller.negligible_rate()
+  proved require 1e-15 <= flow.weight <= 1e15, 1e-15 <= flow.max_rate <= 1e15
+  proved require controller.price_of(controller.route_of(name)[0]) <= 1e30
+
+  claim controller.rate(name) >= 0.666666 * (old controller).rate(name)
+
+  spec route = controller.route_of(name)
+  spec demand = Demand { weight: flow.weight, min_rate: flow.min_rate, max_rate: flow.max_rate }
+  spec before = controller.price_of(route[0])
+  prove controller.total_price(route) == before by { one_price_is_the_total(controller, route) }
+  prove controller.rate(name) == demand.rate_at(before)
+
+  controller.update(now)
+
+  spec after = controller.price_of(route[0])
+  prove controller.route_of(name) == route
+  prove controller.total_price(route) == after by { one_price_is_the_total(controller, route) }
+  prove controller.rate(name) == demand.rate_at(after)
+  prove demand.rate_at(after) >= 0.666666 * demand.rate_at(before) by {
+    a_gentle_rise_leaves_two_thirds(demand, before, after)
+  }
+}
+
+proof fn one_price_is_the_total(controller: Controller, names: [Text]) {
+  require names.size == 1
+
+  claim controller.total_price(names) == controller.price_of(names[0])
+
+  prove controller.total_price(names[..0]) == 0.0
+}
+
+proof fn a_gentle_rise_leaves_two_thirds(demand: Demand, before: F64, after: F64) {
+  require 1e-15 <= demand.weight <= 1e15, 1e-15 <= demand.max_rate <= 1e15
+  require 0.0 <= before <= 1e30, after >= 0.0
+  require rises_gently(before, after, share_of(demand, 1, before))
+
+  claim demand.rate_at(after) >= 0.666666 * demand.rate_at(before)
+
+  weight = demand.weight
+  paid = max(before, weight / demand.max_rate)
+  prove 1e-31 <= paid <= 2e30
+  prove 1e-32 <= paid / F64(1) <= 3e30 by { a_whole_share(paid) }
+  prove share_of(demand, 1, before) == paid / F64(1)
+  a_whole_share(paid)
+  scale = max(before, share_of(demand, 1, before))
+  half_again_buys_two_thirds(weight, paid, scale)
+  a_higher_price_never_buys_more(demand, after, half_again(scale))
+
+  rate = demand.rate_at(before)
+  prove 0.666666 * rate <= rate
+  if rate > demand.min_rate {
+    if before > weight / demand.max_rate {
+      prove 0.9999999 * rate <= rate
+      prove rate <= weight / paid
+    } else {
+      prove paid == weight / demand.max_rate
+      prove weight / (weight / demand.max_rate) >= 0.9999999 * demand.max_rate
+      prove 0.9999999 * rate <= 0.9999999 * demand.max_rate
+    }
+
+    prove 1e-47 <= weight / paid <= 1e47
+    two_thirds_after_rounding(rate, weight / paid)
+    prove weight / half_again(scale) >= 0.666666 * rate
+    prove half_again(scale) > 0.0
+  }
+}
+
+proof fn two_thirds_after_rounding(rate: F64, bought: F64) {
+  require 0.0 <= rate <= 1e15, 1e-47 <= bought <= 1e47, bought >= 0.9999999 * rate
+
+  claim 0.6666666 * bought >= 0.666666 * rate
+}
+
+proof fn a_whole_share(price: F64) {
+  require 1e-31 <= price <= 2e30
+
+  claim 0.999999999 * price <= price / F64(1) <= 1.000000001 * price
+}
+
+proof fn half_again_buys_two_thirds(weight: F64, price: F64, scale: F64) {
+  require 1e-15 <= weight <= 1e15, 1e-31 <= price <= 2e30
+  require 1e-32 <= scale <= 1.000000001 * price
+
+  claim weight / half_again(scale) >= 0.6666666 * (weight / price)
 }
 
 // Congestion never rewards a flow, and nor does being less important.

@@ -81,19 +81,25 @@ pub fn Market.of_flow(
   negligible_rate: Positive,
 ) -> Market {
   claim result.ceiling >= slowest_price(demand, negligible_rate)
+  claim demand.max_rate <= negligible_rate
+    or result.suits(share_of(demand, route_size, route_price))
 
   // A flow that's paused neither loads its resources nor responds to their prices.
   if demand.max_rate <= negligible_rate { return Market {} }
 
-  // Prices below this one all buy the maximum rate, so there's no use in creeping through them.
-  price_of_max_rate = demand.weight / demand.max_rate
   price_of_min_rate = demand.weight / max(demand.min_rate, negligible_rate)
-  share = max(route_price, price_of_max_rate) / F64(route_size)
   Market {
-    least_share: representable(share),
+    least_share: share_of(demand, route_size, route_price),
     ceiling: representable(price_of_min_rate),
     total_rate: demand.rate_at(route_price),
   }
+}
+
+// What the flow pays for each resource on its route, on average.
+pub fn share_of(demand: Demand, route_size: Size, route_price: F64) -> Positive {
+  // Prices below this one all buy the maximum rate, so there's no use in creeping through them.
+  price_of_max_rate = demand.weight / demand.max_rate
+  representable(max(route_price, price_of_max_rate) / F64(route_size))
 }
 
 // A weight over a rate can overflow or round to zero, though both are finite and positive.
@@ -104,6 +110,9 @@ fn representable(price: F64) -> Positive {
 
 pub fn Market.join(edit self, other: Market) {
   claim @ceiling >= old @ceiling and @ceiling >= other.ceiling
+  claim every share: F64 {
+    if (old self).suits(share) or other.suits(share) { @suits(share) }
+  }
 
   if other.least_share is some(share) { @least_share = min(share, @least_share else share) }
   @ceiling = max(@ceiling, other.ceiling)
@@ -180,9 +189,22 @@ pub fn Resource.update(edit self, market: Market, tuning: Tuning, now: Monotonic
     @applied is some(used) and answers(old @price, @price, used, market.ceiling, tuning.gain)
   }
 
+  claim every share: F64 {
+    if market.suits(share) { rises_gently(old @price, @price, share) }
+  }
+
   latest = latest_fresh(@pending, now, tuning.max_age)
   @pending.clear()
   if latest is some(reading) { @apply(reading, market, tuning) }
+
+  prove rises_gently(old @price, @price, market.least_share else 0.0)
+  prove every share: F64 {
+    if market.suits(share) { rises_gently(old @price, @price, share) }
+  } by {
+    if market.suits(share) {
+      half_again_keeps_order(max(old @price, market.least_share else 0.0), max(old @price, share))
+    }
+  }
 }
 
 fn latest_fresh(readings: [Reading], now: MonotonicTime, max_age: Duration) -> Reading? {
@@ -207,6 +229,7 @@ fn Resource.apply(edit self, reading: Reading, market: Market, tuning: Tuning) {
   claim reading.load < reading.capacity or @price >= old @price
   claim reading.load > reading.capacity or @price <= old @price
   claim answers(old @price, @price, reading, market.ceiling, tuning.gain)
+  claim rises_gently(old @price, @price, market.least_share else 0.0)
 
   excess = reading.excess()
   at_last_capacity = Reading { ..reading, capacity: @applied?.capacity else reading.capacity }
@@ -251,7 +274,7 @@ fn bursty_step(gain: Gain, full_pace: Fraction, haste: Haste, net: Net) -> Step 
 fn raised(price: NonNegative, step: Step, scale: NonNegative, ceiling: NonNegative) -> NonNegative {
   proved require scale >= price
 
-  claim result >= price
+  claim price <= result <= half_again(scale)
   claim if step >= 1e-13 and price < ceiling and scale >= F64.smallest_normal() {
     if price == 0.0 or is_moderate(price) { result > price }
   }
@@ -263,6 +286,9 @@ fn raised(price: NonNegative, step: Step, scale: NonNegative, ceiling: NonNegati
     product_keeps_order(1e-13, step, F64.smallest_normal(), scale)
   }
 
+  prove step * scale <= 0.5 * scale
+  prove price + step * scale <= scale + step * scale
+  prove scale + step * scale <= scale + 0.5 * scale
   max(price, min(price + step * scale, ceiling))
 }
 
@@ -285,6 +311,15 @@ proof fn product_keeps_order(a: F64, above_a: F64, b: F64, above_b: F64) {
 
   prove a * b <= above_a * b
   prove above_a * b <= above_a * above_b
+}
+
+pub proof fn half_again_keeps_order(low: F64, high: F64) {
+  require 0.0 <= low <= high
+
+  claim half_again(low) <= half_again(high)
+
+  prove 0.5 * low <= 0.5 * high
+  prove low + 0.5 * low <= high + 0.5 * low
 }
 
 // Rounding can swallow a move that's tiny beside the price, so the claims that a price does move
@@ -349,3 +384,15 @@ pub spec fn is_recent(time: MonotonicTime, now: MonotonicTime, max_age: Duration
 pub spec fn is_among(reading: Reading, readings: [Reading]) -> Bool {
   any other in readings { identical(other, reading) }
 }
+
+// Whether the market's steps are small enough for a flow that pays this much for each resource.
+pub spec fn Market.suits(self, share: F64) -> Bool {
+  @least_share is some(least) and least <= share
+}
+
+// Whether a price went to no more than half again what it was, or half again a flow's share.
+pub spec fn rises_gently(before: F64, after: F64, share: F64) -> Bool {
+  after <= half_again(max(before, share))
+}
+
+pub spec fn half_again(price: F64) -> F64 { price + 0.5 * price }
