@@ -90,6 +90,20 @@ pub fn a_wrong_clock_does_no_harm(
   prove controller.is_only_fresh_report(resource, right, now)
   if not is_wrong_first { controller.report(resource, wrong) }
   prove controller.is_only_fresh_report(resource, right, now)
+  update_by_the_only_fresh_report(edit controller, resource, right, now)
+}
+
+fn update_by_the_only_fresh_report(
+  edit controller: Controller,
+  resource: Text,
+  report: Report,
+  now: MonotonicTime,
+) {
+  proved require controller.is_only_fresh_report(resource, report, now)
+  proved require 0s <= now - report.measured_at <= controller.max_age()
+
+  claim controller.last_used(resource, report)
+
   controller.update(now)
 }
 
