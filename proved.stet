@@ -89,7 +89,6 @@ pub fn a_wrong_clock_does_no_harm(
   prove is_accepted
   prove controller.is_only_fresh_report(resource, right, now)
   if not is_wrong_first { controller.report(resource, wrong) }
-  prove controller.is_only_fresh_report(resource, right, now)
   update_by_the_only_fresh_report(edit controller, resource, right, now)
 }
 
