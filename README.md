@@ -97,8 +97,8 @@ Calls:
 - That rates settle within 1% of the fair ones, and stay there. This is tested on generated networks of up to 6 resources and 10 flows, with the default settings and a lag of up to 40 updates, against a separate solver. With a lag of up to 4, nine in ten settle within 100 updates, and a few whose capacities nearly tie take thousands. In each test the lag is fixed, and is the same for every resource.
 - Damping on one resource: under lags of up to 200 updates with the default patience, and up to 1,000 with a patience to suit, and with a drifting load or an outage. Noisy reports are only tested with a patience that suits the lag.
 - With the default gain, a lag of up to 100, jobs that look up their rates every 1 to 40 updates, and a patience to suit: that a change of up to 5% in a settled resource's load or capacity moves its rates by at most three times that, and that they settle again. A slight overload after an idle time can cut them by up to 40% for a while.
-- Bursts on one resource, with the default settings and a lag of up to 4: that generated cycles and random loads average within 10% of the capacity, also beside a steady flow, from a `max_rate` of ten million times the capacity, and after a change of capacity or an outage. That includes an outage through which a bursty job keeps a fixed rate of up to 70% of the capacity. With more than that in random bursts, the recovery can take over 800 updates, and overshoot. A resource that then goes idle is free within 100 updates.
-- That a steady rate is back within 12 updates of one wild report, if there's no lag, and that a bursty job's rate barely moves for one. A wrong report that's small enough to pass for a burst takes up to 150 updates to wear off.
+- Bursts on one resource, with the default settings and a lag of up to 4: that generated cycles and random loads average within 10% of the capacity, also beside a steady flow, from a `max_rate` of ten million times the capacity, and after a change of capacity or an outage, and that a resource which goes idle is free within 100 updates. In one outage test, a bursty job keeps a fixed rate of up to 70% of the capacity. With more than that in random bursts, the recovery can take over 800 updates, and overshoot.
+- That a steady rate is back within 12 updates of one wild report, if there's no lag, and that a bursty job's rate barely moves for one. A wrong report that's small enough to pass for a burst takes up to 150 updates to wear off. Where a load only ripples, by 10% or so, a wild report also ends its damping. Under a lag, the true overloads that follow can then take the whole cut to about 45%.
 - Longer mixes of late and repeated reports, and ones dated hours ahead, against a plain search for the one that should count.
 
 Nothing is left to a check at run time, apart from refusing bad input.
