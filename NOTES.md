@@ -7,12 +7,19 @@ None.
 1. No price is ever negative, infinite or NaN.
 2. An overloaded resource's price never falls, whatever its average.
 3. A resource with a stale report, or with none, keeps its last price.
-4. Flows with the same weight, bounds and resources get exactly the same rate.
+4. Flows with the same weight, bounds and resources get exactly the same rate, whenever each was declared.
 5. No flow is told to go below its minimum rate or above its maximum.
 6. A flow's bottleneck is one of its own resources, and none of the others costs more.
 7. While capacities hold still, and `patience` is at least four times the lag, rates settle at the fair ones, and don't keep swinging.
 8. Bursts don't let flows take more than a resource's capacity on average, within the limits that README.md gives.
-9. No single report cuts a rate by more than a third, where the flow's one resource has settled.
+9. No single report cuts a rate by more than a third, where the flow's one resource has settled. Under a limit, that's a third of what the flow was really getting, apart from any change in its share. It only covers the update that uses the report.
+10. After every call, the rates on a limited resource add up to no more than its limit, or its flows' minimums if those are more, give or take a millionth of that.
+11. A limit never takes a flow below its minimum or above its priced rate.
+12. After every update, the flows share each limit by weight, and what one can't use goes to the rest.
+13. A new flow starts without waiting for an update, if the minimums leave room.
+14. A limit is named as holding a flow exactly when the flow has less than its priced rate.
+15. An overload under a limit is answered promptly, whatever the flows' maximums.
+16. Declaring a flow or reading its rate doesn't get slower as flows are added.
 
 ## Other rules that a user would notice
 - A load that equals the capacity leaves the price alone, even if both are zero. A capacity of zero with any load is an overload.
@@ -33,3 +40,6 @@ None.
 - While a load is bursty, a report only counts for what the 15 before it don't make up for, and moves the price at 1/32 of the gain, or of 0.5 if that's less. One that's wholly made up for still moves the price its own way, at a millionth of the gain.
 - A bursty load's price falls up to 32 times as fast once it has built up more than 32 reports' worth of spare capacity that no burst made up for. An overload that nothing made up for takes twice its size off that.
 - No burst counts for more than 64 times the capacity. One that's more than 8 times the capacity above each of the last 16 reports is taken as wild, and counts as twice the capacity.
+- A limit that's both out of range and for an unknown name is refused as `bad_limit`.
+- A granted total that's too large for a float is infinity.
+- Two limits tie if they stop a flow at levels within a billionth of each other.
