@@ -3,6 +3,13 @@
 pub type Positive = F64 where 0.0 < it <= F64.max_value()
 pub type NonNegative = F64 where 0.0 <= it <= F64.max_value()
 
+// The ratio of a weight and a rate can overflow or round to zero, though both are finite and
+// positive.
+pub fn representable(ratio: F64) -> Positive {
+  if ratio >= F64.max_value() { return F64.max_value() }
+  if ratio >= F64.smallest_normal() { ratio } else { F64.smallest_normal() }
+}
+
 // A flow as its user declares it. The two rates can be in any unit.
 pub data Flow {
   resources: List<Text>,

@@ -1,7 +1,7 @@
 // How one resource moves its price in answer to its load.
 
 import ./bursts { Bursts, Haste, Net, Ratio, largest_ratio }
-import ./flows { Demand, NonNegative, Positive }
+import ./flows { Demand, NonNegative, Positive, representable }
 import ./pace { Excess, Fraction, Pace, Patience, slowest }
 import ./swings { Swings }
 
@@ -100,12 +100,6 @@ pub fn share_of(demand: Demand, route_size: Size, route_price: F64) -> Positive 
   // Prices below this one all buy the maximum rate, so there's no use in creeping through them.
   price_of_max_rate = demand.weight / demand.max_rate
   representable(max(route_price, price_of_max_rate) / F64(route_size))
-}
-
-// A weight over a rate can overflow or round to zero, though both are finite and positive.
-fn representable(price: F64) -> Positive {
-  if price >= F64.max_value() { return F64.max_value() }
-  if price >= F64.smallest_normal() { price } else { F64.smallest_normal() }
 }
 
 pub fn Market.join(edit self, other: Market) {
