@@ -1,0 +1,58 @@
+// How several limits are shared at once. One level rises for all of the flows. When a limit is used
+// up its flows stop there, and the others go on.
+
+import ./flows { Demand, NonNegative }
+import ./levels { Level, full_level }
+
+// A limit, and the positions of the flows that share it.
+pub data Pool { limit: NonNegative, members: List<Size> = [] }
+
+// The pool at this position has room at least up to this level.
+data Forecast { level: Level, at: Size }
+
+// Returns the level at which each pool stops its flows, given the most that each flow would take.
+pub fn stopping_levels(pools: [Pool], take demands: List<Demand>) -> List<Level> {
+  proved require every pool in pools {
+    every member in pool.members { member < demands.size }
+  }
+
+  claim result.size == pools.size
+
+  var levels = List.filled(pools.size, Level.endless())
+  var queue = Heap<Forecast>()
+  for at in 0..pools.size { queue.push(Forecast { level: Level.zero(), at }, is_sooner) }
+
+  // The flows of a full pool aren't stopped until the level moves on. Otherwise, of two pools that
+  // tie, the second would seem to hold nothing back.
+  var reached = Level.zero(), just_filled = List<Forecast>()
+  while queue.pop(is_sooner) is some(next) {
+    if not next.level.ties(reached) {
+      for full in just_filled { stop(edit demands, pools[full.at], full.level) }
+      just_filled.clear()
+      reached = next.level
+    }
+
+    // A forecast is too soon if some of the pool's flows have stopped since it was made.
+    pool = pools[next.at]
+    level = full_level(pool.members.map(member => demands[member]), pool.limit, next.level)
+    if not next.level.is_below(level) {
+      levels[next.at] = level
+      just_filled.push(next)
+    } else if level.is_below(Level.endless()) {
+      queue.push(Forecast { level, at: next.at }, is_sooner)
+    }
+  }
+
+  levels
+}
+
+fn is_sooner(a: Forecast, b: Forecast) -> Bool { a.level.is_below(b.level) }
+
+fn stop(edit demands: List<Demand>, pool: Pool, level: Level) {
+  proved require every member in pool.members { member < demands.size }
+
+  for member in pool.members {
+    demand = demands[member]
+    demands[member] = Demand { ..demand, max_rate: level.rate_for(demand) }
+  }
+}
