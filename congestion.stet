@@ -4,7 +4,8 @@ pub module
 
 must not panic
 
-import ./flows { Demand, NonNegative, Positive, Route }
+import ./flows { CheckedFlow, Demand, NonNegative, Positive, Route }
+import ./limits { Limits }
 import ./pace { Patience }
 import ./resources {
   Gain, Market, Reading, Resource, Tuning, answers, follows_report, has_new_report, is_among,
@@ -40,6 +41,7 @@ pub type Problem =
   | bad_price
   | bad_weight
   | bad_bounds
+  | bad_limit
   | bad_report
   | bad_max_age
   | bad_gain
@@ -56,6 +58,7 @@ Problem is Shown {
       :bad_price => "a price must be finite and not negative"
       :bad_weight => "a weight must be finite and above zero"
       :bad_bounds => "a flow's bounds must be finite, with 0 <= min_rate <= max_rate"
+      :bad_limit => "a limit must be finite and not negative"
       :bad_report => "a load and a capacity must be finite and not negative"
       :bad_max_age => "max_age can't be negative"
       :bad_gain => "gain must be above 0, and at most 1"
@@ -65,12 +68,11 @@ Problem is Shown {
   }
 }
 
-type CheckedFlow { demand: Demand, route: Route }
-
 pub type Controller {
   tuning: Tuning,
   resources: Map<Text, Resource> = Map(),
   flows: Map<Text, CheckedFlow> = Map(),
+  limits: Limits = Limits.new(),
 }
   claim every _, flow in @flows {
     every name in flow.route.names { @resources.has(name) }
@@ -141,7 +143,7 @@ pub fn Controller.add_resource(edit self, name: Str, price: F64 = 0.0) fails Pro
   @resources[name] = Resource.new(NonNegative.of(price) else fail :bad_price, @tuning.patience)
 }
 
-// Forgets a resource that no flow uses.
+// Forgets a resource that no flow uses, along with its limit.
 pub fn Controller.remove_resource(edit self, name: Str) fails Problem {
   claim succeeds
     == ((old @resources).has(name) and every _, flow in @flows { not flow.route.names.has(name) })
@@ -152,6 +154,20 @@ pub fn Controller.remove_resource(edit self, name: Str) fails Problem {
 
   if @flows.any((_, flow) => flow.route.names.has(name)) { fail :resource_in_use(name) }
   if @resources.swap_remove(name) is none { fail :unknown_resource(name) }
+  @limits.clear(name)
+}
+
+// Sets or changes the most that the rates on a resource may add up to, in the unit of those rates.
+pub fn Controller.set_limit(edit self, resource: Str, limit: F64) fails Problem {
+  most = NonNegative.of(limit) else fail :bad_limit
+  if not @resources.has(resource) { fail :unknown_resource(resource) }
+  @limits.set(resource, most)
+}
+
+// Takes away the resource's limit, if it has one.
+pub fn Controller.clear_limit(edit self, resource: Str) fails Problem {
+  if not @resources.has(resource) { fail :unknown_resource(resource) }
+  @limits.clear(resource)
 }
 
 // Declares a flow, or replaces the one that has this name.
@@ -262,8 +278,9 @@ pub fn Controller.report(edit self, resource: Str, report: Report) -> ignorable 
   found.receive(Reading { load, capacity, measured_at: report.measured_at }, @tuning.max_age)
 }
 
-// Moves the price of each resource that has a new report that isn't stale. A report is only used
-// once, so calling this more often than reports come in does no harm.
+// Moves the price of each resource that has a new report that isn't stale, and then shares out
+// the limits. A report is only used once, so calling this more often than reports come in does no
+// harm.
 pub fn Controller.update(edit self, now: MonotonicTime) {
   claim every name, before in old @resources {
     @resources.get(name) is some(after) and follows_report(before, after, now, @tuning.max_age)
@@ -304,6 +321,12 @@ pub fn Controller.update(edit self, now: MonotonicTime) {
   // These are all worked out first, so that no resource sees another's new price.
   markets = @markets()
   for at, market in markets { @resources.value_at(at).update(market, @tuning, now) }
+  @share_limits()
+}
+
+fn Controller.share_limits(edit self) {
+  if @limits.is_empty() { return }
+  @limits.share(@flows, @flows.map((_, flow) => priced_demand(@resources, flow)))
 }
 
 // Returns each resource's market, in the order of the resources.
@@ -362,6 +385,11 @@ pub fn Controller.price(self, resource: Str) -> F64 fails Problem {
   found.price
 }
 
+pub fn Controller.limit(self, resource: Str) -> F64? fails Problem {
+  if not @resources.has(resource) { fail :unknown_resource(resource) }
+  @limits.get(resource)
+}
+
 // Whether the resource's price is being held because its reports are stale, or it has none.
 pub fn Controller.is_stale(self, resource: Str, now: MonotonicTime) -> Bool fails Problem {
   claim fails == not @resources.has(resource)
@@ -376,21 +404,30 @@ pub fn Controller.is_stale(self, resource: Str, now: MonotonicTime) -> Bool fail
   not found.has_fresh_report(now, @tuning.max_age)
 }
 
-// Returns the flow's weight divided by the sum of its resources' prices, kept within its bounds.
+// Returns the flow's priced rate, or its share of a limit if that's less. The priced rate is its
+// weight divided by the sum of its resources' prices, kept within its bounds.
 pub fn Controller.rate(self, flow: Str) -> F64 fails Problem {
   claim fails == not @flows.has(flow)
   claim if succeeds {
     @flows[flow].demand.min_rate <= result <= @flows[flow].demand.max_rate
   }
 
-  claim if succeeds {
+  claim if succeeds and not @is_limited(flow) {
     demand = @flows[flow].demand
     paid = total_price(@resources, @flows[flow].route.names)
     is_fair_rate(result, demand.weight, demand.min_rate, demand.max_rate, paid)
   }
 
   found = @flows.get(flow) else fail :unknown_flow(flow)
-  found.demand.rate_at(route_price(@resources, found.route))
+  @limits.level_on(found.route).rate_for(priced_demand(@resources, found))
+}
+
+// Names the resource whose limit holds the flow below its priced rate, or returns none if it has
+// that rate. Of two that stopped it together, it names the one that sorts first.
+pub fn Controller.held_by(self, flow: Str) -> Text? fails Problem {
+  found = @flows.get(flow) else fail :unknown_flow(flow)
+  if @rate(flow) == priced_demand(@resources, found).max_rate { return none }
+  @limits.tightest_on(found.route)
 }
 
 // Names the flow's most expensive resource, or returns none if they're all free. Of two that cost
@@ -416,6 +453,13 @@ pub fn Controller.bottleneck(self, flow: Str) -> Text? fails Problem {
   if @resources[dearest].price > 0.0 { dearest } else { none }
 }
 
+// The flow's demand, with its priced rate for a maximum.
+fn priced_demand(resources: Map<Text, Resource>, flow: CheckedFlow) -> Demand {
+  proved require every name in flow.route.names { resources.has(name) }
+
+  flow.demand.up_to(flow.demand.rate_at(route_price(resources, flow.route)))
+}
+
 fn route_price(resources: Map<Text, Resource>, route: Route) -> F64 {
   proved require every name in route.names { resources.has(name) }
 
@@ -438,6 +482,11 @@ pub spec fn Controller.has_flow(self, name: Str, declared: Flow) -> Bool {
     and every resource: Text {
       flow.route.names.has(resource) == declared.resources.has(resource)
     }
+}
+
+// Whether any of the flow's resources has a limit.
+pub spec fn Controller.is_limited(self, name: Str) -> Bool {
+  any resource in @route_of(name) { @limits.get(resource) is not none }
 }
 
 // The sum of these resources' prices, added up from the first to the last.

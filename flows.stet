@@ -30,6 +30,13 @@ pub fn Demand.rate_at(self, price: F64) -> F64 {
   if price > 0.0 { (@weight / price).clamp(@min_rate, @max_rate) } else { @max_rate }
 }
 
+// The same demand, but for no more than this rate.
+pub fn Demand.up_to(self, rate: F64) -> Demand {
+  proved require @min_rate <= rate <= @max_rate
+
+  Demand { ..self, max_rate: rate }
+}
+
 // The names of a flow's resources. A sum of floats depends on its order, so they're kept sorted,
 // and flows that list the same resources in different orders pay exactly the same price.
 pub type Route { pub readonly names: List<Text> }
@@ -42,3 +49,5 @@ pub fn Route.new(resources: [Text]) -> Route {
   names.dedup()
   Route { names }
 }
+
+pub data CheckedFlow { demand: Demand, route: Route }

@@ -53,6 +53,6 @@ fn stop(edit demands: List<Demand>, pool: Pool, level: Level) {
 
   for member in pool.members {
     demand = demands[member]
-    demands[member] = Demand { ..demand, max_rate: level.rate_for(demand) }
+    demands[member] = demand.up_to(level.rate_for(demand))
   }
 }
