@@ -4,6 +4,7 @@ pub module
 
 must not panic
 
+import math
 import ./flows { CheckedFlow, Demand, NonNegative, Positive, Route }
 import ./limits { Limits }
 import ./pace { Patience }
@@ -11,6 +12,7 @@ import ./resources {
   Gain, Market, Reading, Resource, Tuning, answers, follows_report, has_new_report, is_among,
   is_recent, rises_gently, share_of, slowest_price,
 }
+import ./users { Users }
 
 pub type Flow = flows.Flow
 
@@ -73,6 +75,8 @@ pub type Controller {
   resources: Map<Text, Resource> = Map(),
   flows: Map<Text, CheckedFlow> = Map(),
   limits: Limits = Limits.new(),
+  // This is only kept while there are limits, since it makes declaring a flow slower.
+  users: Users? = none,
 }
   claim every _, flow in @flows {
     every name in flow.route.names { @resources.has(name) }
@@ -161,6 +165,7 @@ pub fn Controller.remove_resource(edit self, name: Str) fails Problem {
 pub fn Controller.set_limit(edit self, resource: Str, limit: F64) fails Problem {
   most = NonNegative.of(limit) else fail :bad_limit
   if not @resources.has(resource) { fail :unknown_resource(resource) }
+  if @users is none { @users = Users.new(@flows) }
   @limits.set(resource, most)
 }
 
@@ -192,7 +197,13 @@ pub fn Controller.set_flow(edit self, name: Str, flow: Flow) fails Problem {
   }
 
   demand = Demand { weight, min_rate, max_rate }
-  @flows[name] = CheckedFlow { demand, route: Route.new(flow.resources) }
+  checked = CheckedFlow { demand, route: Route.new(flow.resources) }
+  if edit @users is some(users) {
+    if @flows.get(name) is some(replaced) { users.remove(name, replaced.route) }
+    users.add(name, checked.route)
+  }
+
+  @flows[name] = checked
 }
 
 // Forgets a flow. The others take up its share as the reports show that there's room.
@@ -203,7 +214,8 @@ pub fn Controller.remove_flow(edit self, name: Str) fails Problem {
     other == name or identical(@flows.get(other), (old @flows).get(other))
   }
 
-  if @flows.swap_remove(name) is none { fail :unknown_flow(name) }
+  removed = @flows.swap_remove(name) else fail :unknown_flow(name)
+  if edit @users is some(users) { users.remove(name, removed.route) }
 }
 
 // Records a measurement for the next update. It's ignored, and this returns false, unless it was
@@ -321,11 +333,10 @@ pub fn Controller.update(edit self, now: MonotonicTime) {
   // These are all worked out first, so that no resource sees another's new price.
   markets = @markets()
   for at, market in markets { @resources.value_at(at).update(market, @tuning, now) }
-  @share_limits()
+  if @limits.is_empty() { @users = none } else { @share_limits() }
 }
 
 fn Controller.share_limits(edit self) {
-  if @limits.is_empty() { return }
   @limits.share(@flows, @flows.map((_, flow) => priced_demand(@resources, flow)))
 }
 
@@ -419,7 +430,29 @@ pub fn Controller.rate(self, flow: Str) -> F64 fails Problem {
   }
 
   found = @flows.get(flow) else fail :unknown_flow(flow)
-  @limits.level_on(found.route).rate_for(priced_demand(@resources, found))
+  @current_rate(found)
+}
+
+fn Controller.current_rate(self, flow: CheckedFlow) -> F64 {
+  proved require every name in flow.route.names { @resources.has(name) }
+
+  @limits.level_on(flow.route).rate_for(priced_demand(@resources, flow))
+}
+
+// Returns the sum of the rates of the resource's flows, whether or not it has a limit.
+pub fn Controller.granted(self, resource: Str) -> F64 fails Problem {
+  if not @resources.has(resource) { fail :unknown_resource(resource) }
+  math.exact_sum(@flows_on(resource).map(name => @current_rate(@flows[name])))
+}
+
+fn Controller.flows_on(self, resource: Str) -> List<Text> {
+  if @users is some(users) { return users.on(resource) }
+  var names = List<Text>()
+  for name, flow in @flows {
+    if flow.route.names.has(resource) { names.push(name) }
+  }
+
+  names
 }
 
 // Names the resource whose limit holds the flow below its priced rate, or returns none if it has

@@ -39,12 +39,14 @@ test "a limit is shared by weight until it's cleared" {
   var controller = sharing([job(), job(weight: 3.0)])
   limit_and_update(edit controller, "disk", 120.0)
   expect rates(controller) == [30.0, 90.0] and holders(controller) == "disk disk"
+  expect controller.granted("disk") == 120.0 and controller.granted("link") == 0.0
   expect controller.bottleneck("a") is none and controller.bottleneck("b") is none
 
   controller.clear_limit("disk")
   if each(false, true) { controller.update(start) }
   expect controller.limit("disk") is none
   expect rates(controller) == [1e3, 1e3] and holders(controller) == "- -"
+  expect controller.granted("disk") == 2e3 and controller.granted("link") == 0.0
 }
 
 test "a bad limit or an unknown name is refused, and changes nothing" {
@@ -55,6 +57,7 @@ test "a bad limit or an unknown name is refused, and changes nothing" {
   expect controller.set_limit("tape", 1.0) fails :unknown_resource("tape")
   expect controller.clear_limit("tape") fails :unknown_resource("tape")
   expect controller.limit("tape") fails :unknown_resource("tape")
+  expect controller.granted("tape") fails :unknown_resource("tape")
   expect controller.held_by("z") fails :unknown_flow("z")
   expect controller.limit("disk") == 120.0 and rates(controller) == [30.0, 90.0]
 }
@@ -77,7 +80,7 @@ test "a flow's share stays within its bounds, and minimums win over the limit" {
   expect rates(controller) == [5.0, 60.0, 11.0, 44.0] and holders(controller) == "- disk disk disk"
 
   limit_and_update(edit controller, "disk", each(50.0, 0.0))
-  expect rates(controller) == [0.0, 60.0, 0.0, 0.0]
+  expect rates(controller) == [0.0, 60.0, 0.0, 0.0] and controller.granted("disk") == 60.0
 }
 
 // The flows get 10, 90 and 20.

@@ -1,5 +1,6 @@
 // Makes generated runs of calls, and compares the rates with what a slow model of the limits gives.
 import congestion { Controller, Flow, Report, Settings }
+import math
 import random
 
 const resources: List<Text> = ["link", "disk", "tape", "cache"]
@@ -141,5 +142,23 @@ test "after an update, each flow has its share, and is held by the limit that st
     for _ in 0..run.rng.below(8) { run.change() }
     run.update()
     run.check_shares()
+  }
+}
+
+fn Run.check_resources(self) {
+  for resource in resources {
+    users = @flows.filter((_, flow) => flow.resources.has(resource))
+    total = math.exact_sum(users.map((name, _) => @controller.rate(name)))
+    expect @controller.granted(resource) == total
+    expect @controller.limit(resource) == @limits.get(resource)
+  }
+}
+
+test "the rules hold after every call" (seed: u32) {
+  set_time_limit(120s)
+  var run = Run.new(ordinary, seed)
+  for _ in 0..100 {
+    if run.rng.below(5) == 0 { run.update() } else { run.change() }
+    run.check_resources()
   }
 }
