@@ -165,8 +165,11 @@ pub fn Controller.remove_resource(edit self, name: Str) fails Problem {
 pub fn Controller.set_limit(edit self, resource: Str, limit: F64) fails Problem {
   most = NonNegative.of(limit) else fail :bad_limit
   if not @resources.has(resource) { fail :unknown_resource(resource) }
+  if @limits.get(resource) == most { return }
+
   if @users is none { @users = Users.new(@flows) }
-  @limits.set(resource, most)
+  demands = @flows_on(resource).map(name => priced_demand(@resources, @flows[name]))
+  @limits.set(resource, most, demands)
 }
 
 // Takes away the resource's limit, if it has one.
@@ -199,8 +202,14 @@ pub fn Controller.set_flow(edit self, name: Str, flow: Flow) fails Problem {
   demand = Demand { weight, min_rate, max_rate }
   checked = CheckedFlow { demand, route: Route.new(flow.resources) }
   if edit @users is some(users) {
-    if @flows.get(name) is some(replaced) { users.remove(name, replaced.route) }
+    if @flows.get(name) is some(replaced) {
+      if replaced == checked { return }
+      users.remove(name, replaced.route)
+      @limits.remove_flow(replaced.route, priced_demand(@resources, replaced))
+    }
+
     users.add(name, checked.route)
+    @limits.add_flow(checked.route, priced_demand(@resources, checked))
   }
 
   @flows[name] = checked
@@ -215,7 +224,10 @@ pub fn Controller.remove_flow(edit self, name: Str) fails Problem {
   }
 
   removed = @flows.swap_remove(name) else fail :unknown_flow(name)
-  if edit @users is some(users) { users.remove(name, removed.route) }
+  if edit @users is some(users) {
+    users.remove(name, removed.route)
+    @limits.remove_flow(removed.route, priced_demand(@resources, removed))
+  }
 }
 
 // Records a measurement for the next update. It's ignored, and this returns false, unless it was

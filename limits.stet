@@ -1,11 +1,22 @@
 // The resources' hard limits, and the level to which each one holds its flows. A flow's rate comes
 // from those levels and isn't stored, so like flows get the same rate whenever they were declared.
+//
+// An update shares the limits out in full. Between updates, a limit that changes or gains a flow
+// goes to a safe level instead, which is quick to find but may leave its flows short.
 
 import ./flows { CheckedFlow, Demand, NonNegative, Route }
 import ./levels { Level }
-import ./shares { Pool, stopping_levels }
+import ./shares { Pool, dependents_of, stopping_levels }
+import ./tally { Tally }
 
-type Limit { most: NonNegative, level: Level = Level.endless() }
+type Limit {
+  most: NonNegative,
+  // This counts each flow up to its priced rate, which only an update changes.
+  tally: Tally,
+  level: Level = Level.endless(),
+  // The resources that gave away, at the last update, what this limit kept their flows from using.
+  dependents: List<Text> = [],
+}
 
 pub type Limits { by_resource: Map<Text, Limit> = Map() }
 
@@ -15,11 +26,49 @@ pub fn Limits.is_empty(self) -> Bool { @by_resource.is_empty() }
 
 pub fn Limits.get(self, resource: Str) -> F64? { @by_resource.get(resource)?.most }
 
-pub fn Limits.set(edit self, resource: Str, most: NonNegative) {
-  @by_resource[resource] = Limit { most }
+// The demands are those of the resource's flows. Here and below, each ends at its priced rate.
+pub fn Limits.set(edit self, resource: Str, most: NonNegative, demands: [Demand]) {
+  @by_resource.get_or_insert_by(resource, () => Limit { most, tally: Tally.new(demands) }).most =
+    most
+  @make_safe(resource)
 }
 
-pub fn Limits.clear(edit self, resource: Str) { @by_resource.swap_remove(resource) }
+pub fn Limits.clear(edit self, resource: Str) {
+  if @by_resource.swap_remove(resource) is some(cleared) { @take_back(cleared.dependents) }
+}
+
+pub fn Limits.add_flow(edit self, route: Route, demand: Demand) {
+  for resource in route.names {
+    edit limit = @by_resource.get(resource) else continue
+    limit.tally.add(demand)
+    @make_safe(resource)
+  }
+}
+
+// The levels stay where they are, since they're still safe.
+pub fn Limits.remove_flow(edit self, route: Route, demand: Demand) {
+  for resource in route.names {
+    if edit @by_resource.get(resource) is some(limit) { limit.tally.remove(demand) }
+  }
+}
+
+// The level may go up, so that a new flow can start in room that has been made since the update.
+fn Limits.make_safe(edit self, resource: Str) {
+  proved require @by_resource.has(resource)
+
+  edit limit = @by_resource[resource]
+  before = replace(edit limit.level, limit.tally.safe_level(limit.most))
+  if before.is_below(limit.level) { @take_back(replace(edit limit.dependents, [])) }
+}
+
+// Lowers these limits to their safe levels, because some of their flows are about to speed up.
+fn Limits.take_back(edit self, resources: [Text]) {
+  for resource in resources {
+    if edit @by_resource.get(resource) is some(limit) {
+      limit.level = limit.level.at_most(limit.tally.safe_level(limit.most))
+    }
+  }
+}
 
 fn Limits.level_of(self, resource: Str) -> Level {
   @by_resource.get(resource)?.level else Level.endless()
@@ -40,13 +89,19 @@ pub fn Limits.tightest_on(self, route: Route) -> Text? {
   route.names.first_where(name => @level_of(name).ties(lowest))
 }
 
-// Gives each flow its full share. The demands are in the flows' order, and end at their priced
-// rates.
+// Gives each flow its full share. The demands are in the order of the flows.
 pub fn Limits.share(edit self, flows: Map<Text, CheckedFlow>, demands: [Demand]) {
   proved require demands.size == flows.size
 
-  for at, level in stopping_levels(@pools(flows), demands) {
-    @by_resource.value_at(at).level = level
+  pools = @pools(flows)
+  levels = stopping_levels(pools, demands)
+  for at, dependents in dependents_of(pools, levels, demands) {
+    @by_resource.value_at(at) = Limit {
+      most: @by_resource.value_at(at).most,
+      tally: Tally.new(pools[at].members.map(member => demands[member])),
+      level: levels[at],
+      dependents: dependents.map(other => @by_resource.key_at(other)),
+    }
   }
 }
 

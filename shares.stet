@@ -56,3 +56,37 @@ fn stop(edit demands: List<Demand>, pool: Pool, level: Level) {
     demands[member] = demand.up_to(level.rate_for(demand))
   }
 }
+
+// For each pool, lists the others that count on it to hold back one of their flows.
+pub fn dependents_of(pools: [Pool], levels: [Level], demands: [Demand]) -> List<List<Size>> {
+  proved require every pool in pools {
+    every member in pool.members { member < demands.size }
+  }
+
+  proved require levels.size == pools.size
+
+  claim result.size == pools.size
+  claim every dependents in result {
+    every at in dependents { at < pools.size }
+  }
+
+  var holders = List<Size?>.filled(demands.size, none)
+  for at, pool in pools {
+    for member in pool.members {
+      if levels[at].rate_for(demands[member]) == demands[member].max_rate { continue }
+      if holders[member] is some(other) and levels[other].is_below(levels[at]) { continue }
+      holders[member] = at
+    }
+  }
+
+  var dependents = List.filled(pools.size, List<Size>())
+  for at, pool in pools {
+    for member in pool.members {
+      holder = holders[member] else continue
+      is_listed = dependents[holder].last() == at
+      if levels[holder].is_below(levels[at]) and not is_listed { dependents[holder].push(at) }
+    }
+  }
+
+  dependents
+}

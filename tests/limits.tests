@@ -130,3 +130,59 @@ test "a limit applies when the reports are stale" {
   limit_and_update(edit controller, "disk", 120.0)
   expect controller.is_stale("disk", start) and rates(controller) == [120.0]
 }
+
+test "a limit holds from the moment that it's set or lowered" {
+  var controller = sharing([job(), job(weight: 3.0)])
+  controller.set_limit("disk", 120.0)
+  expect rates(controller) == [30.0, 90.0] and holders(controller) == "disk disk"
+  controller.set_limit("disk", 40.0)
+  expect rates(controller) == [10.0, 30.0]
+}
+
+test "easing one limit doesn't let its flows surge past another" {
+  var controller = disk_and_link()
+  match each(0..3) {
+    0 => controller.clear_limit("link")
+    1 => controller.set_limit("link", 900.0)
+    else => controller.set_flow("c", job(["link"], 0.01))
+  }
+
+  expect controller.rate("a") > 10.0 and controller.granted("disk") <= 100.0
+}
+
+test "a new flow starts at once in the room that a minimum has left" {
+  var controller = sharing([job(["disk", "link"]), job(), job(["link"], min_rate: 30.0)])
+  controller.set_limit("link", 30.0)
+  limit_and_update(edit controller, "disk", 100.0)
+  expect rates(controller) == [0.0, 100.0, 30.0]
+
+  controller.remove_flow("c")
+  controller.set_flow("d", job(["link"]))
+  expect controller.rate("d") == 15.0 and controller.granted("disk") <= 100.0
+}
+
+test "a new flow slows nobody if they all fit at their priced rates" {
+  var controller = sharing([job(), job(weight: 50.0, max_rate: 1.0)], disk_price: 0.01)
+  limit_and_update(edit controller, "disk", 120.0)
+  controller.set_flow("c", job(max_rate: 19.0))
+  expect rates(controller) == [100.0, 1.0, 19.0]
+}
+
+test "repeating a declaration, or changing some other resource, leaves the shares alone" {
+  var controller = disk_and_link()
+  controller.set_flow("a", job(["link", "disk"]))
+  controller.set_limit("disk", 100.0)
+  controller.add_resource("tape")
+  controller.set_limit("tape", 5.0)
+  controller.set_flow("d", job(["tape"]))
+  controller.clear_limit("tape")
+  expect rates(controller) == [10.0, 90.0, 20.0, 1e3]
+}
+
+test "a huge flow that comes and goes leaves no trace" {
+  var controller = sharing([job(min_rate: 60.0), job()])
+  controller.set_limit("disk", 90.0)
+  controller.set_flow("c", job(weight: 1e30, min_rate: 1e30, max_rate: 1e30))
+  controller.set_flow("c", job())
+  expect rates(controller) == [60.0, 10.0, 10.0]
+}

@@ -16,6 +16,13 @@ const ordinary = Menu {
   limits: [0.0, 10.0, 30.0, 60.0, 65.0, 120.0, 120.0, 1500.0],
 }
 
+const extreme = Menu {
+  weights: [5e-324, 1e-300, 1e-17, 1.0, 3.0, 1e17, F64.max_value(), F64.max_value()],
+  minimums: [0.0, 0.0, 0.0, 0.0, 0.0, 5e-324, 1e-20, 7.0, 1e20, F64.max_value()],
+  maximums: [5e-324, 1e-20, 10.0, 1e20, F64.max_value(), F64.max_value()],
+  limits: [0.0, 1.5e-323, 1e-300, 1e-19, 10.0, 10.0, 3e20, F64.max_value()],
+}
+
 // A controller, and what it has been told.
 data Run {
   controller: Controller,
@@ -151,14 +158,67 @@ fn Run.check_resources(self) {
     total = math.exact_sum(users.map((name, _) => @controller.rate(name)))
     expect @controller.granted(resource) == total
     expect @controller.limit(resource) == @limits.get(resource)
+    if @limits.get(resource) is some(limit) {
+      expect total <= 1.000001 * max(limit, users.values().sum(flow => flow.min_rate))
+    }
+  }
+}
+
+fn Run.check_flows(self) {
+  for name, flow in @flows {
+    rate = @controller.rate(name)
+    expect flow.min_rate <= rate <= @priced_rate(flow)
+    holder = @controller.held_by(name)
+    expect (holder is none) == (rate == @priced_rate(flow))
+    if holder is some(resource) {
+      expect flow.resources.has(resource) and @limits.has(resource)
+    }
+
+    for other, twin in @flows {
+      if twin == flow { expect @controller.rate(other) == rate }
+    }
   }
 }
 
 test "the rules hold after every call" (seed: u32) {
   set_time_limit(120s)
-  var run = Run.new(ordinary, seed)
+  var run = Run.new(each(ordinary, extreme), seed)
   for _ in 0..100 {
     if run.rng.below(5) == 0 { run.update() } else { run.change() }
     run.check_resources()
+    run.check_flows()
+  }
+}
+
+fn Run.has_room(self, resource: Str) -> Bool {
+  limit = @limits.get(resource) else return true
+  @flows.values().filter(flow => flow.resources.has(resource)).sum(flow => flow.min_rate) < limit
+}
+
+test "a new flow starts without waiting, if the minimums leave room" (seed: u32) {
+  set_time_limit(120s)
+  var run = Run.new(ordinary, seed)
+  for _ in 0..50 {
+    if run.rng.below(3) == 0 { run.update() } else { run.change() }
+    flow = Flow { ..run.some_flow(), min_rate: 0.0, max_rate: 1e3 }
+    var trial = copy run.controller
+    trial.set_flow("new", flow)
+    expect (trial.rate("new") > 0.0) == flow.resources.all(resource => run.has_room(resource))
+  }
+}
+
+test "after an update, a limit that holds a flow is used up, however extreme the numbers" (
+  seed: u32,
+) {
+  set_time_limit(120s)
+  var run = Run.new(extreme, seed)
+  for _ in 0..50 {
+    run.change()
+    run.update()
+    for name, _ in run.flows {
+      resource = run.controller.held_by(name) else continue
+      least = 0.999999 * run.limits[resource] - F64.smallest_normal()
+      expect run.controller.granted(resource) >= least
+    }
   }
 }
