@@ -342,6 +342,9 @@ pub fn Controller.update(edit self, now: MonotonicTime) {
     }
   }
 
+  // Prices go by the flows' full shares, and not by the stopgap rates that a change left them.
+  if @limits.has_changed { @share_limits() }
+
   // These are all worked out first, so that no resource sees another's new price.
   markets = @markets()
   for at, market in markets { @resources.value_at(at).update(market, @tuning, now) }
@@ -373,7 +376,9 @@ fn Controller.markets(self) -> List<Market> {
   var markets = List.filled(@resources.size, Market.new())
   for _, flow in @flows {
     price = route_price(@resources, flow.route)
-    market = Market.of_flow(flow.demand, flow.route.names.size, price, @tuning.negligible_rate)
+    allowance = @limits.level_on(flow.route).times(flow.demand.weight)
+    market =
+      Market.of_flow(flow.demand, allowance, flow.route.names.size, price, @tuning.negligible_rate)
     for name in flow.route.names {
       at = @resources.position(name) else panic("a flow's resources are all declared")
       markets[at].join(market)

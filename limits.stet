@@ -18,7 +18,11 @@ type Limit {
   dependents: List<Text> = [],
 }
 
-pub type Limits { by_resource: Map<Text, Limit> = Map() }
+pub type Limits {
+  by_resource: Map<Text, Limit> = Map(),
+  // Whether a limit or one of its flows has changed since they were last shared out.
+  pub readonly has_changed: Bool = false,
+}
 
 pub fn Limits.new() -> Limits { Limits {} }
 
@@ -34,7 +38,9 @@ pub fn Limits.set(edit self, resource: Str, most: NonNegative, demands: [Demand]
 }
 
 pub fn Limits.clear(edit self, resource: Str) {
-  if @by_resource.swap_remove(resource) is some(cleared) { @take_back(cleared.dependents) }
+  cleared = @by_resource.swap_remove(resource) else return
+  @has_changed = true
+  @take_back(cleared.dependents)
 }
 
 pub fn Limits.add_flow(edit self, route: Route, demand: Demand) {
@@ -48,7 +54,9 @@ pub fn Limits.add_flow(edit self, route: Route, demand: Demand) {
 // The levels stay where they are, since they're still safe.
 pub fn Limits.remove_flow(edit self, route: Route, demand: Demand) {
   for resource in route.names {
-    if edit @by_resource.get(resource) is some(limit) { limit.tally.remove(demand) }
+    edit limit = @by_resource.get(resource) else continue
+    limit.tally.remove(demand)
+    @has_changed = true
   }
 }
 
@@ -56,6 +64,7 @@ pub fn Limits.remove_flow(edit self, route: Route, demand: Demand) {
 fn Limits.make_safe(edit self, resource: Str) {
   proved require @by_resource.has(resource)
 
+  @has_changed = true
   edit limit = @by_resource[resource]
   before = replace(edit limit.level, limit.tally.safe_level(limit.most))
   if before.is_below(limit.level) { @take_back(replace(edit limit.dependents, [])) }
@@ -93,6 +102,7 @@ pub fn Limits.tightest_on(self, route: Route) -> Text? {
 pub fn Limits.share(edit self, flows: Map<Text, CheckedFlow>, demands: [Demand]) {
   proved require demands.size == flows.size
 
+  @has_changed = false
   pools = @pools(flows)
   levels = stopping_levels(pools, demands)
   for at, dependents in dependents_of(pools, levels, demands) {
