@@ -285,8 +285,10 @@ fn Resource.apply(edit self, reading: Reading, market: Market, tuning: Tuning) {
   scale = max(@price, market.least_scale())
   if reading.load > reading.capacity {
     stepped = raised(@price, step, scale, market.ceiling)
-    is_real = not is_balanced(excess) and bursty_net != 0.0
-    @price = if is_real { max(stepped, market.caught_up(@price)) } else { stepped }
+
+    // If each burst made the price catch up, the lulls between them would count for nothing.
+    is_steady = bursty_net is none and not is_balanced(excess)
+    @price = if is_steady { max(stepped, market.caught_up(@price)) } else { stepped }
   } else if reading.load < reading.capacity {
     @price = lowered(@price, step, scale)
   }

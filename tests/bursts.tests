@@ -110,6 +110,28 @@ test "any bursty job shares the capacity with a steady one by weight" (
   expect (disk.rate(0) / F64(bursty)).is_near(disk.rate(1) / F64(steady), 1e-9)
 }
 
+test "they do the same under a limit that's above the capacity" (
+  pattern: Pattern,
+  lag: Lag,
+  steady: Weight?,
+) {
+  set_time_limit(120s)
+  var others = List<Job>()
+  if steady is some(weight) { others.push(Job { weight: F64(weight) }) }
+  var disk = disk_with(pattern, lag, Job { max_rate: 1e9 }, others)
+  disk.controller.set_limit("disk", each(101.0, 120.0, 400.0))
+  disk.run(800)
+
+  // A tight limit leaves no way to make up for a run of low draws, so this mean is a longer one.
+  expect 90.0 <= disk.run(3200) <= 110.0
+}
+
+test "random bursts get the whole capacity under a limit that's only just above it" {
+  var disk = disk_with(:random_draws(16628193962345798989), 0)
+  disk.controller.set_limit("disk", 101.0)
+  expect disk.run(20_000).is_near(100.0, 2.0)
+}
+
 test "a bursty load follows a change in the capacity, and recovers from an outage" (
   pattern: Pattern,
   lag: Lag,

@@ -62,7 +62,7 @@ test "a bursty job gets nearly all of a limit that's below the capacity" {
     total += disk.rate()
   }
 
-  expect total / 800.0 >= 76.0
+  expect total / 800.0 >= 79.0
 }
 
 test "even a slight overload under a limit slows the flows by the second update" {
