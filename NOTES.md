@@ -1,7 +1,7 @@
 # Notes
 
 ## Open questions about the spec
-None.
+- **May a price rise on a resource that isn't overloaded, so that flows under a limit reach their fair rates?** Flows are to settle at the fair rates wherever each limit is above what those add up to. On a few networks that clashes with the rule that only an overload raises a price: the limit's shares never overload the resources whose prices would lead there. tests/networks.tests has one, where fair rates of 70, 30 and 30 settle at 58, 38 and 38 under a limit of 135. For now the older rule wins, and README.md says to leave more room.
 
 ## Rules that must always hold
 1. No price is ever negative, infinite or NaN.
@@ -10,7 +10,7 @@ None.
 4. Flows with the same weight, bounds and resources get exactly the same rate, whenever each was declared.
 5. No flow is told to go below its minimum rate or above its maximum.
 6. A flow's bottleneck is one of its own resources, and none of the others costs more.
-7. While capacities hold still, and `patience` is at least four times the lag, rates settle at the fair ones, and don't keep swinging.
+7. While capacities hold still, and `patience` is at least four times the lag, rates settle at the fair ones, and don't keep swinging. That holds under limits that are above the fair totals too, except as in the open question.
 8. Bursts don't let flows take more than a resource's capacity on average, within the limits that README.md gives.
 9. No single report cuts a rate by more than a third, where the flow's one resource has settled. Under a limit, that's a third of what the flow was really getting, apart from any change in its share. It only covers the update that uses the report.
 10. After every call, the rates on a limited resource add up to no more than its limit, or its flows' minimums if those are more, give or take a millionth of that.

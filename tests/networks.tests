@@ -107,3 +107,39 @@ test "a network that takes over 500 updates still gets there" {
   world.run(500)
   expect settles_within(edit world, 5000)
 }
+
+test "a network settles at its fair rates under limits that leave room for them" (seed: u32) {
+  set_time_limit(120s)
+  var rng = random.new(seed), world = random_world(edit rng)
+  fair = fair_rates(world.capacities, world.flows)
+  for name in world.controller.resource_names() {
+    var total = 0.0
+    for at, flow in world.flows {
+      if flow.resources.has(name) { total += fair[at] }
+    }
+
+    if rng.below(4) > 0 {
+      world.controller.set_limit(name, total * [1.02, 1.2, 3.0][rng.below(3)])
+    }
+  }
+
+  expect settles_within(edit world, 100_000, hold: 500)
+}
+
+// NOTES.md has this as an open question. No price may rise on resources 1 and 2, which have room.
+test "a limit can keep flows from their fair rates by preventing the overloads that lead there" {
+  flows = [flow([0, 1, 2]), flow([0, 1, 3]), flow([0, 2, 4]), flow([3], 25.0), flow([4], 25.0)]
+  var world = World.new([1e3, 100.0, 100.0, 1e3, 1e3], flows)
+  fair = fair_rates(world.capacities, flows)
+  expect fair[0].is_near(69.7, 0.1) and fair[..3].sum() < 131.0
+
+  world.controller.set_limit("0", 135.0)
+  for _ in 0..200 {
+    world.run(1)
+    expect world.controller.granted("1") < 100.0 and world.controller.granted("2") < 100.0
+  }
+
+  expect world.stays_at([58.1, 38.5, 38.5, 961.5, 961.5])
+  world.controller.set_limit("0", 150.0)
+  expect settles_within(edit world, 200)
+}
