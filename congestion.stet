@@ -376,9 +376,14 @@ fn Controller.markets(self) -> List<Market> {
   var markets = List.filled(@resources.size, Market.new())
   for _, flow in @flows {
     price = route_price(@resources, flow.route)
-    allowance = @limits.level_on(flow.route).times(flow.demand.weight)
-    market =
-      Market.of_flow(flow.demand, allowance, flow.route.names.size, price, @tuning.negligible_rate)
+    size = flow.route.names.size
+    market = if @limits.is_empty() {
+      Market.of_flow(flow.demand, size, price, @tuning.negligible_rate)
+    } else {
+      allowance = @limits.level_on(flow.route).times(flow.demand.weight)
+      Market.under_limits(flow.demand, allowance, size, price, @tuning.negligible_rate)
+    }
+
     for name in flow.route.names {
       at = @resources.position(name) else panic("a flow's resources are all declared")
       markets[at].join(market)

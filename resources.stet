@@ -62,13 +62,13 @@ pub type Market {
   // resource the size of its first step, whatever units the weights and rates are in. A flow
   // that a limit holds counts as paying what its real rate would cost.
   least_share: Positive? = none,
-  // The same for the flows that a limit pins. Their rates say nothing about what price the others
-  // need, so this is only used if there are no others.
-  least_pinned_share: Positive? = none,
   // How far the price can rise without slowing any flow, even if their other prices rise as well.
   leeway: NonNegative = F64.max_value(),
   // Whether a limit holds any of the flows below its priced rate, without pinning it.
   has_held_flow: Bool = false,
+  // A pinned flow says nothing about what price the others need, so it only counts toward the least
+  // share while this is true.
+  are_all_pinned: Bool = true,
   // At this price all of the flows are as slow as they go. A price that rose past it would relieve
   // nothing, and would have to come all the way back before any flow could speed up.
   pub readonly ceiling: NonNegative = 0.0,
@@ -76,17 +76,15 @@ pub type Market {
   // didn't.
   total_rate: NonNegative = 0.0,
 }
-  claim @ceiling == 0.0 or @least_share is not none or @least_pinned_share is not none
+  claim @ceiling == 0.0 or @least_share is not none
   claim if @least_share is some(share) { share >= F64.smallest_normal() }
-  claim if @least_pinned_share is some(share) { share >= F64.smallest_normal() }
+  claim @are_all_pinned or @least_share is not none
 
 pub fn Market.new() -> Market { Market {} }
 
-// The market of a resource that just one flow uses. The limits allow that flow this rate, if its
-// bounds do, and its route has this length and price.
+// The market of a resource that just one flow uses. That flow's route has this length and price.
 pub fn Market.of_flow(
   demand: Demand,
-  allowance: F64,
   route_size: Size,
   route_price: F64,
   negligible_rate: Positive,
@@ -98,20 +96,37 @@ pub fn Market.of_flow(
   // A flow that's paused neither loads its resources nor responds to their prices.
   if demand.max_rate <= negligible_rate { return Market {} }
 
-  ceiling = representable(demand.weight / max(demand.min_rate, negligible_rate))
+  price_of_min_rate = demand.weight / max(demand.min_rate, negligible_rate)
+  Market {
+    least_share: share_of(demand, route_size, route_price),
+    are_all_pinned: false,
+    ceiling: representable(price_of_min_rate),
+    total_rate: demand.rate_at(route_price),
+  }
+}
+
+// The same, once there are limits. They allow the flow this rate, if its bounds do.
+pub fn Market.under_limits(
+  demand: Demand,
+  allowance: F64,
+  route_size: Size,
+  route_price: F64,
+  negligible_rate: Positive,
+) -> Market {
+  claim result.ceiling >= slowest_price(demand, negligible_rate)
+
   if is_pinned(demand, allowance, negligible_rate) {
-    least_pinned_share = share_of(demand, route_size, route_price)
-    return Market { least_pinned_share, ceiling, total_rate: demand.min_rate }
+    unlimited = Market.of_flow(demand, route_size, route_price, negligible_rate)
+    return Market { ..unlimited, are_all_pinned: true, total_rate: demand.min_rate }
   }
 
   allowed = demand.up_to(min(demand.max_rate, allowance))
-  least_share = share_of(allowed, route_size, route_price)
+  market = Market.of_flow(allowed, route_size, route_price, negligible_rate)
+  share = market.least_share else return market
   Market {
-    least_share,
-    leeway: NonNegative.of(least_share - route_price / F64(route_size)) else 0.0,
+    ..market,
+    leeway: NonNegative.of(share - route_price / F64(route_size)) else 0.0,
     has_held_flow: allowance < demand.rate_at(route_price),
-    ceiling,
-    total_rate: allowed.rate_at(route_price),
   }
 }
 
@@ -133,27 +148,26 @@ pub fn Market.join(edit self, other: Market) {
     if (old self).suits(share) or other.suits(share) { @suits(share) }
   }
 
-  if other.least_share is some(share) { @least_share = min(share, @least_share else share) }
-  if other.least_pinned_share is some(share) {
-    @least_pinned_share = min(share, @least_pinned_share else share)
+  if @are_all_pinned and not other.are_all_pinned {
+    @least_share = other.least_share
+    @are_all_pinned = false
+  } else if @are_all_pinned == other.are_all_pinned and other.least_share is some(share) {
+    @least_share = min(share, @least_share else share)
   }
 
-  @leeway = min(@leeway, other.leeway)
-  @has_held_flow = @has_held_flow or other.has_held_flow
+  if other.leeway < @leeway { @leeway = other.leeway }
+  if other.has_held_flow { @has_held_flow = true }
   @ceiling = max(@ceiling, other.ceiling)
 
   // A flow with no real limit may have the largest rate that there is, and two of those overflow.
   @total_rate = min(@total_rate + other.total_rate, F64.max_value())
 }
 
-// A price moves by a fraction of itself, or of this if it's more.
-fn Market.least_scale(self) -> NonNegative { @least_share else (@least_pinned_share else 0.0) }
-
 // A limit caps an overload, which would leave the price creeping up to where it starts to slow the
 // flows. So it goes straight there.
 fn Market.caught_up(self, price: NonNegative) -> NonNegative {
   if not @has_held_flow { return price }
-  scale = max(price, @least_scale())
+  scale = max(price, @least_share else 0.0)
   max(price, min(min(price + @leeway, scale + max_step * scale), @ceiling))
 }
 
@@ -233,12 +247,12 @@ pub fn Resource.update(edit self, market: Market, tuning: Tuning, now: Monotonic
   @pending.clear()
   if latest is some(reading) { @apply(reading, market, tuning) }
 
-  prove rises_gently(old @price, @price, market.least_scale())
+  prove rises_gently(old @price, @price, market.least_share else 0.0)
   prove every share: F64 {
     if market.suits(share) { rises_gently(old @price, @price, share) }
   } by {
     if market.suits(share) {
-      half_again_keeps_order(max(old @price, market.least_scale()), max(old @price, share))
+      half_again_keeps_order(max(old @price, market.least_share else 0.0), max(old @price, share))
     }
   }
 }
@@ -265,7 +279,7 @@ fn Resource.apply(edit self, reading: Reading, market: Market, tuning: Tuning) {
   claim reading.load < reading.capacity or @price >= old @price
   claim reading.load > reading.capacity or @price <= old @price
   claim answers(old @price, @price, reading, market.ceiling, tuning.gain)
-  claim rises_gently(old @price, @price, market.least_scale())
+  claim rises_gently(old @price, @price, market.least_share else 0.0)
 
   excess = reading.excess()
   at_last_capacity = Reading { ..reading, capacity: @applied?.capacity else reading.capacity }
@@ -282,7 +296,7 @@ fn Resource.apply(edit self, reading: Reading, market: Market, tuning: Tuning) {
     step_for(tuning.gain, @pace.factor, excess)
   }
 
-  scale = max(@price, market.least_scale())
+  scale = max(@price, market.least_share else 0.0)
   if reading.load > reading.capacity {
     stepped = raised(@price, step, scale, market.ceiling)
 
