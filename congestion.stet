@@ -373,9 +373,9 @@ fn Controller.markets(self) -> List<Market> {
     }
   }
 
-  var markets = List.filled(@resources.size, Market.new())
+  var markets = List.filled(@resources.size, Market.new()), positions = List<Size>()
   for _, flow in @flows {
-    price = route_price(@resources, flow.route)
+    price = locate_and_price(@resources, flow.route, edit positions)
     size = flow.route.names.size
     market = if @limits.is_empty() {
       Market.of_flow(flow.demand, size, price, @tuning.negligible_rate)
@@ -384,10 +384,7 @@ fn Controller.markets(self) -> List<Market> {
       Market.under_limits(flow.demand, allowance, size, price, @tuning.negligible_rate)
     }
 
-    for name in flow.route.names {
-      at = @resources.position(name) else panic("a flow's resources are all declared")
-      markets[at].join(market)
-    }
+    for at in positions { markets[at].join(market) }
   }
 
   markets
@@ -522,6 +519,29 @@ fn route_price(resources: Map<Text, Resource>, route: Route) -> F64 {
 
   var total = 0.0
   for name in route.names { total += resources[name].price }
+
+  total
+}
+
+// The same price, along with the resources' positions. Looking each up twice would slow an update.
+fn locate_and_price(
+  resources: Map<Text, Resource>,
+  route: Route,
+  edit positions: List<Size>,
+) -> F64 {
+  proved require every name in route.names { resources.has(name) }
+
+  claim identical(result, total_price(resources, route.names))
+  claim positions.size == route.names.size
+  claim every i in 0..positions.size { resources.position(route.names[i]) == positions[i] }
+
+  positions.clear()
+  var total = 0.0
+  for name in route.names {
+    at = resources.position(name) else panic("a flow's resources are all declared")
+    positions.push(at)
+    total += resources.value_at(at).price
+  }
 
   total
 }
