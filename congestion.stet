@@ -6,13 +6,14 @@ must not panic
 
 import math
 import ./flows { CheckedFlow, Demand, NonNegative, Positive, Route }
+import ./levels { more_weight_is_never_allowed_less }
 import ./limits { Limits }
 import ./pace { Patience }
 import ./resources {
   Gain, Market, Reading, Resource, Tuning, answers, follows_report, has_new_report, is_among,
-  is_recent, rises_gently, share_of, slowest_price,
+  is_pinned, is_recent, rises_gently, share_of, slowest_price,
 }
-import ./users { Users }
+import ./users { Users, is_user }
 
 pub type Flow = flows.Flow
 
@@ -82,7 +83,10 @@ pub type Controller {
     every name in flow.route.names { @resources.has(name) }
   }
 
-  // Declaring, removing and reporting never move a price.
+  claim every name: Text { @limits.get(name) is none or @resources.has(name) }
+  claim if @users is some(users) { users.is_index_of(@flows) } else { @limits.is_empty() }
+
+  // Declaring, limiting, removing and reporting never move a price.
   claim every pub method except [update] {
     every name, before in old @resources {
       if @resources.get(name) is some(after) { after.price == before.price }
@@ -102,6 +106,10 @@ pub type Controller {
 
   // A flow stays as it was declared, until it's replaced or removed.
   claim every pub method except [set_flow, remove_flow] { identical(@flows, old @flows) }
+
+  claim every pub method except [set_limit, clear_limit, remove_resource] {
+    every name: Text { identical(@limits.get(name), (old @limits).get(name)) }
+  }
 
   claim every pub method { identical(@tuning, old @tuning) }
 
@@ -137,6 +145,7 @@ pub fn Controller.add_resource(edit self, name: Str, price: F64 = 0.0) fails Pro
       and added.price == price
       and added.pending.is_empty()
       and added.applied is none
+      and @limits.get(name) is none
   }
 
   claim every other: Text {
@@ -156,6 +165,10 @@ pub fn Controller.remove_resource(edit self, name: Str) fails Problem {
     other == name or identical(@resources.get(other), (old @resources).get(other))
   }
 
+  claim every other: Text {
+    other == name or identical(@limits.get(other), (old @limits).get(other))
+  }
+
   if @flows.any((_, flow) => flow.route.names.has(name)) { fail :resource_in_use(name) }
   if @resources.swap_remove(name) is none { fail :unknown_resource(name) }
   @limits.clear(name)
@@ -163,6 +176,12 @@ pub fn Controller.remove_resource(edit self, name: Str) fails Problem {
 
 // Sets or changes the most that the rates on a resource may add up to, in the unit of those rates.
 pub fn Controller.set_limit(edit self, resource: Str, limit: F64) fails Problem {
+  claim succeeds == (@resources.has(resource) and limit >= 0.0 and limit.is_finite())
+  claim if fails { identical(self, old self) } else { @limits.get(resource) == limit }
+  claim every other: Text {
+    other == resource or identical(@limits.get(other), (old @limits).get(other))
+  }
+
   most = NonNegative.of(limit) else fail :bad_limit
   if not @resources.has(resource) { fail :unknown_resource(resource) }
   if @limits.get(resource) == most { return }
@@ -174,6 +193,12 @@ pub fn Controller.set_limit(edit self, resource: Str, limit: F64) fails Problem 
 
 // Takes away the resource's limit, if it has one.
 pub fn Controller.clear_limit(edit self, resource: Str) fails Problem {
+  claim succeeds == @resources.has(resource)
+  claim if fails { identical(self, old self) } else { @limits.get(resource) is none }
+  claim every other: Text {
+    other == resource or identical(@limits.get(other), (old @limits).get(other))
+  }
+
   if not @resources.has(resource) { fail :unknown_resource(resource) }
   @limits.clear(resource)
 }
@@ -330,15 +355,15 @@ pub fn Controller.update(edit self, now: MonotonicTime) {
     }
   }
 
-  // It doesn't rise by much, beside what any flow that isn't paused was paying.
+  // It doesn't rise by much, beside what any flow that isn't paused or pinned was paying for its
+  // real rate. That leaves out a flow whose share may just have changed.
   claim every _, flow in @flows {
     every name in flow.route.names {
-      flow.demand.max_rate <= @tuning.negligible_rate
-        or rises_gently(
-          (old @resources)[name].price,
-          @resources[name].price,
-          share_paid(old @resources, flow),
-        )
+      ((old @limits).has_changed and (old @limits).covers(flow.route.names))
+        or if share_paid(old @resources, flow, (old @limits).allowance(flow), @tuning)
+            is some(share) {
+              rises_gently((old @resources)[name].price, @resources[name].price, share)
+            }
     }
   }
 
@@ -368,8 +393,9 @@ fn Controller.markets(self) -> List<Market> {
   claim every _, flow in @flows {
     every name in flow.route.names {
       @resources.position(name) is some(at)
-        and (flow.demand.max_rate <= @tuning.negligible_rate
-          or result[at].suits(share_paid(@resources, flow)))
+        and if share_paid(@resources, flow, @limits.allowance(flow), @tuning) is some(share) {
+          result[at].suits(share)
+        }
     }
   }
 
@@ -380,8 +406,13 @@ fn Controller.markets(self) -> List<Market> {
     market = if @limits.is_empty() {
       Market.of_flow(flow.demand, size, price, @tuning.negligible_rate)
     } else {
-      allowance = @limits.level_on(flow.route).times(flow.demand.weight)
-      Market.under_limits(flow.demand, allowance, size, price, @tuning.negligible_rate)
+      Market.under_limits(
+        flow.demand,
+        @limits.allowance(flow),
+        size,
+        price,
+        @tuning.negligible_rate,
+      )
     }
 
     for at in positions { markets[at].join(market) }
@@ -416,6 +447,9 @@ pub fn Controller.price(self, resource: Str) -> F64 fails Problem {
 }
 
 pub fn Controller.limit(self, resource: Str) -> F64? fails Problem {
+  claim fails == not @resources.has(resource)
+  claim if succeeds { result == @limits.get(resource) }
+
   if not @resources.has(resource) { fail :unknown_resource(resource) }
   @limits.get(resource)
 }
@@ -442,10 +476,17 @@ pub fn Controller.rate(self, flow: Str) -> F64 fails Problem {
     @flows[flow].demand.min_rate <= result <= @flows[flow].demand.max_rate
   }
 
-  claim if succeeds and not @is_limited(flow) {
+  claim if succeeds { result <= @priced_rate(flow) }
+  claim if succeeds {
+    demand = @flows[flow].demand
+    result == max(demand.min_rate, min(@allowance_of(flow), @priced_rate(flow)))
+  }
+
+  claim if succeeds and not @is_limited(flow) { result == @priced_rate(flow) }
+  claim if succeeds {
     demand = @flows[flow].demand
     paid = total_price(@resources, @flows[flow].route.names)
-    is_fair_rate(result, demand.weight, demand.min_rate, demand.max_rate, paid)
+    is_fair_rate(@priced_rate(flow), demand.weight, demand.min_rate, demand.max_rate, paid)
   }
 
   found = @flows.get(flow) else fail :unknown_flow(flow)
@@ -460,11 +501,15 @@ fn Controller.current_rate(self, flow: CheckedFlow) -> F64 {
 
 // Returns the sum of the rates of the resource's flows, whether or not it has a limit.
 pub fn Controller.granted(self, resource: Str) -> F64 fails Problem {
+  claim fails == not @resources.has(resource)
+
   if not @resources.has(resource) { fail :unknown_resource(resource) }
   math.exact_sum(@flows_on(resource).map(name => @current_rate(@flows[name])))
 }
 
 fn Controller.flows_on(self, resource: Str) -> List<Text> {
+  claim every name: Text { result.has(name) == is_user(@flows, resource, name) }
+
   if @users is some(users) { return users.on(resource) }
   var names = List<Text>()
   for name, flow in @flows {
@@ -477,6 +522,12 @@ fn Controller.flows_on(self, resource: Str) -> List<Text> {
 // Names the resource whose limit holds the flow below its priced rate, or returns none if it has
 // that rate. Of two that stopped it together, it names the one that sorts first.
 pub fn Controller.held_by(self, flow: Str) -> Text? fails Problem {
+  claim fails == not @flows.has(flow)
+  claim if succeeds { (result is none) == (@rate(flow) == @priced_rate(flow)) }
+  claim if succeeds and result is some(holder) {
+    @route_of(flow).has(holder) and @limits.get(holder) is not none
+  }
+
   found = @flows.get(flow) else fail :unknown_flow(flow)
   if @rate(flow) == priced_demand(@resources, found).max_rate { return none }
   @limits.tightest_on(found.route)
@@ -560,8 +611,45 @@ pub spec fn Controller.has_flow(self, name: Str, declared: Flow) -> Bool {
 }
 
 // Whether any of the flow's resources has a limit.
-pub spec fn Controller.is_limited(self, name: Str) -> Bool {
-  any resource in @route_of(name) { @limits.get(resource) is not none }
+pub spec fn Controller.is_limited(self, name: Str) -> Bool { @limits.covers(@route_of(name)) }
+
+// Whether no limit, and no flow under one, has changed since the last update.
+pub spec fn Controller.has_full_shares(self) -> Bool { not @limits.has_changed }
+
+// The most that the limits allow the flow, before its bounds are counted.
+pub spec fn Controller.allowance_of(self, name: Str) -> F64 {
+  flow = @flows.get(name) else return 0.0
+  @limits.allowance(flow)
+}
+
+pub proof fn allowances_follow_weights(
+  controller: Controller,
+  light_name: Text,
+  light: Flow,
+  heavy_name: Text,
+  heavy: Flow,
+) {
+  require controller.has_flow(light_name, light), controller.has_flow(heavy_name, heavy)
+  require controller.route_of(light_name) == controller.route_of(heavy_name)
+  require light.weight <= heavy.weight
+
+  claim controller.allowance_of(light_name) <= controller.allowance_of(heavy_name)
+
+  first = controller.flows[light_name]
+  second = controller.flows[heavy_name]
+  prove identical(first.route, second.route)
+  level = controller.limits.level_on(first.route)
+  more_weight_is_never_allowed_less(level, first.demand.weight, second.demand.weight)
+}
+
+pub spec fn Controller.share_paid(self, name: Str) -> F64? {
+  flow = try @flows.get(name)
+  share_paid(@resources, flow, @limits.allowance(flow), @tuning)
+}
+
+pub spec fn Controller.priced_rate(self, name: Str) -> F64 {
+  flow = @flows.get(name) else return 0.0
+  flow.demand.rate_at(total_price(@resources, flow.route.names))
 }
 
 // The sum of these resources' prices, added up from the first to the last.
@@ -572,8 +660,17 @@ spec fn total_price(resources: Map<Text, Resource>, names: [Text]) -> F64 {
   total_price(resources, names[..names.size - 1]) + (resources.get(last)?.price else 0.0)
 }
 
-spec fn share_paid(resources: Map<Text, Resource>, flow: CheckedFlow) -> F64 {
-  share_of(flow.demand, flow.route.names.size, total_price(resources, flow.route.names))
+// It's none for a flow that's paused, or that a limit pins.
+spec fn share_paid(
+  resources: Map<Text, Resource>,
+  flow: CheckedFlow,
+  allowance: F64,
+  tuning: Tuning,
+) -> F64? {
+  if flow.demand.max_rate <= tuning.negligible_rate { return none }
+  if is_pinned(flow.demand, allowance, tuning.negligible_rate) { return none }
+  allowed = flow.demand.up_to(min(flow.demand.max_rate, allowance))
+  share_of(allowed, flow.route.names.size, total_price(resources, flow.route.names))
 }
 
 // Whether the rate is the weight over the total price, or else the bound that this is beyond.

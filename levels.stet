@@ -50,6 +50,7 @@ pub fn Level.times(self, weight: Positive) -> F64 { weight * @scale * @value * @
 // What the flow gets at this level.
 pub fn Level.rate_for(self, demand: Demand) -> NonNegative {
   claim demand.min_rate <= result <= demand.max_rate
+  claim if @is_endless() { result == demand.max_rate }
 
   @times(demand.weight).clamp(demand.min_rate, demand.max_rate)
 }
@@ -118,4 +119,15 @@ fn rounded_up(level: Level, demands: [Demand]) -> Level {
   }
 
   lifted
+}
+
+pub spec fn Level.is_endless(self) -> Bool { @scale == F64.infinity() }
+
+pub proof fn more_weight_is_never_allowed_less(level: Level, light: Positive, heavy: Positive) {
+  require light <= heavy
+
+  claim level.times(light) <= level.times(heavy)
+
+  prove light * level.scale <= heavy * level.scale
+  prove light * level.scale * level.value <= heavy * level.scale * level.value
 }

@@ -23,6 +23,9 @@ pub type Limits {
   // Whether a limit or one of its flows has changed since they were last shared out.
   pub readonly has_changed: Bool = false,
 }
+  claim every method except [set, clear] {
+    every resource: Text { identical(@get(resource), (old self).get(resource)) }
+  }
 
 pub fn Limits.new() -> Limits { Limits {} }
 
@@ -32,12 +35,22 @@ pub fn Limits.get(self, resource: Str) -> F64? { @by_resource.get(resource)?.mos
 
 // The demands are those of the resource's flows. Here and below, each ends at its priced rate.
 pub fn Limits.set(edit self, resource: Str, most: NonNegative, demands: [Demand]) {
+  claim @get(resource) == most
+  claim every other: Text {
+    other == resource or identical(@get(other), (old self).get(other))
+  }
+
   @by_resource.get_or_insert_by(resource, () => Limit { most, tally: Tally.new(demands) }).most =
     most
   @make_safe(resource)
 }
 
 pub fn Limits.clear(edit self, resource: Str) {
+  claim @get(resource) is none
+  claim every other: Text {
+    other == resource or identical(@get(other), (old self).get(other))
+  }
+
   cleared = @by_resource.swap_remove(resource) else return
   @has_changed = true
   @take_back(cleared.dependents)
@@ -85,6 +98,10 @@ fn Limits.level_of(self, resource: Str) -> Level {
 
 // The lowest level on the route, which is where its flows stop.
 pub fn Limits.level_on(self, route: Route) -> Level {
+  claim identical(result, Level.endless())
+    or any name in route.names { identical(result, @level_of(name)) }
+  claim every name in route.names { not @level_of(name).is_below(result) }
+
   var lowest = Level.endless()
   if @is_empty() { return lowest }
   for name in route.names { lowest = lowest.at_most(@level_of(name)) }
@@ -92,8 +109,18 @@ pub fn Limits.level_on(self, route: Route) -> Level {
   lowest
 }
 
+// The most that the limits allow the flow, before its bounds are counted.
+pub fn Limits.allowance(self, flow: CheckedFlow) -> F64 {
+  claim @covers(flow.route.names) or identical(result, F64.infinity())
+
+  @level_on(flow.route).times(flow.demand.weight)
+}
+
 // The first resource on the route whose limit is at that level.
 pub fn Limits.tightest_on(self, route: Route) -> Text? {
+  claim @level_on(route).is_endless()
+    or (result is some(name) and route.names.has(name) and @get(name) is not none)
+
   lowest = @level_on(route)
   route.names.first_where(name => @level_of(name).ties(lowest))
 }
@@ -129,4 +156,8 @@ fn Limits.pools(self, flows: Map<Text, CheckedFlow>) -> List<Pool> {
   }
 
   pools
+}
+
+pub spec fn Limits.covers(self, resources: [Text]) -> Bool {
+  any resource in resources { @get(resource) is not none }
 }

@@ -1,6 +1,6 @@
 // Rules that span several calls, stated in terms of what a user passes in and gets back. This file
 // is only here for its proofs, and the package's users can't import it.
-import ./congestion { Controller, Flow, Report }
+import ./congestion { Controller, Flow, Report, allowances_follow_weights }
 import ./flows { Demand }
 import ./resources { half_again, rises_gently, share_of }
 
@@ -135,7 +135,8 @@ pub fn a_true_report_is_never_lost(
 }
 
 // Whatever was reported, an update leaves a flow with one resource at least two thirds of its rate,
-// less rounding. A paused flow is left out, since prices take no notice of it.
+// less rounding. Under a limit it can only lose more by a change in its share. A flow that's
+// paused, or that a limit pins, is left out, since prices take no notice of it.
 pub fn no_report_cuts_a_rate_by_more_than_a_third(
   edit controller: Controller,
   name: Text,
@@ -146,21 +147,35 @@ pub fn no_report_cuts_a_rate_by_more_than_a_third(
   proved require flow.max_rate > controller.negligible_rate()
   proved require 1e-15 <= flow.weight <= 1e15, 1e-15 <= flow.max_rate <= 1e15
   proved require controller.price_of(controller.route_of(name)[0]) <= 1e30
+  proved require not controller.is_limited(name)
+    or (controller.has_full_shares()
+      and controller.allowance_of(name) > max(flow.min_rate, controller.negligible_rate())
+      and controller.allowance_of(name) >= 1e-15)
 
-  claim controller.rate(name) >= 0.666666 * (old controller).rate(name)
+  claim controller.priced_rate(name) >= 0.666666 * (old controller).rate(name)
+  claim controller.is_limited(name)
+    or controller.rate(name) >= 0.666666 * (old controller).rate(name)
 
   spec route = controller.route_of(name)
-  spec demand = Demand { weight: flow.weight, min_rate: flow.min_rate, max_rate: flow.max_rate }
+  spec max_rate = min(flow.max_rate, controller.allowance_of(name))
+  spec demand = Demand { weight: flow.weight, min_rate: flow.min_rate, max_rate }
   spec before = controller.price_of(route[0])
   prove controller.total_price(route) == before by { one_price_is_the_total(controller, route) }
   prove controller.rate(name) == demand.rate_at(before)
+  spec share = share_of(demand, 1, before)
+  prove controller.share_paid(name) is not none
+  prove controller.share_paid(name) == share_of(demand, 1, controller.total_price(route))
+  prove controller.share_paid(name) == share
 
   controller.update(now)
 
   spec after = controller.price_of(route[0])
+  prove rises_gently(before, after, share)
   prove controller.route_of(name) == route
   prove controller.total_price(route) == after by { one_price_is_the_total(controller, route) }
-  prove controller.rate(name) == demand.rate_at(after)
+  spec declared = Demand { ..demand, max_rate: flow.max_rate }
+  prove controller.priced_rate(name) == declared.rate_at(after)
+  prove declared.rate_at(after) >= demand.rate_at(after)
   prove demand.rate_at(after) >= 0.666666 * demand.rate_at(before) by {
     a_gentle_rise_leaves_two_thirds(demand, before, after)
   }
@@ -256,7 +271,8 @@ pub proof fn congestion_never_speeds_a_flow_up(
   require before.has_flow(name, flow), after.has_flow(name, flow)
   require every resource in flow.resources { before.price_of(resource) <= after.price_of(resource) }
 
-  claim after.rate(name) <= before.rate(name)
+  claim after.priced_rate(name) <= before.priced_rate(name)
+  claim before.is_limited(name) or after.rate(name) <= before.rate(name)
 
   route = before.route_of(name)
   same_members_sorted(route, after.route_of(name), (a, b) => a < b)
@@ -288,6 +304,8 @@ pub proof fn a_more_important_flow_is_never_slower(
   same_members_sorted(route, controller.route_of(heavy_name), (a, b) => a < b)
   total = controller.total_price(route)
   if total > 0.0 { prove light.weight / total <= heavy.weight / total }
+  prove controller.priced_rate(light_name) <= controller.priced_rate(heavy_name)
+  allowances_follow_weights(controller, light_name, light, heavy_name, heavy)
 }
 
 proof fn higher_prices_add_up_to_more(low: Controller, high: Controller, names: [Text]) {

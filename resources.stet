@@ -114,6 +114,11 @@ pub fn Market.under_limits(
   negligible_rate: Positive,
 ) -> Market {
   claim result.ceiling >= slowest_price(demand, negligible_rate)
+  claim demand.max_rate <= negligible_rate
+    or is_pinned(demand, allowance, negligible_rate)
+    or result.suits(
+      share_of(demand.up_to(min(demand.max_rate, allowance)), route_size, route_price)
+    )
 
   if is_pinned(demand, allowance, negligible_rate) {
     unlimited = Market.of_flow(demand, route_size, route_price, negligible_rate)
@@ -166,6 +171,8 @@ pub fn Market.join(edit self, other: Market) {
 // A limit caps an overload, which would leave the price creeping up to where it starts to slow the
 // flows. So it goes straight there.
 fn Market.caught_up(self, price: NonNegative) -> NonNegative {
+  claim price <= result <= half_again(max(price, @least_share else 0.0))
+
   if not @has_held_flow { return price }
   scale = max(price, @least_share else 0.0)
   max(price, min(min(price + @leeway, scale + max_step * scale), @ceiling))
@@ -441,7 +448,7 @@ pub spec fn is_among(reading: Reading, readings: [Reading]) -> Bool {
 
 // Whether the market's steps are small enough for a flow that pays this much for each resource.
 pub spec fn Market.suits(self, share: F64) -> Bool {
-  @least_share is some(least) and least <= share
+  not @are_all_pinned and @least_share is some(least) and least <= share
 }
 
 // Whether a price went to no more than half again what it was, or half again a flow's share.

@@ -20,12 +20,19 @@ pub fn stopping_levels(pools: [Pool], take demands: List<Demand>) -> List<Level>
 
   var levels = List.filled(pools.size, Level.endless())
   var queue = Heap<Forecast>()
-  for at in 0..pools.size { queue.push(Forecast { level: Level.zero(), at }, is_sooner) }
+  for at in 0..pools.size {
+    invariant every forecast in queue.items() { forecast.at < pools.size }
+
+    queue.push(Forecast { level: Level.zero(), at }, is_sooner)
+  }
 
   // The flows of a full pool aren't stopped until the level moves on. Otherwise, of two pools that
   // tie, the second would seem to hold nothing back.
   var reached = Level.zero(), just_filled = List<Forecast>()
   while queue.pop(is_sooner) is some(next) {
+    invariant every forecast in queue.items() { forecast.at < pools.size }
+    invariant every forecast in just_filled { forecast.at < pools.size }
+
     if not next.level.ties(reached) {
       for full in just_filled { stop(edit demands, pools[full.at], full.level) }
       just_filled.clear()
@@ -72,7 +79,15 @@ pub fn dependents_of(pools: [Pool], levels: [Level], demands: [Demand]) -> List<
 
   var holders = List<Size?>.filled(demands.size, none)
   for at, pool in pools {
+    invariant every holder in holders {
+      if holder is some(other) { other < pools.size }
+    }
+
     for member in pool.members {
+      invariant every holder in holders {
+        if holder is some(other) { other < pools.size }
+      }
+
       if levels[at].rate_for(demands[member]) == demands[member].max_rate { continue }
       if holders[member] is some(other) and levels[other].is_below(levels[at]) { continue }
       holders[member] = at
