@@ -185,8 +185,6 @@ proof fn one_price_is_the_total(controller: Controller, names: [Text]) {
   require names.size == 1
 
   claim controller.total_price(names) == controller.price_of(names[0])
-
-  prove controller.total_price(names[..0]) == 0.0
 }
 
 proof fn a_gentle_rise_leaves_two_thirds(demand: Demand, before: F64, after: F64) {
