@@ -88,8 +88,7 @@ fn bends_above(floor: Level, demands: [Demand]) -> List<Level> {
   bends
 }
 
-// Where the rates would add up to the limit, if just the flows that are rising at this level went
-// on.
+// Where the rates would add up to the limit, if no flow started or stopped rising above this level.
 fn projected_level(demands: [Demand], limit: NonNegative, from: Level) -> Level {
   var room: F64 = limit, weights = List<Positive>()
   for demand in demands {

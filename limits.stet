@@ -40,8 +40,8 @@ pub fn Limits.set(edit self, resource: Str, most: NonNegative, demands: [Demand]
     other == resource or identical(@get(other), (old self).get(other))
   }
 
-  @by_resource.get_or_insert_by(resource, () => Limit { most, tally: Tally.new(demands) }).most =
-    most
+  edit limit = @by_resource.get_or_insert(resource, Limit { most, tally: Tally.new(demands) })
+  limit.most = most
   @make_safe(resource)
 }
 

@@ -164,7 +164,7 @@ pub fn Market.join(edit self, other: Market) {
   if other.has_held_flow { @has_held_flow = true }
   @ceiling = max(@ceiling, other.ceiling)
 
-  // A flow with no real limit may have the largest rate that there is, and two of those overflow.
+  // A flow with no real maximum may have the largest rate that there is, and two of those overflow.
   @total_rate = min(@total_rate + other.total_rate, F64.max_value())
 }
 
