@@ -18,7 +18,7 @@
 12. After every update, the flows share each limit by weight, and what one can't use goes to the rest.
 13. A new flow starts without waiting for an update, if the minimums leave room.
 14. A limit is named as holding a flow exactly when the flow has less than its priced rate.
-15. An overload under a limit is answered promptly, whatever the flows' maximums.
+15. An overload under a limit is answered promptly, whatever the flows' maximums. A bursty one is answered at its usual slower pace.
 16. Declaring a flow or reading its rate doesn't get slower as flows are added.
 
 ## Other rules that a user would notice
@@ -43,3 +43,7 @@
 - A limit that's both out of range and for an unknown name is refused as `bad_limit`.
 - A granted total that's too large for a float is infinity.
 - Two limits tie if they stop a flow at levels within a billionth of each other.
+- A flow that a limit holds at its minimum is held by the first of its limits to be used up, though the others would give it no more.
+- Declaring a flow just as it was, or setting a limit to what it was, changes nothing. Clearing a limit that isn't there isn't refused.
+- Where a limit holds a flow, prices take their steps as if its share were its maximum. A steady overload also lifts the price at once toward where it would start to slow any of the resource's flows.
+- A flow that a limit keeps at its minimum, or at `negligible_rate` or less, only sets the size of a price's steps if the resource has no other flow that's running. It still counts toward how far the price rises.

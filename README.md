@@ -1,6 +1,8 @@
 # congestion
 Shares disks, links and services among background jobs when their capacities keep changing. Each resource has a price, which rises while it's overloaded and falls while it has room. Each flow's rate is its weight divided by the sum of its resources' prices, kept within its bounds. The rates settle where they're *proportionally fair*: flows on one resource share it by weight, and a flow that needs several busy resources pays for each.
 
+A price only rises after an overload. To stop flows from surging before then, give the resource a hard [limit](#limits).
+
 The package only does the arithmetic. You measure the loads, pass in the time, and hold each job to its rate.
 
 ## Using it
@@ -45,13 +47,17 @@ demo/main.stet goes on to a capacity that drops and a resource that stops report
 | `set_flow(name, flow)` | Declares or replaces a flow: its `resources`, `weight` (1), `min_rate` (0) and `max_rate`. |
 | `remove_flow(name)`, `remove_resource(name)` | Forget one. A resource can't be removed while a flow uses it. |
 | `report(resource, report)` | Records a `load` and a `capacity`. It's ignored, and returns false, unless it was measured later than the resource's other reports. One that's still waiting and is dated more than `max_age` after it doesn't count, since that may be from a wrong clock. |
-| `update(now)` | Moves the price of each resource that has a new report that isn't stale. |
+| `update(now)` | Moves the price of each resource that has a new report that isn't stale, and then shares out the limits. |
 | `rate(flow)`, `price(resource)` | Return the current ones. |
 | `bottleneck(flow)` | Names the flow's most expensive resource, or none if they're all free. |
+| `set_limit(resource, limit)`, `clear_limit(resource)` | Set, change or take away the most that the resource's rates may add up to. Zero is allowed. |
+| `limit(resource)` | Returns the limit, or none. A new resource has none. |
+| `granted(resource)` | Returns the sum of its flows' rates, with or without a limit. |
+| `held_by(flow)` | Names the resource whose limit holds the flow below its priced rate, or none if it has that rate. |
 | `is_stale(resource, now)` | Says whether the resource's reports are stale, or it has none. |
 | `flow_names()`, `resource_names()` | List what's declared. |
 
-An unknown name or a number out of range fails with a `Problem`, and changes nothing. With 100,000 flows of five resources each, among 10,000 resources, a round of reports and an update takes about 15 ms.
+An unknown name or a number out of range fails with a `Problem`, and changes nothing. With 100,000 flows of five resources each, among 10,000 resources, a round of reports and an update takes about 15 ms without limits.
 
 | Setting | Default | Meaning |
 |-|-|-|
@@ -59,6 +65,44 @@ An unknown name or a number out of range fails with a `Problem`, and changes not
 | `gain` | 0.5 | The fraction of the excess demand that one update tries to remove, above 0 and at most 1. |
 | `patience` | 16 | How many reports in a row have to point the same way before a damped price picks up speed. Above 16, it also scales the gain down by `16 / patience`, to suit the longer lag. A price that keeps swinging learns to wait longer. |
 | `negligible_rate` | 1e-9 | A price stops rising once it alone would hold each of its flows to this rate, or to the flow's minimum. |
+
+## Limits
+A limit is the most that you'd ever hand out on a resource. It's in the unit of the flows' rates, whatever unit the reports use, and it applies even if there are no reports.
+
+```stet
+import local/congestion { Controller, Flow, Settings }
+
+fn main() {
+  var controller = Controller.new(Settings { max_age: 5s })
+  controller.add_resource("disk")
+  controller.set_limit("disk", 120.0)
+  controller.set_flow("backup", Flow { resources: ["disk"], weight: 3.0, max_rate: 1000.0 })
+  controller.set_flow("scrub", Flow { resources: ["disk"], max_rate: 1000.0 })
+  controller.set_flow("trim", Flow { resources: ["disk"], max_rate: 20.0 })
+  controller.update(Clock.monotonic())
+
+  for flow in ["backup", "scrub", "trim"] {
+    holder = controller.held_by(flow) else "nothing"
+    Console.print("{flow} gets {controller.rate(flow).to_fixed(1)}, held by {holder}")
+  }
+
+  Console.print("the disk has granted {controller.granted("disk").to_fixed(1)}")
+}
+```
+```text
+backup gets 75.0, held by disk
+scrub gets 25.0, held by disk
+trim gets 20.0, held by nothing
+the disk has granted 120.0
+```
+A flow's *priced rate* is what the prices alone would give it. After each update, the rates are as if one level had risen from zero. Each flow gets its weight times the level, but at least its minimum and at most its priced rate. When the rates on a resource add up to its limit, its flows stop there, and the others go on. If the minimums alone reach a limit, its flows get just those. `held_by` names the limit that stopped a flow, and a tie goes to the name that sorts first.
+
+- **Choose a limit somewhat above the most that the resource could really do,** such as 1.2 to 2 times that. The prices still find the true capacity below it, and the limit bounds the surge when jobs start together or come back from idling.
+- **An idle job still takes up its share,** since a limit counts rates and not loads. If nine of ten like jobs are idle, the busy one gets a tenth of the limit, however much room the reports show. So remove a job's flow while it idles, or lower its `max_rate`. Otherwise divide the limit that you'd choose by the fraction of the weight that's usually busy, and accept the larger surge.
+- **Leave more room where flows cross several busy resources.** A limit that's only a little above the fair rates' total can prevent the overloads that would price the other resources. Its flows then stay at their shares of it, and not at the fair rates. NOTES.md has an example.
+- **Call `update` after a batch of changes.** It needs no new report. Limits hold from the moment of each change, and a new flow starts at once if the minimums leave room. But until the update, flows may be far short of their shares, since what one can't use isn't passed on.
+
+With 100,000 flows of five resources each, among 10,000 limited resources, declaring them all takes under a second, and an update about 0.3 s. Declaring a flow or reading its rate takes no more work as flows are added. `set_limit` and `granted` visit the resource's own flows, or every flow if there are no limits yet.
 
 ## Getting good results
 - **Make sure that an overload can show.** A price goes by the ratio of load to capacity, so each resource can have its own unit. Keep to that unit: report amounts per second, and not totals over intervals of varying length. Throughput never exceeds the true capacity, so report the demand, or use a target below the limit, as in `load: fraction_busy, capacity: 0.8`.
@@ -81,18 +125,24 @@ Reports:
 - A waiting report only gives way to one that's up to `max_age` later, or if it's the earliest of 8 that are waiting. If up to 8 arrive between updates, with any dates, and one is new, fresh and measured by the time of the update, the update uses that one or a later fresh one. If just two arrive between updates, a new, fresh one that was measured by the time of the update and one dated far ahead, the update uses the fresh one, in whichever order they came.
 
 Rates:
-- `rate` returns the flow's weight over the sum of its resources' prices, or the bound that this is beyond. So it's always within the flow's bounds.
-- Flows with the same weight, bounds and resources get exactly the same rate, in whatever order they listed the resources. If only the weight differs, the heavier flow is never slower.
-- Whatever was reported, one update cuts the rate of a flow that has one resource by at most a third, give or take a millionth. This is proved where the flow's maximum is above `negligible_rate`, its weight and its maximum are between 1e-15 and 1e15, and the price is at most 1e30. What a wrong report does to later updates is only tested.
-- A flow never speeds up unless one of its resources got cheaper, or it was replaced.
+- A flow's priced rate is its weight over the sum of its resources' prices, or the bound that this is beyond. `rate` returns just that if none of its resources has a limit. A limit never takes a flow below its minimum or above its priced rate, so it's always within its bounds.
+- `held_by` is none exactly when the flow has its priced rate. Otherwise it names one of the flow's own resources, which has a limit.
+- Flows with the same weight, bounds and resources get exactly the same rate, with or without limits, whenever they were declared, and in whatever order they listed the resources. If only the weight differs, the heavier flow is never slower.
+- Whatever was reported, one update cuts the rate of a flow that has one resource, with no limit, by at most a third, give or take a millionth. This is proved where the flow's maximum is above `negligible_rate`, its weight and its maximum are between 1e-15 and 1e15, and the price is at most 1e30. What a wrong report does to later updates is only tested.
+- If that resource has a limit, the flow's priced rate stays at two thirds or more of what it was really getting, so any further cut comes from its share. This is proved where no limit, and no flow under one, has changed since the last update, and the limit allowed the flow more than its minimum, `negligible_rate` and 1e-15.
+- A flow's priced rate never rises unless one of its resources got cheaper, or it was replaced. So a flow with no limited resource never speeds up otherwise.
 - A flow's bottleneck is one of its own resources, has a price, and costs at least as much as the others. A tie goes to the name that sorts first. It has none only if they're all free.
 
 Calls:
 - A call is refused exactly when a number is out of range, a name is unknown, a resource's name is taken, or a resource to be removed is in use. A refused call changes nothing.
-- A flow stays as it was declared until it's replaced or removed, and a resource stays until it's removed. Declaring, removing or reporting on one leaves all of the others alone. The two lists of names are exact.
+- A flow stays as it was declared until it's replaced or removed, and a resource stays until it's removed. Declaring, removing or reporting on one leaves all of the others alone, apart from their shares of a limit. The two lists of names are exact.
+- A limit reads back as it was set, until it's changed or cleared, or its resource is removed. A new resource has none.
 - No call panics.
 
 ## What's only tested
+- That after every call, the rates on a limited resource add up to no more than its limit, or its flows' minimums, give or take a millionth, and that `granted` is their sum. This is tested on generated runs of calls, with numbers from the smallest float to the largest.
+- That each update gives the shares described above, and `held_by` the right name, against a slow model. That a new flow starts at once. The speed at full size, by test/full_size.sh.
+- That under a limit an overload is answered promptly, whatever the maximums, and that generated networks and bursty loads settle at their fair rates.
 - Just how far a price moves, that it stops rising at the limit that `negligible_rate` and the minimums set, and which `Problem` a refusal gives.
 - That rates settle within 1% of the fair ones, and stay there. This is tested on generated networks of up to 6 resources and 10 flows, with the default settings and a lag of up to 40 updates, against a separate solver. With a lag of up to 4, nine in ten settle within 100 updates, and a few whose capacities nearly tie take thousands. In each test the lag is fixed, and is the same for every resource.
 - Damping on one resource: under lags of up to 200 updates with the default patience, and up to 1,000 with a patience to suit, and with a drifting load or an outage. Noisy reports are only tested with a patience that suits the lag.
