@@ -102,7 +102,7 @@ A flow's *priced rate* is what the prices alone would give it. After each update
 - **Leave more room where flows cross several busy resources.** A limit that's only a little above the fair rates' total can prevent the overloads that would price the other resources. Its flows then stay at their shares of it, and not at the fair rates. NOTES.md has an example.
 - **Call `update` after a batch of changes.** It needs no new report. Limits hold from the moment of each change, and a new flow starts at once if the minimums leave room. But until the update, flows may be far short of their shares, since what one can't use isn't passed on.
 
-With 100,000 flows of five resources each, among 10,000 limited resources, declaring them all takes under a second, and an update about 0.3 s. Declaring a flow or reading its rate takes no more work as flows are added. `set_limit` and `granted` visit the resource's own flows, or every flow if there are no limits yet.
+With 100,000 flows of five resources each, among 10,000 limited resources, declaring them all takes under a second, and an update and a reading of every rate about 0.4 s. Declaring a flow or reading its rate takes no more work as flows are added. `set_limit` and `granted` visit the resource's own flows, or every flow if there are no limits yet.
 
 ## Getting good results
 - **Make sure that an overload can show.** A price goes by the ratio of load to capacity, so each resource can have its own unit. Keep to that unit: report amounts per second, and not totals over intervals of varying length. Throughput never exceeds the true capacity, so report the demand, or use a target below the limit, as in `load: fraction_busy, capacity: 0.8`.
