@@ -1,16 +1,16 @@
 # Notes
 
 ## Open questions about the spec
-- **May a price rise on a resource that isn't overloaded, so that flows under a limit reach their fair rates?** Flows are to settle at the fair rates wherever each limit is above what those add up to. On a few networks that clashes with the rule that only an overload raises a price: the limit's shares never overload the resources whose prices would lead there. tests/networks.tests has one, where fair rates of 70, 30 and 30 settle at 58, 38 and 38 under a limit of 135. For now the older rule wins, and README.md says to leave more room.
+- **May a price be put back when the report that ends an outage shows an overload?** The update that ends an outage is to put the price back, but an overloaded resource's price never falls. For now that older rule wins: unless going back would raise the price, the update answers the overload as usual, and the price takes the long way down. It can happen when a disk comes back to a backlog, in the middle of a burst, or after an outage that's shorter than the lag. Another choice would be to put the price back at the first report that isn't overloaded.
 
 ## Rules that must always hold
 1. No price is ever negative, infinite or NaN.
-2. An overloaded resource's price never falls, whatever its average.
+2. An overloaded resource's price never falls, whatever its average, and even if the report ends an outage.
 3. A resource with a stale report, or with none, keeps its last price.
 4. Flows with the same weight, bounds and resources get exactly the same rate, whenever each was declared.
 5. No flow is told to go below its minimum rate or above its maximum.
 6. A flow's bottleneck is one of its own resources, and none of the others costs more.
-7. While capacities hold still, and `patience` is at least four times the lag, rates settle at the fair ones, and don't keep swinging. That holds under limits that are above the fair totals too, except as in the open question.
+7. While capacities hold still, and `patience` is at least four times the lag, rates settle at the fair ones, and don't keep swinging. That holds under limits that are above the fair totals too, unless a limit prevents the overloads that would lead there. No price rises without an overload, even then.
 8. Bursts don't let flows take more than a resource's capacity on average, within the limits that README.md gives.
 9. No single report cuts a rate by more than a third, where the flow's one resource has settled. Under a limit, that's a third of what the flow was really getting, apart from any change in its share. It only covers the update that uses the report.
 10. After every call, the rates on a limited resource add up to no more than its limit, or its flows' minimums if those are more, give or take a millionth of that.
@@ -20,9 +20,12 @@
 14. A limit is named as holding a flow exactly when the flow has less than its priced rate.
 15. An overload under a limit is answered promptly, whatever the flows' maximums. A bursty one is answered at its usual slower pace.
 16. Declaring a flow or reading its rate doesn't get slower as flows are added.
+17. The update that ends an outage puts the price back to what it was just before that outage, times the old capacity, divided by the new one. Only rules 2 and 18 come before this, and an overload still raises the price.
+18. Putting a price back never leaves it higher than that update would have without it.
+19. A resource that has never had an outage moves its price by the usual steps alone.
 
 ## Other rules that a user would notice
-- A load that equals the capacity leaves the price alone, even if both are zero. A capacity of zero with any load is an overload.
+- A load that equals the capacity leaves the price alone, even if both are zero, unless the report ends an outage. A capacity of zero with any load is an overload.
 - A report that's exactly `max_age` old is still fresh. One dated more than `max_age` ahead of the update counts as stale, and is dropped. Even before then, it doesn't shut out a report that was measured by the time of that update, and only replaces one if there's no room.
 - Of the reports that are waiting at an update, only the latest fresh one counts. Of two that were measured at the same time, the first to arrive counts.
 - Reports wait side by side, since only an update knows which clock was right. One is dropped early if it's between two that are within `max_age` of each other. A resource holds 8, and then each new one replaces the earliest that has another up to `max_age` after it, or else the earliest of all.
@@ -37,6 +40,7 @@
 - A price whose excess is barely shrinking speeds up, once its patience has run out.
 - A burst is an overload that follows a lull, and is either more than a quarter of the capacity above it, or follows one with more than an eighth of the capacity spare. One that a drop in the reported capacity explains doesn't count.
 - A load is bursty after three bursts that each came within 16 reports of the last. It stops being so after 32 reports without one, or when two excesses in a row are over 1.5 times any in the 15 reports before them.
+- A load that was bursty just before an outage is bursty again once it's over, as if it had just had a burst, unless an overload keeps the price from going back. The rest of the damping goes on from where the outage left it.
 - While a load is bursty, a report only counts for what the 15 before it don't make up for, and moves the price at 1/32 of the gain, or of 0.5 if that's less. One that's wholly made up for still moves the price its own way, at a millionth of the gain.
 - A bursty load's price falls up to 32 times as fast once it has built up more than 32 reports' worth of spare capacity that no burst made up for. An overload that nothing made up for takes twice its size off that.
 - No burst counts for more than 64 times the capacity. One that's more than 8 times the capacity above each of the last 16 reports is taken as wild, and counts as twice the capacity.

@@ -99,7 +99,7 @@ A flow's *priced rate* is what the prices alone would give it. After each update
 
 - **Choose a limit somewhat above the most that the resource could really do,** such as 1.2 to 2 times that. The prices still find the true capacity below it, and the limit bounds the surge when jobs start together or come back from idling.
 - **An idle job still takes up its share,** since a limit counts rates and not loads. If nine of ten like jobs are idle, the busy one gets a tenth of the limit, however much room the reports show. So remove a job's flow while it idles, or lower its `max_rate`. Otherwise divide the limit that you'd choose by the fraction of the weight that's usually busy, and accept the larger surge.
-- **Leave more room where flows cross several busy resources.** A limit that's only a little above the fair rates' total can prevent the overloads that would price the other resources. Its flows then stay at their shares of it, and not at the fair rates. NOTES.md has an example.
+- **Leave more room where flows cross several busy resources.** A limit that's only a little above the fair rates' total can prevent the overloads that would price the other resources. Its flows then stay at their shares of it, and not at the fair rates. In tests/networks.tests, fair rates of 70, 30 and 30 settle at 58, 38 and 38 under a limit of 135, but are reached under one of 150.
 - **Call `update` after a batch of changes.** It needs no new report. Limits hold from the moment of each change, and a new flow starts at once if the minimums leave room. But until the update, flows may be far short of their shares, since what one can't use isn't passed on.
 
 With 100,000 flows of five resources each, among 10,000 limited resources, declaring them all takes under a second, and an update and a reading of every rate about 0.4 s. Declaring a flow or reading its rate takes no more work as flows are added. `set_limit` and `granted` visit the resource's own flows, or every flow if there are no limits yet.
