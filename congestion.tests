@@ -392,3 +392,18 @@ test "the largest and smallest numbers still give a price that moves and a rate 
   lowered = controller.step(0.0, amount)
   expect 0.0 <= lowered < raised and 0.0 <= controller.rate("job") <= max_rate
 }
+
+test "a price goes back after an outage, however far apart the two capacities are" {
+  (price, old_capacity, new_capacity, expected) = each(
+    (0.0, 1e300, 1e-300, 0.0),
+    (1e-300, 1e150, 1e-170, 1e20),
+    (1e20, 1e-170, 1e170, 1e-320),
+    (1e20, 1e300, 1e300, 1e20),
+  )
+
+  var controller = disk_at(price, Settings { ..usual, negligible_rate: 1e-30 })
+  controller.set_flow("job", Flow { resources: ["disk"], max_rate: 100.0 })
+  _ = controller.step(old_capacity, old_capacity)
+  for _ in 0..200 { _ = controller.step(1.0, 0.0) }
+  expect controller.step(0.0, new_capacity).is_near(expected, 1e-6 * expected)
+}

@@ -178,12 +178,27 @@ fn Market.caught_up(self, price: NonNegative) -> NonNegative {
   max(price, min(min(price + @leeway, scale + max_step * scale), @ceiling))
 }
 
+// How things stood just before an outage.
+pub data Checkpoint { price: NonNegative, capacity: Positive }
+
+// The price that suits this capacity as well as the old price suited the old one.
+fn Checkpoint.price_at(self, capacity: Positive) -> F64 {
+  claim result >= 0.0
+
+  // Dividing first gives back the very same price for the same capacity, but it can overflow or
+  // underflow.
+  ratio = @capacity / capacity
+  if ratio == representable(ratio) { @price * ratio } else { @price * @capacity / capacity }
+}
+
 pub type Resource {
   pub readonly price: NonNegative,
   // The next update will use the latest of these that's fresh. There are usually one or two.
   pub readonly pending: List<Reading> = [],
   // The last report that an update used.
   pub readonly applied: Reading? = none,
+  // What to go back to when the outage ends. It's none outside one, or if no report came before it.
+  pub readonly checkpoint: Checkpoint? = none,
   pace: Pace,
   swings: Swings = Swings.new(),
   bursts: Bursts = Bursts.new(),
@@ -252,7 +267,12 @@ pub fn Resource.update(edit self, market: Market, tuning: Tuning, now: Monotonic
 
   latest = latest_fresh(@pending, now, tuning.max_age)
   @pending.clear()
-  if latest is some(reading) { @apply(reading, market, tuning) }
+  if latest is some(reading) {
+    ended = @track_outage(reading)
+    before = @price
+    @apply(reading, market, tuning)
+    if ended is some(checkpoint) { @put_back(checkpoint, reading, before) }
+  }
 
   prove rises_gently(old @price, @price, market.least_share else 0.0)
   prove every share: F64 {
@@ -313,6 +333,30 @@ fn Resource.apply(edit self, reading: Reading, market: Market, tuning: Tuning) {
   } else if reading.load < reading.capacity {
     @price = lowered(@price, step, scale)
   }
+}
+
+// Saves a checkpoint if the reading starts an outage, and gives it up if the reading ends one.
+fn Resource.track_outage(edit self, reading: Reading) -> Checkpoint? {
+  if reading.capacity > 0.0 { return @checkpoint.take() }
+
+  if @applied is some(last) and last.capacity > 0.0 {
+    @checkpoint = Checkpoint { price: @price, capacity: last.capacity }
+  }
+
+  none
+}
+
+// Ends an outage, once the reading has moved the price from the last one in the usual way.
+fn Resource.put_back(edit self, checkpoint: Checkpoint, reading: Reading, last_price: NonNegative) {
+  proved require reading.capacity > 0.0
+
+  price = checkpoint.price_at(reading.capacity)
+
+  // An overloaded price never falls. Nor does it hold still, or else a resource that kept going
+  // down could stay overloaded for good.
+  if reading.load > reading.capacity and price <= last_price { return }
+
+  if price < @price { @price = price }
 }
 
 type Step = F64 where 0.0 <= it <= max_step

@@ -33,16 +33,19 @@ pub data Disk {
   now: MonotonicTime = MonotonicTime.distant_past() + 24h,
 }
 
-// The jobs' flows are named by their positions.
-pub fn Disk.new(jobs: [Job], lag: Size = 0, gain: F64 = 0.5) -> Disk {
+pub fn Disk.new(jobs: [Job], lag: Size = 0, gain: F64 = 0.5, price: F64 = 0.0) -> Disk {
   var controller = Controller.new(Settings { max_age: 5s, gain })
-  controller.add_resource("disk")
-  for at, job in jobs {
-    Job { weight, min_rate, max_rate, .. } = job
-    controller.set_flow("{at}", Flow { resources: ["disk"], weight, min_rate, max_rate })
-  }
+  controller.add_resource("disk", price)
+  var disk = Disk { controller, jobs: [], lag }
+  for job in jobs { disk.add(job) }
+  disk
+}
 
-  Disk { controller, jobs, lag }
+// The jobs' flows are named by their positions.
+pub fn Disk.add(edit self, job: Job) {
+  Job { weight, min_rate, max_rate, .. } = job
+  @controller.set_flow("{@jobs.size}", Flow { resources: ["disk"], weight, min_rate, max_rate })
+  @jobs.push(job)
 }
 
 pub fn Disk.rate(self, job: Int = 0) -> F64 { @controller.rate("{job}") }

@@ -126,7 +126,8 @@ test "a network settles at its fair rates under limits that leave room for them"
   expect settles_within(edit world, 100_000, hold: 500)
 }
 
-// README.md says to leave more room than this. No price may rise on resources 1 and 2, which have room.
+// README.md says to leave more room than this. No price may rise on resources 1 and 2, which have
+// room.
 test "a limit can keep flows from their fair rates by preventing the overloads that lead there" {
   flows = [flow([0, 1, 2]), flow([0, 1, 3]), flow([0, 2, 4]), flow([3], 25.0), flow([4], 25.0)]
   var world = World.new([1e3, 100.0, 100.0, 1e3, 1e3], flows)

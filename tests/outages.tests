@@ -1,0 +1,146 @@
+// What happens to a price when a report shows no capacity, and a later one shows some again.
+import ./disk { Disk, Job }
+
+// Its two jobs start at their fair rates of 25 and 75.
+fn settled_disk() -> Disk { Disk.new([Job {}, Job { weight: 3.0 }], price: 0.04) }
+
+// Makes the reports from the next one through the last, all with this capacity.
+fn run_through(edit disk: Disk, last: Int, capacity: F64) {
+  disk.capacity = capacity
+  disk.run(last + 1 - disk.updates)
+}
+
+// The capacity has been zero from report 10 through the last.
+fn disk_down_through(last: Int) -> Disk {
+  var disk = settled_disk()
+  run_through(edit disk, 9, 100.0)
+  run_through(edit disk, last, 0.0)
+  disk
+}
+
+fn is_close(actual: F64, expected: F64) -> Bool { actual.is_near(expected, 1e-6 * expected) }
+
+test "a price climbs through an outage until its flows all but stop" {
+  var disk = disk_down_through(10)
+  expect is_close(disk.price(), 0.06)
+  for _ in 11..=129 {
+    before = disk.price()
+    disk.step()
+    expect is_close(disk.price(), min(1.5 * before, 3e9))
+  }
+}
+
+test "the end of an outage puts the price back, scaled to the new capacity" {
+  (capacity, price) = each((100.0, 0.04), (50.0, 0.08), (200.0, 0.02))
+  var disk = disk_down_through(129)
+  run_through(edit disk, 130, capacity)
+  expect is_close(disk.price(), price)
+  expect is_close(disk.rate(0), 0.25 * capacity) and is_close(disk.rate(1), 0.75 * capacity)
+  for _ in 0..500 {
+    disk.step()
+    expect disk.rate(0).is_near(0.25 * capacity, 0.0025 * capacity)
+    expect disk.rate(1).is_near(0.75 * capacity, 0.0075 * capacity)
+  }
+}
+
+test "so does the end of one that lasted for a single report" {
+  var disk = disk_down_through(10)
+  run_through(edit disk, 11, 100.0)
+  expect disk.price() == 0.04
+}
+
+test "and a report whose load is just the capacity" {
+  var disk = disk_down_through(129)
+  disk.capacity = 100.0
+  disk.step(wrong_load: 100.0)
+  expect disk.price() == 0.04
+}
+
+test "the usual step stands if it gives a lower price" {
+  var disk = disk_down_through(10)
+  disk.capacity = 50.0
+  disk.step(wrong_load: 0.0)
+  expect is_close(disk.price(), 0.03)
+}
+
+test "a time without reports doesn't end an outage" {
+  var disk = disk_down_through(39)
+  high = disk.price()
+  for _ in 40..=99 {
+    disk.now += 1s
+    disk.controller.update(disk.now)
+    expect disk.price() == high
+  }
+
+  disk.capacity = 100.0
+  disk.step()
+  expect disk.price() == 0.04
+}
+
+test "each outage goes back to its own starting point" {
+  var disk = disk_down_through(39)
+  run_through(edit disk, 40, 100.0)
+  expect disk.price() == 0.04
+  run_through(edit disk, 99, 100.0)
+  disk.add(Job { weight: 4.0 })
+  run_through(edit disk, 299, 100.0)
+  before = disk.price()
+  expect before.is_near(0.08, 0.0008)
+  run_through(edit disk, 329, 0.0)
+  run_through(edit disk, 330, 100.0)
+  expect disk.price() == before
+}
+
+test "an outage from the very first report has nothing to go back to, but the next one has" {
+  var disk = settled_disk()
+  run_through(edit disk, 29, 0.0)
+  expect is_close(disk.price(), 0.04 * 1.5.powi(30))
+  run_through(edit disk, 30, 100.0)
+  halved = disk.price()
+  expect halved.is_near(0.02 * 1.5.powi(30), 1e-5 * halved)
+  run_through(edit disk, 60, 0.0)
+  run_through(edit disk, 61, 100.0)
+  expect disk.price() == halved
+}
+
+test "a limit holds from the update that puts a price back" {
+  var disk = settled_disk()
+  disk.controller.set_limit("disk", 120.0)
+  run_through(edit disk, 9, 100.0)
+  run_through(edit disk, 129, 0.0)
+  run_through(edit disk, 130, 200.0)
+  expect is_close(disk.price(), 0.02)
+  expect is_close(disk.rate(0), 30.0) and is_close(disk.rate(1), 90.0)
+  expect disk.controller.held_by("0") == "disk" and disk.controller.held_by("1") == "disk"
+}
+
+test "an overloaded price doesn't fall when an outage ends, and comes down by steps afterward" {
+  var disk = disk_down_through(39)
+  high = disk.price()
+  disk.capacity = 100.0
+  disk.step(wrong_load: 101.0)
+  expect disk.price() > high
+  disk.step()
+  expect disk.price() >= high / 2.0
+}
+
+test "an overloaded price does go back if that raises it" {
+  var disk = disk_down_through(10)
+  disk.capacity = 62.5
+  disk.step(wrong_load: 200.0)
+  expect is_close(disk.price(), 0.064)
+}
+
+test "a resource that's idle and down in every other report still answers an overload" {
+  var disk = settled_disk()
+  disk.step()
+  disk.add(Job { weight: 4.0 })
+  for _ in 0..50 {
+    disk.capacity = 0.0
+    disk.step(wrong_load: 0.0)
+    disk.capacity = 100.0
+    disk.step()
+  }
+
+  expect disk.price().is_near(0.08, 0.0008)
+}
