@@ -106,7 +106,14 @@ pub fn Bursts.haste(self) -> Haste {
   if @samples[0].reported > 1.0 { 1.0 } else { max(@slack - usual_slack, 1.0) }
 }
 
-fn Bursts.is_bursty(self) -> Bool { @count == bursts_needed }
+pub fn Bursts.is_bursty(self) -> Bool { @count == bursts_needed }
+
+// Takes the load to be bursty again. An outage has no lulls, so it passes for a calm, and each lull
+// after it would cut the price at the full pace until enough new bursts had come.
+pub fn Bursts.resume(edit self) {
+  @count = bursts_needed
+  @calm = 0
+}
 
 // It takes two reports, so that a wild one can't hand a bursty load back to the pace.
 fn Bursts.is_news(self, ratio: Ratio) -> Bool {

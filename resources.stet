@@ -179,7 +179,7 @@ fn Market.caught_up(self, price: NonNegative) -> NonNegative {
 }
 
 // How things stood just before an outage.
-pub data Checkpoint { price: NonNegative, capacity: Positive }
+pub data Checkpoint { price: NonNegative, capacity: Positive, was_bursty: Bool }
 
 // The price that suits this capacity as well as the old price suited the old one.
 fn Checkpoint.price_at(self, capacity: Positive) -> F64 {
@@ -340,7 +340,11 @@ fn Resource.track_outage(edit self, reading: Reading) -> Checkpoint? {
   if reading.capacity > 0.0 { return @checkpoint.take() }
 
   if @applied is some(last) and last.capacity > 0.0 {
-    @checkpoint = Checkpoint { price: @price, capacity: last.capacity }
+    @checkpoint = Checkpoint {
+      price: @price,
+      capacity: last.capacity,
+      was_bursty: @bursts.is_bursty(),
+    }
   }
 
   none
@@ -357,6 +361,7 @@ fn Resource.put_back(edit self, checkpoint: Checkpoint, reading: Reading, last_p
   if reading.load > reading.capacity and price <= last_price { return }
 
   if price < @price { @price = price }
+  if checkpoint.was_bursty { @bursts.resume() }
 }
 
 type Step = F64 where 0.0 <= it <= max_step

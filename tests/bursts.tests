@@ -144,6 +144,46 @@ test "a bursty load follows a change in the capacity, and recovers from an outag
   expect 90.0 <= settled_mean(edit disk) <= 110.0
 }
 
+type OutageLength = Int where 1 <= it <= 200
+
+test "any load gets its price back after an outage, and is held to the capacity on average" (
+  pattern: Pattern,
+  lag: Lag,
+  length: OutageLength,
+) {
+  set_time_limit(120s)
+  var disk = disk_with(pattern, lag)
+  if each(false, true) { disk.controller.set_limit("disk", 400.0) }
+  disk.run(800)
+  before = disk.price()
+  disk.capacity = 0.0
+  disk.run(length)
+
+  // The disk comes back in a lull, since an overloaded price can't fall.
+  disk.capacity = 100.0
+  disk.step(wrong_load: 0.0)
+  expect disk.price() <= before
+
+  // Under a lag, the reports that still show the outage's load make a mere ripple overshoot.
+  first_mean = disk.run(800)
+  if lag == 0 { expect 90.0 <= first_mean <= 110.0 }
+  expect 90.0 <= disk.run(800) <= 110.0
+}
+
+test "a bursty load doesn't surge after an outage, wherever in its cycle that starts and ends" {
+  set_time_limit(120s)
+  var disk = Disk.new([Job { habit: one_in(each(2, 4)) }], lag: each(0, 4))
+  disk.run(800 + each(0..4))
+  disk.capacity = 0.0
+  disk.run(120 + each(0..4))
+  disk.capacity = 100.0
+  disk.run(1)
+  for _ in 0..100 {
+    expect disk.rate().is_near(100.0, 10.0)
+    disk.step()
+  }
+}
+
 // These bursts go on through the outage and after it, so the load never stops being bursty.
 test "a flow isn't starved after an outage by the bursts of a job whose rate is fixed" (
   pattern: Pattern,

@@ -1,8 +1,10 @@
 // What happens to a price when a report shows no capacity, and a later one shows some again.
-import ./disk { Disk, Job }
+import ./disk { Disk, Habit, Job }
 
 // Its two jobs start at their fair rates of 25 and 75.
-fn settled_disk() -> Disk { Disk.new([Job {}, Job { weight: 3.0 }], price: 0.04) }
+fn settled_disk(habit: Habit = :steady) -> Disk {
+  Disk.new([Job { habit }, Job { habit, weight: 3.0 }], price: 0.04)
+}
 
 // Makes the reports from the next one through the last, all with this capacity.
 fn run_through(edit disk: Disk, last: Int, capacity: F64) {
@@ -142,5 +144,25 @@ test "a resource that's idle and down in every other report still answers an ove
     disk.step()
   }
 
+  expect disk.price().is_near(0.08, 0.0008)
+}
+
+test "a bursty load gets its price back too, and is held to the capacity on average" {
+  var disk = settled_disk(:cycle([2.0, 0.0]))
+  run_through(edit disk, 799, 100.0)
+  before = disk.price()
+  run_through(edit disk, 919, 0.0)
+  run_through(edit disk, 920, 100.0)
+  expect disk.price() == before
+  expect 90.0 <= disk.run(100) <= 110.0
+}
+
+// The first overload after an outage counts as an overshoot, so this takes 20 updates and not 10.
+// At a bursty load's pace, the price would barely have moved.
+test "a steady load isn't taken for a bursty one after an outage" {
+  var disk = disk_down_through(129)
+  run_through(edit disk, 130, 100.0)
+  disk.add(Job { weight: 4.0 })
+  disk.run(20)
   expect disk.price().is_near(0.08, 0.0008)
 }
