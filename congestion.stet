@@ -145,6 +145,7 @@ pub fn Controller.add_resource(edit self, name: Str, price: F64 = 0.0) fails Pro
       and added.price == price
       and added.pending.is_empty()
       and added.applied is none
+      and added.checkpoint is none
       and @limits.get(name) is none
   }
 
@@ -287,6 +288,7 @@ pub fn Controller.report(edit self, resource: Str, report: Report) -> ignorable 
 
     is_among(reading, after.pending)
       and identical(after.applied, before.applied)
+      and identical(after.checkpoint, before.checkpoint)
       and after.pending.size <= before.pending.size + 1
       and every other in after.pending {
         identical(other, reading) or is_among(other, before.pending)
@@ -377,6 +379,9 @@ pub fn Controller.update(edit self, now: MonotonicTime) {
 }
 
 fn Controller.share_limits(edit self) {
+  claim identical(self, Controller { ..old self, limits: @limits })
+  claim every name: Text { identical(@limits.get(name), (old @limits).get(name)) }
+
   @limits.share(@flows, @flows.map((_, flow) => priced_demand(@resources, flow)))
 }
 

@@ -184,10 +184,14 @@ pub data Checkpoint { price: NonNegative, capacity: Positive, was_bursty: Bool }
 // The price that suits this capacity as well as the old price suited the old one.
 fn Checkpoint.price_at(self, capacity: Positive) -> F64 {
   claim result >= 0.0
+  claim if capacity == @capacity { result == @price }
+  claim if is_moderate(@capacity / capacity) { result == @price * (@capacity / capacity) }
 
   // Dividing first gives back the very same price for the same capacity, but it can overflow or
   // underflow.
   ratio = @capacity / capacity
+  prove if capacity == @capacity { ratio == 1.0 }
+  prove @price * 1.0 == @price
   if ratio == representable(ratio) { @price * ratio } else { @price * @capacity / capacity }
 }
 
@@ -263,6 +267,12 @@ pub fn Resource.update(edit self, market: Market, tuning: Tuning, now: Monotonic
 
   claim every share: F64 {
     if market.suits(share) { rises_gently(old @price, @price, share) }
+  }
+
+  // Only the end of an outage departs from the usual step, and then only downward.
+  claim if has_new_report(old self, now, tuning.max_age) and @applied is some(used) {
+    usual = usual_price(old self, used, market, tuning)
+    @price <= usual and @price == min(usual, price_to_go_back_to(old self, used) else usual)
   }
 
   latest = latest_fresh(@pending, now, tuning.max_age)
@@ -442,7 +452,8 @@ pub spec fn is_clearly_over(high: F64, low: F64) -> Bool {
 
 // What an update does with a resource's reports, and may do to its price. It uses the latest new
 // one that's fresh. The price only falls if that shows spare capacity, and only rises if it shows
-// an overload. With no such report, the price, its damping and its bursts stay as they were.
+// an overload. The end of an outage can also lower it where the load is just the capacity. With no
+// such report, the price, its damping, its bursts and its checkpoint stay as they were.
 pub spec fn follows_report(
   before: Resource,
   after: Resource,
@@ -457,15 +468,50 @@ pub spec fn follows_report(
         and every other in before.pending {
           if is_recent(other.measured_at, now, max_age) { other.measured_at <= used.measured_at }
         }
-        and (used.load < used.capacity or after.price >= before.price)
+        and (used.load < used.capacity
+          or (used.load == used.capacity and price_to_go_back_to(before, used) is not none)
+          or after.price >= before.price)
         and (used.load > used.capacity or after.price <= before.price)
+        and follows_outage(before, after, used)
     } else {
       after.price == before.price
         and identical(after.applied, before.applied)
         and identical(after.pace, before.pace)
         and identical(after.swings, before.swings)
         and identical(after.bursts, before.bursts)
+        and identical(after.checkpoint, before.checkpoint)
     }
+}
+
+// An outage saves the price and the capacity from just before it, and keeps them until it ends.
+spec fn follows_outage(before: Resource, after: Resource, used: Reading) -> Bool {
+  opaque
+  if used.capacity > 0.0 {
+    after.checkpoint is none
+      and if price_to_go_back_to(before, used) is some(price) { after.price <= price }
+  } else if before.applied is some(last) and last.capacity > 0.0 {
+    after.checkpoint is some(saved)
+      and saved.price == before.price
+      and saved.capacity == last.capacity
+  } else {
+    identical(after.checkpoint, before.checkpoint)
+  }
+}
+
+// It's none unless the reading ends an outage, or if an overload calls for a higher price.
+spec fn price_to_go_back_to(resource: Resource, used: Reading) -> F64? {
+  opaque
+  if used.capacity == 0.0 { return none }
+  price = (try resource.checkpoint).price_at(used.capacity)
+  if used.load > used.capacity and price <= resource.price { none } else { price }
+}
+
+// The price that the reading would give if there were no such thing as an outage.
+spec fn usual_price(resource: Resource, used: Reading, market: Market, tuning: Tuning) -> F64 {
+  opaque
+  var stepped = Resource { ..resource, pending: [], checkpoint: none }
+  stepped.apply(used, market, tuning)
+  stepped.price
 }
 
 pub spec fn has_new_report(resource: Resource, now: MonotonicTime, max_age: Duration) -> Bool {
