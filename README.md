@@ -104,20 +104,37 @@ A flow's *priced rate* is what the prices alone would give it. After each update
 
 With 100,000 flows of five resources each, among 10,000 limited resources, declaring them all takes under a second, and an update and a reading of every rate about 0.4 s. Declaring a flow or reading its rate takes no more work as flows are added. `set_limit` and `granted` visit the resource's own flows, or every flow if there are no limits yet.
 
+## Outages
+While a resource is down, keep reporting it, with a `capacity` of zero and whatever load its jobs still ask for. Any load is then an overload, so the price climbs until its flows all but stop. When it's back, report its capacity again.
+
+An outage starts when an update uses a report with a capacity of zero, and ends when one uses a report with more. A time without reports does neither, and nor does a report that's stale or replaced by a later one.
+
+The update that ends an outage puts the price back to what it was just before that outage, times the capacity in the last report used before it, divided by the new capacity. So a disk that cost 0.04 at a capacity of 100 costs 0.04 again, or 0.08 if it comes back at 50. If the update's usual step gives a lower price, that one stands. From there the price follows the reports as usual, and a load that was bursty is still judged by its average.
+
+- **An overloaded price still never falls.** If the report that ends the outage shows an overload, the price only goes back if that raises it. Otherwise it takes its usual step up, and later comes down step by step. So in that first report, give the load that the jobs' rates allow, and not a backlog.
+- **A resource whose very first report starts an outage has nothing to go back to,** even if it was declared with a price. It comes down step by step too.
+- **Under a lag, the rates can overshoot afterward.** The next reports still show the outage's low load, and each can halve a steady load's price. The rates can reach twice the capacity at a lag of 1, and 14 times at a lag of 4. A [limit](#limits) bounds that.
+
 ## Getting good results
 - **Make sure that an overload can show.** A price goes by the ratio of load to capacity, so each resource can have its own unit. Keep to that unit: report amounts per second, and not totals over intervals of varying length. Throughput never exceeds the true capacity, so report the demand, or use a target below the limit, as in `load: fraction_busy, capacity: 0.8`.
 - **Bursts need to come at least once in 16 reports.** A load that keeps bursting is judged by its average, so report just what you measure. At the default settings, with a lag of up to 4, that holds for a load that repeats every 16 reports or fewer, and for one that varies at random, as widely as the exponential distribution. Within 800 updates its average comes within 10% of the capacity, and stays there. The price moves more slowly meanwhile. A slower cycle can't be told from a load that comes and goes, and can leave the resource far over its capacity on average. For one of those, measure over longer intervals.
 - **Give each flow a realistic `max_rate`.** Resources start out free, so flows start at their maximums, and at the default settings it takes about six updates to cut a rate to a tenth.
 - **Set `patience` to about four times your lag,** which is the number of updates that a new rate takes to show in the reports, including any time before the job looks it up. Rates are only promised to settle with at least that much. A price that overshoots moves half as fast afterward, which is what damps it, and rates then usually settle in 10 to 25 times the lag. With too little patience it speeds up again, and has to learn to wait. That takes 30 to 80 times the lag, and the swings are wide until then. Don't count on the learning, which only works if the load follows the rates smoothly and in proportion. With noisy or rounded reports, a lag that varies, jobs that look up their rates now and then, a load that grows faster than the rates, or a capacity that keeps changing, too little patience can let the swings go on for good. At the default, that shows from a lag of about 12. Settling can take over 100 times the lag, whatever the patience, if most of the load doesn't respond or the flows' maximums barely exceed the capacity. A price never slows below a millionth of the gain, which is too fast for a lag of more than about a million updates.
-- **Don't set `patience` much higher than that.** It slows every price down: recovering from a long outage takes about 40 updates at the default, and 300 at a patience of 160. A load or a capacity that drifts up and down again within about `6 * patience` reports looks like a swing too, so the price follows it poorly or holds near its average. Slower drifts are followed, though the error can double or triple for a while as the price tries out more patience.
+- **Don't set `patience` much higher than that.** It slows every price down: coming down step by step from a long [outage](#outages) takes about 40 updates at the default, and 300 at a patience of 160. A load or a capacity that drifts up and down again within about `6 * patience` reports looks like a swing too, so the price follows it poorly or holds near its average. Slower drifts are followed, though the error can double or triple for a while as the price tries out more patience.
 - **Date your reports by the clock that you give `update`.** `report` isn't given the time, so it can't refuse one that's dated ahead, and that sets two limits. Eight reports from wrong clocks between two updates can push out a true one. And a report that's dated up to `max_age` ahead is taken as true: it can lower the price of a resource that's really overloaded, and it shuts out reports with earlier dates, while `is_stale` says false.
 - **Minimum rates win over capacity.** If they add up to more than a resource can do, it stays overloaded.
 
 ## What's proved
 Prices:
 - A price is never negative, infinite or NaN. A new resource has the price that it was given.
-- Only `update` moves a price, and it goes by the latest fresh report that's waiting. It lowers the price only if that shows spare capacity, so an overloaded resource's price never falls. It raises the price only if that shows an overload.
+- Only `update` moves a price, and it goes by the latest fresh report that's waiting. It lowers the price only if that shows spare capacity, or ends an outage with a load equal to the capacity, so an overloaded resource's price never falls. It raises the price only if that shows an overload.
 - Prices do move, however damped they are. Spare capacity lowers a price that's above zero. An overload raises a price until it alone would hold each of the resource's flows to its minimum, or to `negligible_rate`, leaving out those whose maximum is no more than that rate. This is proved where the load and the capacity differ by at least 0.1%, the gain is at least 0.001, the larger of the load and the capacity is between 1e-30 and 1e30, and the price is zero or in that range too.
+
+Outages:
+- An outage saves the price and the capacity from just before it, if a report came before it, and keeps them until an update uses a report with some capacity.
+- That update gives the lower of the scaled price and the one that its usual step gives, so never a higher one than it would have otherwise. If the report is overloaded and the scaled price wouldn't be a rise, it takes just the usual step.
+- The scaled price is exactly the old one if the capacity is the same. It's the old price times the ratio of the capacities, where that ratio is between 1e-30 and 1e30.
+- Every other update that uses a report takes just the usual step, so a resource that has never had an outage always does.
 
 Reports:
 - `is_stale` is true exactly when neither a waiting report nor the last one used is within `max_age` of the time. The resource then keeps its price, its damping and its record of bursts, as it does if it has no new report, so updating more often than reports come in doesn't undo any of them.
@@ -143,6 +160,7 @@ Calls:
 - That after every call, the rates on a limited resource add up to no more than its limit, or its flows' minimums, give or take a millionth, and that `granted` is their sum. This is tested on generated runs of calls, with numbers from the smallest float to the largest.
 - That each update gives the shares described above, and `held_by` the right name, against a slow model. That a new flow starts at once. The speed at full size, by test/full_size.sh.
 - That under a limit an overload is answered promptly, whatever the maximums, and that generated networks and bursty loads settle at their fair rates.
+- That rates stay at the fair ones after an outage with no lag, and that a bursty load is still held to its capacity on average. Scaling a price by a more extreme ratio of capacities. Generated runs of outages, with limits and unused reports among them, are also checked against a plain model.
 - Just how far a price moves, that it stops rising at the limit that `negligible_rate` and the minimums set, and which `Problem` a refusal gives.
 - That rates settle within 1% of the fair ones, and stay there. This is tested on generated networks of up to 6 resources and 10 flows, with the default settings and a lag of up to 40 updates, against a separate solver. With a lag of up to 4, nine in ten settle within 100 updates, and a few whose capacities nearly tie take thousands. In each test the lag is fixed, and is the same for every resource.
 - Damping on one resource: under lags of up to 200 updates with the default patience, and up to 1,000 with a patience to suit, and with a drifting load or an outage. Noisy reports are only tested with a patience that suits the lag.

@@ -32,9 +32,10 @@ const plain_overload = 2.0
 // No burst counts for more than this. It's well above what any cycle needs to show an overload.
 pub const largest_ratio = 64.0
 
-// After an outage a price is many powers of ten too high, and bursts that no price can slow would
-// keep it creeping down. So it speeds up once its net spare capacity has come to this many reports'
-// worth. A net overload takes twice its size off that, so random lulls seldom add up to it.
+// A price that isn't put back after an outage is many powers of ten too high, and bursts that no
+// price can slow would keep it creeping down. So it speeds up once its net spare capacity has come
+// to this many reports' worth. A net overload takes twice its size off that, so random lulls seldom
+// add up to it.
 const usual_slack = 32.0
 const most_slack = 64.0
 const overload_weight = 2.0

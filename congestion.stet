@@ -19,6 +19,7 @@ pub type Flow = flows.Flow
 
 // One measurement of a resource. The load and the capacity can be in any one unit, which needn't be
 // the flows'. Keep to it from one report to the next, or the damping takes that for a new capacity.
+// A capacity of zero reports an outage, and the price is put back when that ends.
 pub data Report { load: F64, capacity: F64, measured_at: MonotonicTime }
 
 pub data Settings {
