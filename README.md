@@ -125,29 +125,37 @@ The update that ends an outage puts the price back to what it was just before th
 - **Minimum rates win over capacity.** If they add up to more than a resource can do, it stays overloaded.
 
 ## What's proved
+The proofs cover which way a price moves, and how rates follow from prices. That rates settle, and that they add up to no more than a limit, is [only tested](#whats-only-tested).
+
+Here a report is *fresh* if it's dated within `max_age` of the update, before or after. It's *waiting* from when it's kept until the next update. A rule marked † is proved for the [ranges below](#ranges).
+
 Prices:
 - A price is never negative, infinite or NaN. A new resource has the price that it was given.
-- Only `update` moves a price, and it goes by the latest fresh report that's waiting. It lowers the price only if that shows spare capacity, or ends an outage with a load equal to the capacity, so an overloaded resource's price never falls. It raises the price only if that shows an overload.
-- Prices do move, however damped they are. Spare capacity lowers a price that's above zero. An overload raises a price until it alone would hold each of the resource's flows to its minimum, or to `negligible_rate`, leaving out those whose maximum is no more than that rate. This is proved where the load and the capacity differ by at least 0.1%, the gain is at least 0.001, the larger of the load and the capacity is between 1e-30 and 1e30, and the price is zero or in that range too.
+- Only `update` moves a price, and it goes by the latest fresh report that's waiting.
+- A price only rises if that report shows an overload. It only falls if the report shows spare capacity, or ends an outage with a load equal to the capacity. So an overloaded resource's price never falls.
+- † Spare capacity lowers a price that's above zero. An overload raises a price until it alone would hold each of the resource's flows to its minimum, or to `negligible_rate` or less. It's only proved that the price moves at all, and the move can be too small to matter, as in bug 1 of [REVIEWS.md](REVIEWS.md).
 
 Outages:
-- An outage saves the price and the capacity from just before it, if a report came before it, and keeps them until an update uses a report with some capacity.
-- That update gives the lower of the scaled price and the one that its usual step gives, so never a higher one than it would have otherwise. If the report is overloaded and the scaled price wouldn't be a rise, it takes just the usual step.
-- The scaled price is exactly the old one if the capacity is the same. It's the old price times the ratio of the capacities, where that ratio is between 1e-30 and 1e30.
-- Every other update that uses a report takes just the usual step, so a resource that has never had an outage always does.
+- The update that ends an outage puts the price back to what it was just before, unless its usual step gives a lower one. So putting a price back never leaves it higher than it would have been.
+- The price that it goes back to is exactly the old one if the capacity is the same. † Otherwise it's that times the old capacity, divided by the new one.
+- There are two exceptions, which take just the usual step: no report was used before the outage, or the report that ends it shows an overload and going back wouldn't raise the price.
+- Every other update that uses a report takes just the usual step, so a resource that has never had an outage always does. That includes a flow's other resources, whose prices can fall during the outage and aren't put back. They can then be flooded, as in bug 2 of REVIEWS.md.
 
 Reports:
-- `is_stale` is true exactly when neither a waiting report nor the last one used is within `max_age` of the time. The resource then keeps its price, its damping and its record of bursts, as it does if it has no new report, so updating more often than reports come in doesn't undo any of them.
-- A late or repeated report is ignored, by the rule in the table, and any other valid one is kept. No report is used twice, or after a later one.
-- A waiting report only gives way to one that's up to `max_age` later, or if it's the earliest of 8 that are waiting. If up to 8 arrive between updates, with any dates, and one is new, fresh and measured by the time of the update, the update uses that one or a later fresh one. If just two arrive between updates, a new, fresh one that was measured by the time of the update and one dated far ahead, the update uses the fresh one, in whichever order they came.
+- `is_stale` is true exactly when neither a waiting report nor the last one used is fresh.
+- An update leaves a resource's price, damping and record of bursts alone if it's stale, or has no new report. So updating more often than reports come in doesn't undo any of them.
+- A late or repeated report is ignored, as the table of calls says, and any other valid one is kept. No report is used twice, or after a later one.
+- Before an update, a waiting report is only dropped in favor of one that's up to `max_age` later, or if it's the earliest of 8 that are waiting.
+- A few wrong clocks can't crowd out a true report, meaning one that's new, fresh and not dated after the update. If at most 8 reports arrive between updates, the update uses the true one or a later fresh one. If the only other is dated more than `max_age` ahead, it uses the true one, whichever came first.
 
 Rates:
-- A flow's priced rate is its weight over the sum of its resources' prices, or the bound that this is beyond. `rate` returns just that if none of its resources has a limit. A limit never takes a flow below its minimum or above its priced rate, so it's always within its bounds.
+- A flow's priced rate is its weight over the sum of its resources' prices, kept within its bounds. `rate` returns just that if none of its resources has a limit.
+- A limit never takes a flow below its minimum or above its priced rate, so a flow is always within its bounds.
 - `held_by` is none exactly when the flow has its priced rate. Otherwise it names one of the flow's own resources, which has a limit.
 - Flows with the same weight, bounds and resources get exactly the same rate, with or without limits, whenever they were declared, and in whatever order they listed the resources. If only the weight differs, the heavier flow is never slower.
-- Whatever was reported, one update cuts the rate of a flow that has one resource, with no limit, by at most a third, give or take a millionth. This is proved where the flow's maximum is above `negligible_rate`, its weight and its maximum are between 1e-15 and 1e15, and the price is at most 1e30. What a wrong report does to later updates is only tested.
-- If that resource has a limit, the flow's priced rate stays at two thirds or more of what it was really getting, so any further cut comes from its share. This is proved where no limit, and no flow under one, has changed since the last update, and the limit allowed the flow more than its minimum, `negligible_rate` and 1e-15.
-- A flow's priced rate never rises unless one of its resources got cheaper, or it was replaced. So a flow with no limited resource never speeds up otherwise.
+- † Whatever was reported, one update cuts a flow's rate by at most a third, give or take a millionth, if the flow has just one resource and that has no limit. A flow with several resources can lose more, and later updates can cut again.
+- † If that one resource has a limit, the flow's priced rate stays at two thirds or more of the rate that it had, so any further cut comes from its share. This is proved if no limit, and no flow under one, has changed since the last update, and the limit allowed the flow more than its minimum.
+- A flow's priced rate never rises unless one of its resources got cheaper, or the flow was replaced. Otherwise a flow can only speed up if it was under a limit.
 - A flow's bottleneck is one of its own resources, has a price, and costs at least as much as the others. A tie goes to the name that sorts first. It has none only if they're all free.
 
 Calls:
@@ -156,11 +164,18 @@ Calls:
 - A limit reads back as it was set, until it's changed or cleared, or its resource is removed. A new resource has none.
 - No call panics.
 
+### Ranges
+| The rule marked † | Is proved where |
+|-|-|
+| A price moves | The load and the capacity differ by at least 0.1%, and the gain is at least 0.001. The larger of the load and the capacity is between 1e-30 and 1e30, and the price is zero or in that range too. |
+| A price is scaled after an outage | The ratio of the two capacities is between 1e-30 and 1e30. |
+| A rate is cut by at most a third | The flow's weight and maximum are between 1e-15 and 1e15, and the price is at most 1e30. Its maximum, and what any limit allows it, are above both `negligible_rate` and 1e-15. |
+
 ## What's only tested
 - That after every call, the rates on a limited resource add up to no more than its limit, or its flows' minimums, give or take a millionth, and that `granted` is their sum. This is tested on generated runs of calls, with numbers from the smallest float to the largest.
 - That each update gives the shares described above, and `held_by` the right name, against a slow model. That a new flow starts at once. The speed at full size, by test/full_size.sh.
 - That under a limit an overload is answered promptly, whatever the maximums, and that generated networks and bursty loads settle at their fair rates.
-- That rates stay at the fair ones after an outage with no lag, and that a bursty load is still held to its capacity on average. Scaling a price by a more extreme ratio of capacities. Generated runs of outages, with limits and unused reports among them, are also checked against a plain model.
+- That rates stay at the fair ones after an outage with no lag, and that a bursty load is still held to its capacity on average. Both are tested on one resource, and can fail where flows use several or outages keep recurring (REVIEWS.md). Scaling a price by a more extreme ratio of capacities. Generated runs of outages, with limits and unused reports among them, are also checked against a plain model.
 - Just how far a price moves, that it stops rising at the limit that `negligible_rate` and the minimums set, and which `Problem` a refusal gives.
 - That rates settle within 1% of the fair ones, and stay there. This is tested on generated networks of up to 6 resources and 10 flows, with the default settings and a lag of up to 40 updates, against a separate solver. With a lag of up to 4, nine in ten settle within 100 updates, and a few whose capacities nearly tie take thousands. In each test the lag is fixed, and is the same for every resource.
 - Damping on one resource: under lags of up to 200 updates with the default patience, and up to 1,000 with a patience to suit, and with a drifting load or an outage. Noisy reports are only tested with a patience that suits the lag.
