@@ -1,7 +1,7 @@
 # Notes
 
 ## Open questions about the spec
-- **May a price be put back when the report that ends an outage shows an overload?** The update that ends an outage is to put the price back, but an overloaded resource's price never falls. For now that older rule wins: unless going back would raise the price, the update answers the overload as usual, and the price takes the long way down. It can happen when a disk comes back to a backlog, in the middle of a burst, or after an outage that's shorter than the lag. Another choice would be to put the price back at the first report that isn't overloaded.
+None.
 
 ## Rules that must always hold
 1. No price is ever negative, infinite or NaN.
