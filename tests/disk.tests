@@ -12,6 +12,8 @@ pub type Habit =
   | chunks(F64)
   // The rate times a fresh draw from the exponential distribution.
   | exponential
+  // The rate, with an evenly drawn error of up to this fraction of it.
+  | noisy(F64)
 
 pub data Job {
   habit: Habit = :steady,
@@ -24,6 +26,8 @@ pub data Job {
 pub data Disk {
   controller: Controller,
   jobs: List<Job>,
+  // A job that isn't declared as a flow, and always works at its maximum.
+  foreground: Job? = none,
   capacity: F64 = 100.0,
   // How many updates it takes for a load to show in the reports.
   lag: Size = 0,
@@ -63,6 +67,7 @@ fn Job.work(edit self, rate: F64, second: Int, edit rng: random.Rng) -> F64 {
       written
     }
     :exponential => -rate * (1.0 - rng.float()).ln()
+    :noisy(error) => rate * (1.0 + error * (2.0 * rng.float() - 1.0))
   }
 }
 
@@ -75,6 +80,7 @@ pub fn Disk.step(edit self, wrong_load: F64? = none) -> ignorable F64 {
     load += @jobs[at].work(rate, @updates, edit @rng)
   }
 
+  if edit @foreground is some(job) { load += job.work(job.max_rate, @updates, edit @rng) }
   @past_loads.push_back(load)
   while @past_loads.size > @lag + 1 { _ = @past_loads.pop_front() }
 
@@ -91,4 +97,10 @@ pub fn Disk.run(edit self, updates: Int) -> ignorable F64 {
   var total = 0.0
   for _ in 0..updates { total += @step() }
   total / F64(updates)
+}
+
+// Makes the reports from the next one through the last, all with this capacity.
+pub fn run_through(edit disk: Disk, last: Int, capacity: F64) {
+  disk.capacity = capacity
+  disk.run(last + 1 - disk.updates)
 }

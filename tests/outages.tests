@@ -1,15 +1,9 @@
 // What happens to a price when a report shows no capacity, and a later one shows some again.
-import ./disk { Disk, Habit, Job }
+import ./disk { Disk, Habit, Job, run_through }
 
 // Its two jobs start at their fair rates of 25 and 75.
 fn settled_disk(habit: Habit = :steady) -> Disk {
   Disk.new([Job { habit }, Job { habit, weight: 3.0 }], price: 0.04)
-}
-
-// Makes the reports from the next one through the last, all with this capacity.
-fn run_through(edit disk: Disk, last: Int, capacity: F64) {
-  disk.capacity = capacity
-  disk.run(last + 1 - disk.updates)
 }
 
 // The capacity has been zero from report 10 through the last.

@@ -1,0 +1,43 @@
+// A job that shares its disk with a fixed load, whose peaks go over the capacity by themselves.
+import ./disk { Disk, Habit, Job, run_through }
+
+fn disk_beside(habit: Habit, fixed: F64, is_declared: Bool) -> Disk {
+  other = Job { habit, min_rate: fixed, max_rate: fixed }
+  if is_declared {
+    Disk.new([Job {}, other])
+  } else {
+    Disk { ..Disk.new([Job {}]), foreground: other }
+  }
+}
+
+// The job's rate after each of the next updates.
+fn next_rates(edit disk: Disk, updates: Int) -> List<F64> {
+  var rates = List<F64>()
+  for _ in 0..updates {
+    disk.step()
+    rates.push(disk.rate())
+  }
+
+  rates
+}
+
+test "a job beside a rippling load is back within 800 updates of a dip, and doesn't flood the disk" {
+  set_time_limit(120s)
+  (habit, fixed) = each(
+    (Habit.cycle([88.0, 88.0, 88.0, 102.0].map(load => load / 91.5)), 91.5),
+    (Habit.cycle([88.0 / 95.0, 102.0 / 95.0]), 95.0),
+    (Habit.noisy(0.1), 92.0),
+  )
+
+  var disk = disk_beside(habit, fixed, is_declared: each(true, false))
+  run_through(edit disk, 999, 100.0)
+  run_through(edit disk, each(1119, 1019), 50.0)
+  disk.capacity = 100.0
+  rates = next_rates(edit disk, 3920 - disk.updates)
+  expect rates.all(rate => rate <= 30.0)
+
+  spare = 100.0 - fixed
+  for hundred in rates.last_items(2000).chunks(100) {
+    expect spare / 2.0 <= hundred.sum() / 100.0 <= 2.0 * spare
+  }
+}
