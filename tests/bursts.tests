@@ -1,7 +1,7 @@
 // Loads that come in bursts, and the steady ones that mustn't pay for the care that those need.
 import congestion { Report }
 import random
-import ./disk { Disk, Habit, Job }
+import ./disk { Disk, Habit, Job, cycle_of }
 
 // All of the work is done in one report of each period.
 fn one_in(period: Size) -> Habit {
@@ -52,11 +52,6 @@ type Pattern =
   // Each report of the period has a load of its own, which the seed decides.
   | ragged(Period, u64)
   | random_draws(u64)
-
-fn cycle_of(levels: [F64]) -> Habit {
-  mean = levels.sum() / F64(levels.size)
-  :cycle(levels.map(level => level / mean))
-}
 
 // The job is given the pattern's habit.
 fn disk_with(pattern: Pattern, lag: Lag, job: Job = Job {}, others: [Job] = []) -> Disk {

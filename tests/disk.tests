@@ -15,6 +15,11 @@ pub type Habit =
   // The rate, with an evenly drawn error of up to this fraction of it.
   | noisy(F64)
 
+pub fn cycle_of(levels: [F64]) -> Habit {
+  mean = levels.sum() / F64(levels.size)
+  :cycle(levels.map(level => level / mean))
+}
+
 pub data Job {
   habit: Habit = :steady,
   weight: F64 = 1.0,

@@ -1,5 +1,6 @@
 // A job that shares its disk with a fixed load, whose peaks go over the capacity by themselves.
-import ./disk { Disk, Habit, Job, run_through }
+import random
+import ./disk { Disk, Habit, Job, cycle_of, run_through }
 
 fn disk_beside(habit: Habit, fixed: F64, is_declared: Bool) -> Disk {
   other = Job { habit, min_rate: fixed, max_rate: fixed }
@@ -39,5 +40,35 @@ test "a job beside a rippling load is back within 800 updates of a dip, and does
   spare = 100.0 - fixed
   for hundred in rates.last_items(2000).chunks(100) {
     expect spare / 2.0 <= hundred.sum() / 100.0 <= 2.0 * spare
+  }
+}
+
+type Lag = Int where 0 <= it <= 4
+type Period = Int where 1 <= it <= 16
+type Percent = Int where 0 <= it <= 100
+type Spare = Int where 3 <= it <= 30
+type DipLength = Int where 1 <= it <= 300
+
+// Each report of the period has a load of its own, which is up to `depth` below the peak.
+test "a job takes up the room that any repeating load leaves, after any dip" (
+  period: Period,
+  depth: Percent,
+  seed: u64,
+  spare: Spare,
+  length: DipLength,
+  lag: Lag,
+) {
+  set_time_limit(120s)
+  var rng = random.new(seed)
+  levels = List.filled_by(period, _ => 100.0 - F64(depth) * rng.float())
+  room = F64(spare)
+  var disk = Disk.new([Job {}], lag, price: 1.0 / room)
+  disk.foreground = Job { habit: cycle_of(levels), max_rate: 100.0 - room }
+  run_through(edit disk, 99, 100.0)
+  run_through(edit disk, 99 + length, each(50.0, 1.0))
+  disk.capacity = 100.0
+  disk.run(800)
+  for hundred in next_rates(edit disk, 400).chunks(100) {
+    expect room / 2.0 <= hundred.sum() / 100.0 <= 2.0 * room
   }
 }
