@@ -1,18 +1,9 @@
 // How one resource moves its price in answer to its load.
 
-import ./bursts { Bursts, Haste, Net, Ratio, largest_ratio }
+import ./bursts { Ratio, largest_ratio }
+import ./damping { Damping, Step, max_step }
 import ./flows { Demand, NonNegative, Positive, representable }
-import ./pace { Excess, Fraction, Pace, Patience, is_balanced, slowest }
-import ./swings { Swings }
-
-// No update moves a price by more than this fraction of its scale, so one wild measurement can't do
-// much harm.
-const max_step = 0.5
-
-// A bursty load's net excess can be many times the capacity, and takes a cycle to show. So it moves
-// a price at this fraction of the gain, and at no more than this fraction of the default gain.
-const bursty_pace = 1.0 / 32.0
-const largest_bursty_gain = 0.5
+import ./pace { Excess, Patience, is_balanced }
 
 // A resource holds a few reports, since only an update knows which clock was right. There's a
 // limit, so that they don't pile up if the updates stop.
@@ -42,14 +33,14 @@ fn Reading.supersedes(self, other: Reading, max_age: Duration) -> Bool {
 }
 
 // The excess demand, from -1 for an idle resource to 1 for one that has a load and no capacity.
-fn Reading.excess(self) -> Excess {
+pub fn Reading.excess(self) -> Excess {
   claim if is_clearly_over(@load, @capacity) { result >= 0.0005 }
   claim if is_clearly_over(@capacity, @load) { result <= -0.0005 }
 
   if @load == @capacity { 0.0 } else { (@load - @capacity) / max(@load, @capacity) }
 }
 
-fn Reading.ratio(self) -> Ratio {
+pub fn Reading.ratio(self) -> Ratio {
   claim @load < @capacity or result >= 1.0
 
   if @load == @capacity { return 1.0 }
@@ -203,9 +194,7 @@ pub type Resource {
   pub readonly applied: Reading? = none,
   // What to go back to when the outage ends. It's none outside one, or if no report came before it.
   pub readonly checkpoint: Checkpoint? = none,
-  pace: Pace,
-  swings: Swings = Swings.new(),
-  bursts: Bursts = Bursts.new(),
+  damping: Damping,
 }
   claim @pending.size <= max_pending
 
@@ -215,7 +204,7 @@ pub type Resource {
   }
 
 pub fn Resource.new(price: NonNegative, patience: Patience) -> Resource {
-  Resource { price, pace: Pace.new(patience) }
+  Resource { price, damping: Damping.new(patience) }
 }
 
 pub fn Resource.has_fresh_report(self, now: MonotonicTime, max_age: Duration) -> Bool {
@@ -318,27 +307,16 @@ fn Resource.apply(edit self, reading: Reading, market: Market, tuning: Tuning) {
   claim answers(old @price, @price, reading, market.ceiling, tuning.gain)
   claim rises_gently(old @price, @price, market.least_share else 0.0)
 
-  excess = reading.excess()
-  at_last_capacity = Reading { ..reading, capacity: @applied?.capacity else reading.capacity }
-  patience = @swings.observe(excess, at_last_capacity.excess(), market.total_rate, tuning.patience)
-  @pace.observe(excess, at_last_capacity.excess(), patience)
-  bursty_net = @bursts.observe(reading.ratio(), at_last_capacity.excess())
+  last_capacity = @applied?.capacity else reading.capacity
+  step = @damping.observe(reading, last_capacity, market.total_rate, tuning)
   @applied = reading
-
-  step = if bursty_net is some(net) {
-    // However much is made up for, a price never slows below its slowest pace.
-    least = step_for(tuning.gain, slowest, excess)
-    max(bursty_step(tuning.gain, @pace.full, @bursts.haste(), net), least)
-  } else {
-    step_for(tuning.gain, @pace.factor, excess)
-  }
 
   scale = max(@price, market.least_share else 0.0)
   if reading.load > reading.capacity {
     stepped = raised(@price, step, scale, market.ceiling)
 
     // If each burst made the price catch up, the lulls between them would count for nothing.
-    is_steady = bursty_net is none and not is_balanced(excess)
+    is_steady = not @damping.is_bursty() and not is_balanced(reading.excess())
     @price = if is_steady { max(stepped, market.caught_up(@price)) } else { stepped }
   } else if reading.load < reading.capacity {
     @price = lowered(@price, step, scale)
@@ -353,7 +331,7 @@ fn Resource.track_outage(edit self, reading: Reading) -> Checkpoint? {
     @checkpoint = Checkpoint {
       price: @price,
       capacity: last.capacity,
-      was_bursty: @bursts.is_bursty(),
+      was_bursty: @damping.is_bursty(),
     }
   }
 
@@ -371,24 +349,7 @@ fn Resource.put_back(edit self, checkpoint: Checkpoint, reading: Reading, last_p
   if reading.load > reading.capacity and price <= last_price { return }
 
   if price < @price { @price = price }
-  if checkpoint.was_bursty { @bursts.resume() }
-}
-
-type Step = F64 where 0.0 <= it <= max_step
-
-// How far to move a price, as a fraction of its scale.
-fn step_for(gain: Gain, factor: F64, excess: Excess) -> Step {
-  proved require 1e-6 <= factor <= 256.0
-
-  claim if gain >= 0.001 and excess.abs() >= 0.0005 { result >= 1e-13 }
-
-  min(gain * factor * excess.abs(), max_step)
-}
-
-fn bursty_step(gain: Gain, full_pace: Fraction, haste: Haste, net: Net) -> Step {
-  claim if net == 0.0 { result == 0.0 }
-
-  min(min(gain * full_pace, largest_bursty_gain) * bursty_pace * haste * net.abs(), max_step)
+  if checkpoint.was_bursty { @damping.resume_bursts() }
 }
 
 fn raised(price: NonNegative, step: Step, scale: NonNegative, ceiling: NonNegative) -> NonNegative {
@@ -453,7 +414,7 @@ pub spec fn is_clearly_over(high: F64, low: F64) -> Bool {
 // What an update does with a resource's reports, and may do to its price. It uses the latest new
 // one that's fresh. The price only falls if that shows spare capacity, and only rises if it shows
 // an overload. The end of an outage can also lower it where the load is just the capacity. With no
-// such report, the price, its damping, its bursts and its checkpoint stay as they were.
+// such report, the price, its damping and its checkpoint stay as they were.
 pub spec fn follows_report(
   before: Resource,
   after: Resource,
@@ -476,9 +437,7 @@ pub spec fn follows_report(
     } else {
       after.price == before.price
         and identical(after.applied, before.applied)
-        and identical(after.pace, before.pace)
-        and identical(after.swings, before.swings)
-        and identical(after.bursts, before.bursts)
+        and identical(after.damping, before.damping)
         and identical(after.checkpoint, before.checkpoint)
     }
 }

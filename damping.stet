@@ -1,0 +1,65 @@
+// How far a report moves a price, given the reports that came before it.
+
+import ./bursts { Bursts, Haste, Net }
+import ./flows { NonNegative }
+import ./pace { Excess, Fraction, Pace, Patience, slowest }
+import ./resources { Gain, Reading, Tuning }
+import ./swings { Swings }
+
+// No update moves a price by more than this fraction of its scale, so one wild measurement can't do
+// much harm.
+pub const max_step = 0.5
+
+// A bursty load's net excess can be many times the capacity, and takes a cycle to show. So it moves
+// a price at this fraction of the gain, and at no more than this fraction of the default gain.
+const bursty_pace = 1.0 / 32.0
+const largest_bursty_gain = 0.5
+
+pub type Step = F64 where 0.0 <= it <= max_step
+
+pub type Damping { pace: Pace, swings: Swings = Swings.new(), bursts: Bursts = Bursts.new() }
+
+pub fn Damping.new(patience: Patience) -> Damping { Damping { pace: Pace.new(patience) } }
+
+pub fn Damping.is_bursty(self) -> Bool { @bursts.is_bursty() }
+
+pub fn Damping.resume_bursts(edit self) { @bursts.resume() }
+
+// Takes in one report, and returns its step. It also needs the capacity in the report before, and
+// the total of the rates that the resource's flows have now.
+pub fn Damping.observe(
+  edit self,
+  reading: Reading,
+  last_capacity: NonNegative,
+  total_rate: NonNegative,
+  tuning: Tuning,
+) -> Step {
+  claim if tuning.gain >= 0.001 and reading.excess().abs() >= 0.0005 { result >= 1e-13 }
+
+  excess = reading.excess()
+  excess_at_last_capacity = Reading { ..reading, capacity: last_capacity }.excess()
+  patience = @swings.observe(excess, excess_at_last_capacity, total_rate, tuning.patience)
+  @pace.observe(excess, excess_at_last_capacity, patience)
+  if @bursts.observe(reading.ratio(), excess_at_last_capacity) is some(net) {
+    // However much is made up for, a price never slows below its slowest pace.
+    least = step_for(tuning.gain, slowest, excess)
+    max(bursty_step(tuning.gain, @pace.full, @bursts.haste(), net), least)
+  } else {
+    step_for(tuning.gain, @pace.factor, excess)
+  }
+}
+
+// How far to move a price, as a fraction of its scale.
+fn step_for(gain: Gain, factor: F64, excess: Excess) -> Step {
+  proved require 1e-6 <= factor <= 256.0
+
+  claim if gain >= 0.001 and excess.abs() >= 0.0005 { result >= 1e-13 }
+
+  min(gain * factor * excess.abs(), max_step)
+}
+
+fn bursty_step(gain: Gain, full_pace: Fraction, haste: Haste, net: Net) -> Step {
+  claim if net == 0.0 { result == 0.0 }
+
+  min(min(gain * full_pace, largest_bursty_gain) * bursty_pace * haste * net.abs(), max_step)
+}
