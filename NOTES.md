@@ -23,6 +23,7 @@ None.
 17. The update that ends an outage puts the price back to what it was just before that outage, times the old capacity, divided by the new one. Only rules 2 and 18 come before this, and an overload still raises the price.
 18. Putting a price back never leaves it higher than that update would have without it.
 19. A resource that has never had an outage moves its price by the usual steps alone.
+20. A load that ripples doesn't keep the other flows from the room that it leaves. They're back within 800 updates of an overload, within the limits that README.md gives.
 
 ## Other rules that a user would notice
 - A load that equals the capacity leaves the price alone, even if both are zero, unless the report ends an outage. A capacity of zero with any load is an overload.
@@ -38,6 +39,7 @@ None.
 - Where a slow swing could be a lag or a drift, settling wins over following the drift.
 - A price whose swings keep outlasting its patience doubles that patience at each one after the sixth. It forgets what it learned at a turn that the rates didn't cause, or when its excess gets 1.5 times as bad as it was before.
 - A price whose excess is barely shrinking speeds up, once its patience has run out.
+- Where a load's peaks keep going over the capacity, but at least 0.5% of it stays spare on average, the price falls faster and faster, up to about a tenth per update at the default settings. It slows again as the flows take up the room. That goes for bursty loads too, but not for peaks that a drop in the reported capacity explains.
 - A burst is an overload that follows a lull, and is either more than a quarter of the capacity above it, or follows one with more than an eighth of the capacity spare. One that a drop in the reported capacity explains doesn't count.
 - A load is bursty after three bursts that each came within 16 reports of the last. It stops being so after 32 reports without one, or when two excesses in a row are over 1.5 times any in the 15 reports before them.
 - A load that was bursty just before an outage is bursty again once it's over, as if it had just had a burst, unless an overload keeps the price from going back. The rest of the damping goes on from where the outage left it.

@@ -107,6 +107,9 @@ pub fn Bursts.haste(self) -> Haste {
   if @samples[0].reported > 1.0 { 1.0 } else { max(@slack - usual_slack, 1.0) }
 }
 
+// What the latest report counts for, before any of it is made up for.
+pub fn Bursts.latest_excess(self) -> Net { @samples[0].counted - 1.0 }
+
 pub fn Bursts.is_bursty(self) -> Bool { @count == bursts_needed }
 
 // Takes the load to be bursty again. An outage has no lulls, so it passes for a calm, and each lull

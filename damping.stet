@@ -4,6 +4,7 @@ import ./bursts { Bursts, Haste, Net }
 import ./flows { NonNegative }
 import ./pace { Excess, Fraction, Pace, Patience, slowest }
 import ./resources { Gain, Reading, Tuning }
+import ./ripples { Ripples }
 import ./swings { Swings }
 
 // No update moves a price by more than this fraction of its scale, so one wild measurement can't do
@@ -17,7 +18,12 @@ const largest_bursty_gain = 0.5
 
 pub type Step = F64 where 0.0 <= it <= max_step
 
-pub type Damping { pace: Pace, swings: Swings = Swings.new(), bursts: Bursts = Bursts.new() }
+pub type Damping {
+  pace: Pace,
+  swings: Swings = Swings.new(),
+  bursts: Bursts = Bursts.new(),
+  ripples: Ripples = Ripples.new(),
+}
 
 pub fn Damping.new(patience: Patience) -> Damping { Damping { pace: Pace.new(patience) } }
 
@@ -40,13 +46,17 @@ pub fn Damping.observe(
   excess_at_last_capacity = Reading { ..reading, capacity: last_capacity }.excess()
   patience = @swings.observe(excess, excess_at_last_capacity, total_rate, tuning.patience)
   @pace.observe(excess, excess_at_last_capacity, patience)
-  if @bursts.observe(reading.ratio(), excess_at_last_capacity) is some(net) {
+  damped = if @bursts.observe(reading.ratio(), excess_at_last_capacity) is some(net) {
     // However much is made up for, a price never slows below its slowest pace.
     least = step_for(tuning.gain, slowest, excess)
     max(bursty_step(tuning.gain, @pace.full, @bursts.haste(), net), least)
   } else {
     step_for(tuning.gain, @pace.factor, excess)
   }
+
+  fall = @ripples.observe(@bursts.latest_excess(), excess_at_last_capacity, patience)
+  hurried = tuning.gain * fall
+  if hurried > damped { min(hurried, max_step) } else { damped }
 }
 
 // How far to move a price, as a fraction of its scale.

@@ -68,7 +68,9 @@ test "a job takes up the room that any repeating load leaves, after any dip" (
   run_through(edit disk, 99 + length, each(50.0, 1.0))
   disk.capacity = 100.0
   disk.run(800)
+
+  // A bursty load is only held to within 10% of the capacity.
   for hundred in next_rates(edit disk, 400).chunks(100) {
-    expect room / 2.0 <= hundred.sum() / 100.0 <= 2.0 * room
+    expect room / 2.0 <= hundred.sum() / 100.0 <= max(2.0 * room, room + 10.0)
   }
 }
