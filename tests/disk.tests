@@ -57,6 +57,11 @@ pub fn Disk.add(edit self, job: Job) {
   @jobs.push(job)
 }
 
+pub fn Disk.remove_last_job(edit self) {
+  _ = @jobs.pop()
+  @controller.remove_flow("{@jobs.size}")
+}
+
 pub fn Disk.rate(self, job: Int = 0) -> F64 { @controller.rate("{job}") }
 
 pub fn Disk.price(self) -> F64 { @controller.price("disk") }
@@ -108,4 +113,9 @@ pub fn Disk.run(edit self, updates: Int) -> ignorable F64 {
 pub fn run_through(edit disk: Disk, last: Int, capacity: F64) {
   disk.capacity = capacity
   disk.run(last + 1 - disk.updates)
+}
+
+// Its two jobs start at their fair rates of 25 and 75.
+pub fn settled_disk(habit: Habit = :steady) -> Disk {
+  Disk.new([Job { habit }, Job { habit, weight: 3.0 }], price: 0.04)
 }

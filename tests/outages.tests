@@ -1,10 +1,5 @@
 // What happens to a price when a report shows no capacity, and a later one shows some again.
-import ./disk { Disk, Habit, Job, run_through }
-
-// Its two jobs start at their fair rates of 25 and 75.
-fn settled_disk(habit: Habit = :steady) -> Disk {
-  Disk.new([Job { habit }, Job { habit, weight: 3.0 }], price: 0.04)
-}
+import ./disk { Disk, Job, run_through, settled_disk }
 
 // The capacity has been zero from report 10 through the last.
 fn disk_down_through(last: Int) -> Disk {

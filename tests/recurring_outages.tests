@@ -1,0 +1,45 @@
+// Short outages that keep coming, and the reports between them, which still have to move the price.
+import ./disk { Disk, Habit, settled_disk }
+
+// The first outage starts with the report whose number is the period.
+data Outages { period: Int, length: Int = 1 }
+
+// Makes the reports from the next one through the last, and returns the mean load outside outages.
+fn Outages.run_through(self, edit disk: Disk, last: Int) -> ignorable F64 {
+  var loads = List<F64>()
+  for report in disk.updates..=last {
+    is_down = report >= @period and report % @period < @length
+    disk.capacity = if is_down { 0.0 } else { 100.0 }
+    load = disk.step()
+    if not is_down { loads.push(load) }
+  }
+
+  loads.sum() / F64(loads.size)
+}
+
+// The job that had three quarters of the disk has just left.
+fn disk_with_room(habit: Habit, outages: Outages) -> Disk {
+  var disk = settled_disk(habit)
+  outages.run_through(edit disk, 102)
+  disk.remove_last_job()
+  disk
+}
+
+test "a job with a 1% measuring error takes up the room that another has left" {
+  set_time_limit(120s)
+  outages = Outages { period: 10 }
+  var disk = disk_with_room(each(:cycle([1.01, 0.99]), :noisy(0.01)), outages)
+  for last in [199, 999, 9999] {
+    outages.run_through(edit disk, last)
+    expect 90.0 <= disk.rate() <= 110.0
+  }
+}
+
+test "so does a random or a bursty one" {
+  set_time_limit(120s)
+  (habit, period) = each((Habit.exponential, 10), (Habit.cycle([2.0, 0.0]), 16))
+  outages = Outages { period }
+  var disk = disk_with_room(habit, outages)
+  outages.run_through(edit disk, 999)
+  expect 80.0 <= outages.run_through(edit disk, 4999) <= 110.0
+}
