@@ -1,7 +1,7 @@
 // Loads that come in bursts, and the steady ones that mustn't pay for the care that those need.
 import congestion { Report }
-import random
 import ./disk { Disk, Habit, Job, cycle_of }
+import ./patterns { Lag, Pattern, disk_with }
 
 // All of the work is done in one report of each period.
 fn one_in(period: Size) -> Habit {
@@ -40,39 +40,7 @@ test "a bursty job and a steady one share the capacity by weight" {
   expect disk.rate(1).is_near(3.0 * disk.rate(0), 1e-9)
 }
 
-type Lag = Int where 0 <= it <= 4
-type Period = Int where 1 <= it <= 16
-type Percent = Int where 0 <= it <= 100
 type Weight = Int where 1 <= it <= 9
-
-// The kinds of load that are to be judged by their average.
-type Pattern =
-  // The period, how much of it is busy, and the load in the rest as a percentage of the busy one.
-  | on_and_off(Period, Period, Percent)
-  // Each report of the period has a load of its own, which the seed decides.
-  | ragged(Period, u64)
-  | random_draws(u64)
-
-// The job is given the pattern's habit.
-fn disk_with(pattern: Pattern, lag: Lag, job: Job = Job {}, others: [Job] = []) -> Disk {
-  var rng = random.new(1)
-  habit = match pattern {
-    :on_and_off(period, busy, rest) =>
-      cycle_of(List.filled_by(period, i => if i < busy { 100.0 } else { F64(rest) }))
-    :ragged(period, seed) => {
-      rng = random.new(seed)
-      cycle_of(List.filled_by(period, _ => (1.0 - rng.float()).powi(4)))
-    }
-    :random_draws(seed) => {
-      rng = random.new(seed)
-      :exponential
-    }
-  }
-
-  var jobs: List<Job> = [Job { ..job, habit }]
-  jobs.extend(others)
-  Disk { ..Disk.new(jobs, lag), rng }
-}
 
 type Maximum = just_over | usual | huge
 

@@ -1,5 +1,6 @@
 // Short outages that keep coming, and the reports between them, which still have to move the price.
-import ./disk { Disk, Habit, settled_disk }
+import ./disk { Disk, Habit, Job, settled_disk }
+import ./patterns { Pattern, disk_with }
 
 // The first outage starts with the report whose number is the period.
 data Outages { period: Int, length: Int = 1 }
@@ -42,4 +43,36 @@ test "so does a random or a bursty one" {
   var disk = disk_with_room(habit, outages)
   outages.run_through(edit disk, 999)
   expect 80.0 <= outages.run_through(edit disk, 4999) <= 110.0
+}
+
+type Length = Int where 1 <= it <= 3
+
+// The disk is down for one part in this many of the time.
+type Rarity = Int where 10 <= it <= 20
+type NoisePercent = Int where 0 <= it <= 20
+
+test "between outages, any load finds the capacity again when a job leaves or joins" (
+  pattern: Pattern,
+  noise: NoisePercent?,
+  length: Length,
+  rarity: Rarity,
+) {
+  set_time_limit(120s)
+  outages = Outages { period: rarity * length, length }
+  var disk = disk_with(pattern, 0)
+  if noise is some(percent) { disk.jobs[0].habit = :noisy(F64(percent) / 100.0) }
+  other = Job { ..disk.jobs[0], weight: 3.0 }
+  disk.add(other)
+  disk.run(400)
+
+  disk.remove_last_job()
+  outages.run_through(edit disk, 1199)
+  mean = outages.run_through(edit disk, 1999)
+
+  // A job that does nearly all of its work during the outages can't fill the rest of the time.
+  expect mean <= 110.0 and (mean >= 80.0 or disk.rate() >= 500.0)
+
+  disk.add(other)
+  outages.run_through(edit disk, 2799)
+  expect min(0.9 * mean, 80.0) <= outages.run_through(edit disk, 3599) <= 110.0
 }

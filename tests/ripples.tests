@@ -1,6 +1,7 @@
 // A job that shares its disk with a fixed load, whose peaks go over the capacity by themselves.
 import random
 import ./disk { Disk, Habit, Job, cycle_of, run_through }
+import ./patterns { Lag, Percent, Period }
 
 fn disk_beside(habit: Habit, fixed: F64, is_declared: Bool) -> Disk {
   other = Job { habit, min_rate: fixed, max_rate: fixed }
@@ -43,9 +44,6 @@ test "a job beside a rippling load is back within 800 updates of a dip, and does
   }
 }
 
-type Lag = Int where 0 <= it <= 4
-type Period = Int where 1 <= it <= 16
-type Percent = Int where 0 <= it <= 100
 type Spare = Int where 3 <= it <= 30
 type DipLength = Int where 1 <= it <= 300
 
