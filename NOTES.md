@@ -24,6 +24,7 @@ None.
 18. Putting a price back never leaves it higher than that update would have without it.
 19. A resource that has never had an outage moves its price by the usual steps alone.
 20. A load that ripples doesn't keep the other flows from the room that it leaves. They're back within 800 updates of an overload, within the limits that README.md gives.
+21. Short outages that keep recurring don't stop the reports between them from moving the price toward the fair one.
 
 ## Other rules that a user would notice
 - A load that equals the capacity leaves the price alone, even if both are zero, unless the report ends an outage. A capacity of zero with any load is an overload.
@@ -42,7 +43,8 @@ None.
 - Where a load's peaks keep going over the capacity, but at least 0.5% of it stays spare on average, the price falls faster and faster, up to about a tenth per update at the default settings. It slows again as the flows take up the room. That goes for bursty loads too, but not for peaks that a drop in the reported capacity explains.
 - A burst is an overload that follows a lull, and is either more than a quarter of the capacity above it, or follows one with more than an eighth of the capacity spare. One that a drop in the reported capacity explains doesn't count.
 - A load is bursty after three bursts that each came within 16 reports of the last. It stops being so after 32 reports without one, or when two excesses in a row are over 1.5 times any in the 15 reports before them.
-- A load that was bursty just before an outage is bursty again once it's over, as if it had just had a burst, unless an overload keeps the price from going back. The rest of the damping goes on from where the outage left it.
+- The end of an outage also puts the damping and the record of bursts back, so the outage counts as neither an overshoot nor a burst. The report that ends it is only remembered if its usual step stands. The damping isn't put back if there's nothing to go back to, or if an overload keeps the price from going back after an outage of 16 reports or more.
+- An outage restarts the count of reports since the last burst. None of the next 16 reports is taken as wild, or stops the load from being bursty. For the next 64, built-up spare capacity makes its price fall at most 8 times as fast. After an outage of 16 reports or more, its lulls in that time count for nothing until the first burst, unless it waited in vain after the outage before.
 - While a load is bursty, a report only counts for what the 15 before it don't make up for, and moves the price at 1/32 of the gain, or of 0.5 if that's less. One that's wholly made up for still moves the price its own way, at a millionth of the gain.
 - A bursty load's price falls up to 32 times as fast once it has built up more than 32 reports' worth of spare capacity that no burst made up for. An overload that nothing made up for takes twice its size off that.
 - No burst counts for more than 64 times the capacity. One that's more than 8 times the capacity above each of the last 16 reports is taken as wild, and counts as twice the capacity.

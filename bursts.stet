@@ -5,6 +5,7 @@
 //
 // That's only safe if the price moves slowly, so a steady load is left to the pace.
 
+import ./flows { NonNegative }
 import ./pace { Excess }
 
 // The longest cycle that's judged by its average, in reports.
@@ -30,7 +31,7 @@ const wild_margin = 8.0
 const plain_overload = 2.0
 
 // No burst counts for more than this. It's well above what any cycle needs to show an overload.
-pub const largest_ratio = 64.0
+const largest_ratio = 64.0
 
 // A price that isn't put back after an outage is many powers of ten too high, and bursts that no
 // price can slow would keep it creeping down. So it speeds up once its net spare capacity has come
@@ -40,8 +41,13 @@ const usual_slack = 32.0
 const most_slack = 64.0
 const overload_weight = 2.0
 
+// An outage can hide a burst, or leave the price a little too high. The lulls that follow would
+// flood the resource at the full haste, so there's less for this many reports.
+const aftermath = 4 * window
+const most_haste_in_aftermath = 8.0
+
 // A load over its capacity.
-pub type Ratio = F64 where 0.0 <= it <= largest_ratio
+type Ratio = F64 where 0.0 <= it <= largest_ratio
 
 // How much of an overload or of spare capacity isn't made up for, as a multiple of the capacity.
 pub type Net = F64 where -largest_ratio <= it <= largest_ratio
@@ -52,6 +58,7 @@ pub type Haste = F64 where 1.0 <= it <= most_slack - usual_slack
 type Slack = F64 where 0.0 <= it <= most_slack
 type BurstCount = Int where 0 <= it <= bursts_needed
 type Calm = Int where 0 <= it <= longest_calm
+type Aftermath = Int where 0 <= it <= aftermath
 
 data Sample { reported: Ratio, counted: Ratio }
 
@@ -65,15 +72,25 @@ pub type Bursts {
   calm: Calm = 0,
   // The net spare capacity that has built up while the load has been bursty.
   slack: Slack = 0.0,
+  // How many reports have come since the last outage.
+  since_outage: Aftermath = aftermath,
+  // Whether the lulls just after it are put down to a burst that it hid.
+  is_awaiting_burst: Bool = false,
 }
 
 pub fn Bursts.new() -> Bursts { Bursts {} }
 
 // Takes in one report, and returns its net excess if the load is bursty. The excess at the last
 // capacity is as for `Pace.observe`, and tells a burst from a capacity that dropped.
-pub fn Bursts.observe(edit self, ratio: Ratio, excess_at_last_capacity: Excess) -> Net? {
+pub fn Bursts.observe(
+  edit self,
+  load: NonNegative,
+  capacity: NonNegative,
+  excess_at_last_capacity: Excess,
+) -> Net? {
+  ratio = ratio_of(load, capacity)
   has_gone_calm = @calm >= if @is_bursty() { longest_calm } else { window }
-  if has_gone_calm or @is_news(ratio) { @count = 0 }
+  if has_gone_calm or (not @has_gap() and @is_news(ratio)) { @count = 0 }
   @calm = min(@calm + 1, longest_calm)
 
   @trough = min(@trough, ratio)
@@ -82,10 +99,14 @@ pub fn Bursts.observe(edit self, ratio: Ratio, excess_at_last_capacity: Excess) 
     if excess_at_last_capacity > 0.0 {
       @count = min(@count + 1, bursts_needed)
       @calm = 0
+      @is_awaiting_burst = false
     }
   }
 
   is_wild = @samples.all(sample => ratio > sample.reported + wild_margin)
+    and (not @has_gap() or capacity == 0.0)
+  is_excused = @has_gap() and @is_awaiting_burst and ratio < 1.0
+  @since_outage = min(@since_outage + 1, aftermath)
   for i in reverse 1..window { @samples[i] = @samples[i - 1] }
   @samples[0] = Sample { reported: ratio, counted: if is_wild { plain_overload } else { ratio } }
 
@@ -94,7 +115,7 @@ pub fn Bursts.observe(edit self, ratio: Ratio, excess_at_last_capacity: Excess) 
     return none
   }
 
-  net = @net()
+  net = if is_excused { 0.0 } else { @net() }
   spent = if net > 0.0 { overload_weight * net } else { net }
   @slack = (@slack - spent).clamp(0.0, most_slack)
   net
@@ -104,7 +125,9 @@ pub fn Bursts.observe(edit self, ratio: Ratio, excess_at_last_capacity: Excess) 
 pub fn Bursts.haste(self) -> Haste {
   claim if @slack <= usual_slack { result == 1.0 }
 
-  if @samples[0].reported > 1.0 { 1.0 } else { max(@slack - usual_slack, 1.0) }
+  if @samples[0].reported > 1.0 { return 1.0 }
+  haste = max(@slack - usual_slack, 1.0)
+  if @since_outage < aftermath { min(haste, most_haste_in_aftermath) } else { haste }
 }
 
 // What the latest report counts for, before any of it is made up for.
@@ -112,17 +135,31 @@ pub fn Bursts.latest_excess(self) -> Net { @samples[0].counted - 1.0 }
 
 pub fn Bursts.is_bursty(self) -> Bool { @count == bursts_needed }
 
-// Takes the load to be bursty again. An outage has no lulls, so it passes for a calm, and each lull
-// after it would cut the price at the full pace until enough new bursts had come.
-pub fn Bursts.resume(edit self) {
-  @count = bursts_needed
+// Carries on after an outage, whose reports it hasn't seen. There may have been a burst among them,
+// and a long outage is sure to have had one.
+pub fn Bursts.resume(edit self, was_long: Bool) {
   @calm = 0
+  @since_outage = 0
+
+  // It doesn't wait twice running, or a load with room to spare might never be heard.
+  @is_awaiting_burst = was_long and not @is_awaiting_burst
 }
+
+// A window with an outage in it may lack the usual bursts or lulls, so the next would seem wild, or
+// like news.
+fn Bursts.has_gap(self) -> Bool { @since_outage < window }
 
 // It takes two reports, so that a wild one can't hand a bursty load back to the pace.
 fn Bursts.is_news(self, ratio: Ratio) -> Bool {
   lesser = min(imbalance(ratio), imbalance(@samples[0].reported))
   @samples[1..].all(sample => lesser > news_ratio * imbalance(sample.reported))
+}
+
+fn ratio_of(load: NonNegative, capacity: NonNegative) -> Ratio {
+  claim load < capacity or result >= 1.0
+
+  if load == capacity { return 1.0 }
+  if capacity > 0.0 { min(load / capacity, largest_ratio) } else { largest_ratio }
 }
 
 // The size of the excess that goes with this ratio.

@@ -1,7 +1,10 @@
 // The net excess of each of these reports, with a steady capacity.
 fn Bursts.nets(edit self, ratios: [Ratio]) -> ignorable List<Net?> {
   var nets = List<Net?>()
-  for ratio in ratios { nets.push(@observe(ratio, (ratio - 1.0) / max(ratio, 1.0))) }
+  for ratio in ratios {
+    nets.push(@observe(ratio, 1.0, (ratio - 1.0) / max(ratio, 1.0)))
+  }
+
   nets
 }
 
@@ -33,8 +36,8 @@ test "a burst is an overload that's well above a lull, or that follows a deep on
 test "an overload that the capacity caused isn't a burst" {
   var bursts = Bursts.new()
   for _ in 0..9 {
-    expect bursts.observe(0.5, 0.5) is none
-    expect bursts.observe(2.0, -0.5) is none
+    expect bursts.observe(1.0, 2.0, 0.5) is none
+    expect bursts.observe(1.0, 0.5, -0.5) is none
   }
 }
 
@@ -80,6 +83,33 @@ test "spare capacity that builds up brings haste, and an overload takes it away 
 
   bursts.nets([9.0, 9.0, 9.0, 0.0])
   expect bursts.haste() == 1.0
+}
+
+test "an outage may have hidden a burst, so the next one is neither late nor wild" {
+  var bursts = after(2, lull_and_burst(16))
+  bursts.nets(List.filled(15, 0.0))
+  bursts.resume(was_long: false)
+  bursts.nets(lull_and_burst(16))
+  expect bursts.is_bursty()
+
+  (burst, net) = each((16.0, 2.0), (64.0, 50.0))
+  bursts.resume(was_long: false)
+  expect bursts.nets([burst])[0] == net
+}
+
+test "after a long outage, lulls count for nothing until a burst or a whole window has come" {
+  var bursts = after(9, [0.0, 2.0])
+  bursts.resume(was_long: true)
+  before = each(lull_and_burst(2), List<Ratio>.filled(16, 0.0))
+  expect bursts.nets(before).all(net => net == 0.0)
+  expect bursts.nets([0.0, 0.0])[1] == -1.0
+}
+
+test "but not after two long outages running" {
+  var bursts = after(9, [0.0, 2.0])
+  bursts.resume(was_long: true)
+  bursts.resume(was_long: true)
+  expect bursts.nets([0.0, 0.0])[1] == -1.0
 }
 
 type Eighths = Int where 0 <= it <= 64

@@ -29,7 +29,14 @@ pub fn Damping.new(patience: Patience) -> Damping { Damping { pace: Pace.new(pat
 
 pub fn Damping.is_bursty(self) -> Bool { @bursts.is_bursty() }
 
-pub fn Damping.resume_bursts(edit self) { @bursts.resume() }
+// Carries on after an outage, whose reports it hasn't seen.
+pub fn Damping.resume(edit self, was_long: Bool) { @bursts.resume(was_long) }
+
+// An outage has left the price much higher. That explains the room that a bursty load is about to
+// show, and to hurry through it would overshoot.
+pub fn Damping.expect_room(edit self) {
+  if @is_bursty() { @ripples = Ripples.new() }
+}
 
 // Takes in one report, and returns its step. It also needs the capacity in the report before, and
 // the total of the rates that the resource's flows have now.
@@ -46,7 +53,8 @@ pub fn Damping.observe(
   excess_at_last_capacity = Reading { ..reading, capacity: last_capacity }.excess()
   patience = @swings.observe(excess, excess_at_last_capacity, total_rate, tuning.patience)
   @pace.observe(excess, excess_at_last_capacity, patience)
-  damped = if @bursts.observe(reading.ratio(), excess_at_last_capacity) is some(net) {
+  damped = if @bursts.observe(reading.load, reading.capacity, excess_at_last_capacity)
+      is some(net) {
     // However much is made up for, a price never slows below its slowest pace.
     least = step_for(tuning.gain, slowest, excess)
     max(bursty_step(tuning.gain, @pace.full, @bursts.haste(), net), least)

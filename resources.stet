@@ -1,6 +1,5 @@
 // How one resource moves its price in answer to its load.
 
-import ./bursts { Ratio, largest_ratio }
 import ./damping { Damping, Step, max_step }
 import ./flows { Demand, NonNegative, Positive, representable }
 import ./pace { Excess, Patience, is_balanced }
@@ -9,6 +8,10 @@ import ./pace { Excess, Patience, is_balanced }
 // limit, so that they don't pile up if the updates stop.
 pub const max_pending = 8
 
+// An outage of this many reports is a long one, and they aren't counted any further.
+const long_outage = 16
+
+pub type OutageLength = Int where 1 <= it <= long_outage
 pub type Gain = F64 where 0.0 < it <= 1.0
 
 // The settings, once they've been checked.
@@ -38,13 +41,6 @@ pub fn Reading.excess(self) -> Excess {
   claim if is_clearly_over(@capacity, @load) { result <= -0.0005 }
 
   if @load == @capacity { 0.0 } else { (@load - @capacity) / max(@load, @capacity) }
-}
-
-pub fn Reading.ratio(self) -> Ratio {
-  claim @load < @capacity or result >= 1.0
-
-  if @load == @capacity { return 1.0 }
-  if @capacity > 0.0 { min(@load / @capacity, largest_ratio) } else { largest_ratio }
 }
 
 // What a resource needs to know about its flows in order to choose a price.
@@ -169,8 +165,13 @@ fn Market.caught_up(self, price: NonNegative) -> NonNegative {
   max(price, min(min(price + @leeway, scale + max_step * scale), @ceiling))
 }
 
-// How things stood just before an outage.
-pub data Checkpoint { price: NonNegative, capacity: Positive, was_bursty: Bool }
+// How things stood just before an outage, and how long that has lasted.
+pub data Checkpoint {
+  price: NonNegative,
+  capacity: Positive,
+  damping: Damping,
+  length: OutageLength = 1,
+}
 
 // The price that suits this capacity as well as the old price suited the old one.
 fn Checkpoint.price_at(self, capacity: Positive) -> F64 {
@@ -270,7 +271,7 @@ pub fn Resource.update(edit self, market: Market, tuning: Tuning, now: Monotonic
     ended = @track_outage(reading)
     before = @price
     @apply(reading, market, tuning)
-    if ended is some(checkpoint) { @put_back(checkpoint, reading, before) }
+    if ended is some(checkpoint) { @put_back(checkpoint, reading, before, market, tuning) }
   }
 
   prove rises_gently(old @price, @price, market.least_share else 0.0)
@@ -328,28 +329,45 @@ fn Resource.track_outage(edit self, reading: Reading) -> Checkpoint? {
   if reading.capacity > 0.0 { return @checkpoint.take() }
 
   if @applied is some(last) and last.capacity > 0.0 {
-    @checkpoint = Checkpoint {
-      price: @price,
-      capacity: last.capacity,
-      was_bursty: @damping.is_bursty(),
-    }
+    @checkpoint = Checkpoint { price: @price, capacity: last.capacity, damping: @damping }
+  } else if edit @checkpoint is some(checkpoint) {
+    checkpoint.length = min(checkpoint.length + 1, long_outage)
   }
 
   none
 }
 
 // Ends an outage, once the reading has moved the price from the last one in the usual way.
-fn Resource.put_back(edit self, checkpoint: Checkpoint, reading: Reading, last_price: NonNegative) {
+fn Resource.put_back(
+  edit self,
+  checkpoint: Checkpoint,
+  reading: Reading,
+  last_price: NonNegative,
+  market: Market,
+  tuning: Tuning,
+) {
   proved require reading.capacity > 0.0
 
   price = checkpoint.price_at(reading.capacity)
 
   // An overloaded price never falls. Nor does it hold still, or else a resource that kept going
   // down could stay overloaded for good.
-  if reading.load > reading.capacity and price <= last_price { return }
+  may_go_back = reading.load <= reading.capacity or price > last_price
 
-  if price < @price { @price = price }
-  if checkpoint.was_bursty { @damping.resume_bursts() }
+  // A long outage then leaves the price far too high, and its old damping would only slow it down.
+  was_long = checkpoint.length == long_outage
+  if was_long and not may_go_back { return }
+
+  // The damping forgets the outage, and the lull that its price caused. They'd pass for a burst.
+  @damping = checkpoint.damping
+  @damping.resume(was_long)
+  if checkpoint.length > 1 and not may_go_back { @damping.expect_room() }
+  if may_go_back and price < @price {
+    @price = price
+  } else {
+    // The reading's step stands, so it's remembered like any other.
+    _ = @damping.observe(reading, checkpoint.capacity, market.total_rate, tuning)
+  }
 }
 
 fn raised(price: NonNegative, step: Step, scale: NonNegative, ceiling: NonNegative) -> NonNegative {
@@ -453,7 +471,8 @@ spec fn follows_outage(before: Resource, after: Resource, used: Reading) -> Bool
       and saved.price == before.price
       and saved.capacity == last.capacity
   } else {
-    identical(after.checkpoint, before.checkpoint)
+    after.checkpoint?.price == before.checkpoint?.price
+      and after.checkpoint?.capacity == before.checkpoint?.capacity
   }
 }
 

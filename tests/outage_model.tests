@@ -1,9 +1,9 @@
 // Checks the price after any run of outages against the rule, worked out from a list of the reports
-// that were used. A twin shows what the usual step would give. It's told of a tiny capacity in
-// place of none, which moves a price in just the same way but isn't an outage.
+// that were used. A twin shows what the usual step would give. It's given the report that ends an
+// outage in a tiny unit, so the price that it would go back to is far too high to count.
 import congestion { Controller, Flow, Report, Settings }
 
-const tiny = 1e-300
+const tiny = 0.5.powi(500)
 
 // Half of these are zero, so that outages are common.
 table Capacity | amount: F64 {
@@ -33,7 +33,7 @@ data Used { capacity: F64, price: F64 }
 
 fn Load.amount(self, capacity: F64, granted: F64) -> F64 {
   match self {
-    :idle => if capacity > 0.0 { tiny } else { 0.0 }
+    :idle => 0.0
     :light => 20.0
     :full => capacity
     :heavy => 500.0
@@ -80,25 +80,23 @@ test "every outage ends at the price that the rule gives" (rounds: List<Round>, 
   var controller = Controller.new(Settings { max_age: 5s })
   controller.add_resource("disk", if is_free { 0.0 } else { 0.04 })
   controller.set_flow("job", Flow { resources: ["disk"], weight: 4.0, max_rate: 1e3 })
-  var twin = copy controller, history = List<Used>(), now = MonotonicTime.distant_past() + 24h
+  var history = List<Used>(), now = MonotonicTime.distant_past() + 24h
   for round in rounds {
     now += 10s
-    if round.extra is some(extra) {
-      extra.happen(edit controller, now)
-      extra.happen(edit twin, now)
-    }
+    if round.extra is some(extra) { extra.happen(edit controller, now) }
 
     capacity = round.capacity.amount
     load = round.load.amount(capacity, controller.granted("disk"))
     report = Report { load, capacity, measured_at: now }
+    unit = if history.last()?.capacity == 0.0 { tiny } else { 1.0 }
+    var twin = copy controller
+    twin.report("disk", Report { ..report, load: unit * load, capacity: unit * capacity })
+    twin.update(now)
     controller.report("disk", report)
     controller.update(now)
-    twin.report("disk", Report { ..report, load: max(load, tiny), capacity: max(capacity, tiny) })
-    twin.update(now)
 
     price = controller.price("disk")
     expect price == expected_price(history, report, twin.price("disk"))
     history.push(Used { capacity, price })
-    if capacity > 0.0 { twin = copy controller }
   }
 }

@@ -45,6 +45,52 @@ test "so does a random or a bursty one" {
   expect 80.0 <= outages.run_through(edit disk, 4999) <= 110.0
 }
 
+test "bursts that an outage keeps hiding, or ending in, don't set a job free" {
+  (pattern, period) = each(
+    (Pattern.on_and_off(15, 1, 0), 30),
+    (Pattern.on_and_off(16, 3, 0), 20),
+    (Pattern.on_and_off(15, 1, 11), 60),
+  )
+  outages = Outages { period, length: 2 }
+  var disk = disk_with(pattern, 0)
+  outages.run_through(edit disk, 799)
+  disk.add(Job { ..disk.jobs[0], weight: 3.0 })
+  outages.run_through(edit disk, 1599)
+  for last in [2399, 3199, 3999] { expect 80.0 <= outages.run_through(edit disk, last) <= 110.0 }
+}
+
+// Whether half of the next 16 outages would end in an overload, which keeps a price from going
+// back.
+fn Outages.end_in_overloads(self, take disk: Disk) -> Bool {
+  var count = 0
+  for _ in 0..16 {
+    end = disk.updates.round_up(@period) + @length
+    @run_through(edit disk, end - 1)
+    if @run_through(edit disk, end) > 100.0 { count += 1 }
+  }
+
+  count >= 8
+}
+
+fn expect_full_use(edit disk: Disk, outages: Outages) {
+  mean = outages.run_through(edit disk, disk.updates + 799)
+  expect mean <= 110.0
+
+  // A job that does nearly all of its work during the outages can't fill the rest of the time.
+  expect mean >= 80.0
+    or disk.rate() >= 500.0
+    or (outages.length > 1 and outages.end_in_overloads(disk))
+}
+
+test "a random load doesn't overshoot after outages that leave its price too high" {
+  outages = Outages { period: 45, length: 3 }
+  var disk = disk_with(:random_draws(22), 0, others: [Job { habit: :exponential, weight: 3.0 }])
+  disk.run(400)
+  disk.remove_last_job()
+  outages.run_through(edit disk, 1199)
+  expect_full_use(edit disk, outages)
+}
+
 type Length = Int where 1 <= it <= 3
 
 // The disk is down for one part in this many of the time.
@@ -67,12 +113,9 @@ test "between outages, any load finds the capacity again when a job leaves or jo
 
   disk.remove_last_job()
   outages.run_through(edit disk, 1199)
-  mean = outages.run_through(edit disk, 1999)
-
-  // A job that does nearly all of its work during the outages can't fill the rest of the time.
-  expect mean <= 110.0 and (mean >= 80.0 or disk.rate() >= 500.0)
+  expect_full_use(edit disk, outages)
 
   disk.add(other)
   outages.run_through(edit disk, 2799)
-  expect min(0.9 * mean, 80.0) <= outages.run_through(edit disk, 3599) <= 110.0
+  expect_full_use(edit disk, outages)
 }
