@@ -47,6 +47,25 @@ test "and a report whose load is just the capacity" {
   expect disk.price() == 0.04
 }
 
+test "a disk that fades before an outage isn't flooded when it's back" {
+  fade: List<F64> = each([5.0], [1.0], [50.0, 20.0, 5.0])
+  var disk = settled_disk()
+  run_through(edit disk, 9 - fade.size, 100.0)
+  for capacity in fade { run_through(edit disk, disk.updates, capacity) }
+  before = disk.price()
+  run_through(edit disk, 129, 0.0)
+  run_through(edit disk, 130, 100.0)
+  after = disk.price()
+  for update in 131..600 {
+    expect disk.step() <= 110.0
+    if update >= 170 {
+      expect disk.rate(0).is_near(25.0, 0.25) and disk.rate(1).is_near(75.0, 0.75)
+    }
+  }
+
+  expect after == before
+}
+
 test "the usual step stands if it gives a lower price" {
   var disk = disk_down_through(10)
   disk.capacity = 50.0
