@@ -265,6 +265,13 @@ pub fn Resource.update(edit self, market: Market, tuning: Tuning, now: Monotonic
     @price <= usual and @price == min(usual, price_to_go_back_to(old self, used) else usual)
   }
 
+  // So that it can't cause a flood, it never goes below both that and the price before the outage.
+  claim if has_new_report(old self, now, tuning.max_age) and @applied is some(used) {
+    if old @checkpoint is some(saved) {
+      @price >= min(saved.price, usual_price(old self, used, market, tuning))
+    }
+  }
+
   latest = latest_fresh(@pending, now, tuning.max_age)
   @pending.clear()
   if latest is some(reading) {

@@ -174,3 +174,22 @@ test "a steady load isn't taken for a bursty one after an outage" {
   disk.run(20)
   expect disk.price().is_near(0.08, 0.0008)
 }
+
+type Capacity = Int where 1 <= it <= 100
+type Fade = List<Capacity> where it.size <= 8
+type Length = Int where 4 <= it <= 200
+
+// After a shorter outage, the usual step can give a lower price.
+test "however a disk fades, its jobs come back no faster than they were going" (
+  fade: Fade,
+  length: Length,
+  back_at: Capacity,
+) {
+  var disk = settled_disk()
+  run_through(edit disk, 9, 100.0)
+  for capacity in fade { run_through(edit disk, disk.updates, F64(capacity)) }
+  before = disk.controller.granted("disk")
+  run_through(edit disk, disk.updates + length - 1, 0.0)
+  run_through(edit disk, disk.updates, 3.0 * F64(back_at))
+  expect disk.controller.granted("disk") <= before
+}
