@@ -20,8 +20,8 @@ None.
 14. A limit is named as holding a flow exactly when the flow has less than its priced rate.
 15. An overload under a limit is answered promptly, whatever the flows' maximums. A bursty one is answered at its usual slower pace.
 16. Declaring a flow or reading its rate doesn't get slower as flows are added.
-17. The update that ends an outage puts the price back to what it was just before that outage, times the old capacity, divided by the new one. Only rules 2 and 18 come before this, and an overload still raises the price.
-18. Putting a price back never leaves it higher than that update would have without it.
+17. The update that ends an outage puts the price back to what it was just before that outage. If the new capacity is smaller, that's times the old capacity, divided by the new one. Only rules 2 and 18 come before this, and an overload still raises the price.
+18. Putting a price back never leaves it higher than that update would have without it, or below both that and what it was before the outage.
 19. A resource that has never had an outage moves its price by the usual steps alone.
 20. A load that ripples doesn't keep the other flows from the room that it leaves. They're back within 800 updates of an overload, within the limits that README.md gives.
 21. Short outages that keep recurring don't stop the reports between them from moving the price toward the fair one.

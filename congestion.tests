@@ -397,7 +397,7 @@ test "a price goes back after an outage, however far apart the two capacities ar
   (price, old_capacity, new_capacity, expected) = each(
     (0.0, 1e300, 1e-300, 0.0),
     (1e-300, 1e150, 1e-170, 1e20),
-    (1e20, 1e-170, 1e170, 1e-320),
+    (1e20, 1e-170, 1e170, 1e20),
     (1e20, 1e300, 1e300, 1e20),
   )
 

@@ -173,18 +173,20 @@ pub data Checkpoint {
   length: OutageLength = 1,
 }
 
-// The price that suits this capacity as well as the old price suited the old one.
+// The old price, scaled up if this capacity is smaller. It's never scaled down, since the old
+// capacity may have been fading faster than that price could follow.
 fn Checkpoint.price_at(self, capacity: Positive) -> F64 {
-  claim result >= 0.0
-  claim if capacity == @capacity { result == @price }
-  claim if is_moderate(@capacity / capacity) { result == @price * (@capacity / capacity) }
+  claim result >= @price
+  claim if capacity >= @capacity { result == @price }
+  claim if capacity < @capacity and is_moderate(@capacity / capacity) {
+    result == @price * (@capacity / capacity)
+  }
 
-  // Dividing first gives back the very same price for the same capacity, but it can overflow or
-  // underflow.
+  if capacity >= @capacity { return @price }
+
+  // The ratio can overflow, and the product can underflow.
   ratio = @capacity / capacity
-  prove if capacity == @capacity { ratio == 1.0 }
-  prove @price * 1.0 == @price
-  if ratio == representable(ratio) { @price * ratio } else { @price * @capacity / capacity }
+  if ratio.is_finite() { @price * ratio } else { max(@price * @capacity / capacity, @price) }
 }
 
 pub type Resource {

@@ -71,7 +71,7 @@ fn expected_price(history: [Used], report: Report, usual_price: F64) -> F64 {
   if last.capacity > 0.0 or report.capacity == 0.0 { return usual_price }
   start = history.last_where(used => used.capacity > 0.0) else return usual_price
 
-  price = start.price * (start.capacity / report.capacity)
+  price = start.price * max(start.capacity / report.capacity, 1.0)
   if report.load > report.capacity and price <= last.price { return usual_price }
   min(price, usual_price)
 }

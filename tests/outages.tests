@@ -21,8 +21,8 @@ test "a price climbs through an outage until its flows all but stop" {
   }
 }
 
-test "the end of an outage puts the price back, scaled to the new capacity" {
-  (capacity, price) = each((100.0, 0.04), (50.0, 0.08), (200.0, 0.02))
+test "the end of an outage puts the price back, scaled up for a smaller capacity" {
+  (capacity, price) = each((100.0, 0.04), (50.0, 0.08))
   var disk = disk_down_through(129)
   run_through(edit disk, 130, capacity)
   expect is_close(disk.price(), price)
@@ -45,6 +45,18 @@ test "and a report whose load is just the capacity" {
   disk.capacity = 100.0
   disk.step(wrong_load: 100.0)
   expect disk.price() == 0.04
+}
+
+test "a larger capacity gets just the old price, and the rates grow into it" {
+  var disk = disk_down_through(129)
+  run_through(edit disk, 130, 200.0)
+  expect disk.price() == 0.04
+  expect is_close(disk.rate(0), 25.0) and is_close(disk.rate(1), 75.0)
+  run_through(edit disk, 169, 200.0)
+  for _ in 0..500 {
+    disk.step()
+    expect disk.rate(0).is_near(50.0, 0.5) and disk.rate(1).is_near(150.0, 1.5)
+  }
 }
 
 test "a disk that fades before an outage isn't flooded when it's back" {
@@ -119,9 +131,14 @@ test "a limit holds from the update that puts a price back" {
   run_through(edit disk, 9, 100.0)
   run_through(edit disk, 129, 0.0)
   run_through(edit disk, 130, 200.0)
-  expect is_close(disk.price(), 0.02)
-  expect is_close(disk.rate(0), 30.0) and is_close(disk.rate(1), 90.0)
-  expect disk.controller.held_by("0") == "disk" and disk.controller.held_by("1") == "disk"
+  expect disk.price() == 0.04
+  expect is_close(disk.rate(0), 25.0) and is_close(disk.rate(1), 75.0)
+  for _ in 131..=170 { expect disk.step() <= 1.000001 * 120.0 }
+  for _ in 0..500 {
+    expect is_close(disk.rate(0), 30.0) and is_close(disk.rate(1), 90.0)
+    expect disk.controller.held_by("0") == "disk" and disk.controller.held_by("1") == "disk"
+    disk.step()
+  }
 }
 
 test "an overloaded price doesn't fall when an outage ends, and comes down by steps afterward" {
