@@ -1,0 +1,76 @@
+// What one resource's outage does to the other resources that its flows use.
+import congestion { Flow, Report, Settings }
+import ./world { World, flow }
+
+const disk = 0
+const uplink = 1
+
+fn backup(max_rate: F64 = 200.0) -> Flow { flow([disk, uplink], 2.0, max_rate: max_rate) }
+fn scrub() -> Flow { flow([disk], max_rate: 200.0) }
+fn sync(max_rate: F64) -> Flow { flow([uplink], max_rate: max_rate) }
+
+fn world_with(flows: [Flow]) -> World { World.new([120.0, 30.0], flows, Settings { max_age: 5s }) }
+
+// Makes the reports from the next one through the last, with this capacity for the disk. The loads
+// are the rates times each of the multiples in turn. Returns the uplink's highest load.
+fn run_through(
+  edit world: World,
+  last: Int,
+  disk_capacity: F64,
+  multiples: [F64] = [1.0],
+) -> ignorable F64 {
+  world.capacities[disk] = disk_capacity
+  var peak = 0.0
+  while world.updates <= last {
+    world.now += 1s
+    for at, capacity in world.capacities {
+      load = world.controller.granted("{at}") * multiples[world.updates % multiples.size]
+      world.controller.report("{at}", Report { load, capacity, measured_at: world.now })
+      if at == uplink { peak = max(peak, load) }
+    }
+
+    world.controller.update(world.now)
+    world.updates += 1
+  }
+
+  peak
+}
+
+// The outage runs from report 100 through the last.
+data Case { flows: List<Flow>, last: Int = 219, error: F64 = 0.0 }
+
+test "the end of a disk's outage doesn't flood the uplink that its job also uses" {
+  Case { flows, last, error } = each(
+    Case { flows: [backup(), scrub()] },
+    Case { flows: [backup(), scrub()], error: 0.01 },
+    Case { flows: [backup(), scrub(), sync(1.0)] },
+    Case { flows: [backup(1e3)], last: 104 },
+  )
+
+  multiples = [1.0 + error, 1.0 - error]
+  var world = world_with(flows)
+  run_through(edit world, 99, 120.0, multiples)
+  expect run_through(edit world, last, 0.0, multiples) <= 33.0
+  expect run_through(edit world, 999, 120.0, multiples) <= 33.0
+}
+
+test "the uplink keeps its price, and the job is back at its rate at once" {
+  var world = world_with([backup(), scrub()])
+  run_through(edit world, 99, 120.0)
+  before = world.controller.price("{uplink}")
+  run_through(edit world, 219, 0.0)
+  run_through(edit world, 220, 120.0)
+  expect world.controller.price("{uplink}").is_near(before, 0.01 * before)
+  expect world.rates()[0].is_near(30.0, 0.3)
+}
+
+test "another flow that can use the uplink gets all of it until the disk is back" {
+  var world = world_with([backup(), scrub(), sync(200.0)])
+  run_through(edit world, 99, 120.0)
+  expect world.rates()[2].is_near(10.68, 0.1068)
+  expect run_through(edit world, 150, 0.0) <= 80.0
+  expect world.rates()[2].is_near(30.0, 0.3)
+  expect run_through(edit world, 219, 0.0) <= 80.0
+  expect run_through(edit world, 320, 120.0) <= 80.0
+  expect world.rates()[2].is_near(10.68, 0.1068)
+}
