@@ -1,5 +1,6 @@
 // What one resource's outage does to the other resources that its flows use.
 import congestion { Flow, Report, Settings }
+import ./patterns { Percent, Period }
 import ./world { World, flow }
 
 const disk = 0
@@ -73,4 +74,26 @@ test "another flow that can use the uplink gets all of it until the disk is back
   expect run_through(edit world, 219, 0.0) <= 80.0
   expect run_through(edit world, 320, 120.0) <= 80.0
   expect world.rates()[2].is_near(10.68, 0.1068)
+}
+
+type Length = Int where 20 <= it <= 300
+
+// The fixed flow's bursts can overload the uplink by themselves, all through the outage.
+test "however the loads repeat, a job comes back to about the rate that it had" (
+  period: Period,
+  rest: Percent,
+  length: Length,
+) {
+  set_time_limit(120s)
+  levels = List.filled_by(period, i => if 2 * i < period { 100.0 } else { F64(rest) })
+  multiples = levels.map(level => level * F64(period) / levels.sum())
+  fixed = each(0.0, 20.0)
+  var world = world_with([backup(), scrub(), flow([uplink], min_rate: fixed, max_rate: fixed)])
+  run_through(edit world, 1199, 120.0, multiples)
+  before = world.rates()[0]
+  run_through(edit world, 1199 + length, 0.0, multiples)
+  for _ in 0..200 {
+    run_through(edit world, world.updates, 120.0, multiples)
+    expect world.rates()[0].is_near(before, 0.25 * before)
+  }
 }
