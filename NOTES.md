@@ -22,9 +22,10 @@ None.
 16. Declaring a flow or reading its rate doesn't get slower as flows are added.
 17. The update that ends an outage puts the price back to what it was just before that outage. If the new capacity is smaller, that's times the old capacity, divided by the new one. Only rules 2 and 18 come before this, and an overload still raises the price.
 18. Putting a price back never leaves it higher than that update would have without it, or below both that and what it was before the outage.
-19. A resource that has never had an outage moves its price by the usual steps alone.
+19. A resource that has never had an outage moves its price by the usual steps alone, apart from rule 22.
 20. A load that ripples doesn't keep the other flows from the room that it leaves. They're back within 800 updates of an overload, within the limits that README.md gives.
 21. Short outages that keep recurring don't stop the reports between them from moving the price toward the fair one.
+22. While one of a resource's flows uses another resource that's in an outage, spare capacity doesn't lower its price, unless it has a flow that could use the room. An overload still raises the price, and the end of its own outage still puts it back.
 
 ## Other rules that a user would notice
 - A load that equals the capacity leaves the price alone, even if both are zero, unless the report ends an outage. A capacity of zero with any load is an overload.
@@ -45,6 +46,8 @@ None.
 - A load is bursty after three bursts that each came within 16 reports of the last. It stops being so after 32 reports without one, or when two excesses in a row are over 1.5 times any in the 15 reports before them.
 - The end of an outage also puts the damping and the record of bursts back, so the outage counts as neither an overshoot nor a burst. The report that ends it is only remembered if its usual step stands. The damping isn't put back if there's nothing to go back to, or if an overload keeps the price from going back after an outage of 16 reports or more.
 - An outage restarts the count of reports since the last burst. None of the next 16 reports is taken as wild, or stops the load from being bursty. For the next 64, built-up spare capacity makes its price fall at most 8 times as fast. After an outage of 16 reports or more, its lulls in that time count for nothing until the first burst, unless it waited in vain after the outage before.
+- For rule 22, a lower price would speed a flow up if making that resource free would, by more than a millionth, within its share of any limits. A paused flow that uses a resource in an outage counts like any other.
+- Spare capacity that rule 22 keeps from lowering a price doesn't speed that price up, or start or end a bursty spell. It can still make up for a bursty load's bursts.
 - While a load is bursty, a report only counts for what the 15 before it don't make up for, and moves the price at 1/32 of the gain, or of 0.5 if that's less. One that's wholly made up for still moves the price its own way, at a millionth of the gain.
 - A bursty load's price falls up to 32 times as fast once it has built up more than 32 reports' worth of spare capacity that no burst made up for. An overload that nothing made up for takes twice its size off that.
 - No burst counts for more than 64 times the capacity. One that's more than 8 times the capacity above each of the last 16 reports is taken as wild, and counts as twice the capacity.

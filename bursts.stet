@@ -72,7 +72,7 @@ pub type Bursts {
   calm: Calm = 0,
   // The net spare capacity that has built up while the load has been bursty.
   slack: Slack = 0.0,
-  // How many reports have come since the last outage.
+  // How many reports have come since the last outage, here or elsewhere on a flow's route.
   since_outage: Aftermath = aftermath,
   // Whether the lulls just after it are put down to a burst that it hid.
   is_awaiting_burst: Bool = false,
@@ -107,8 +107,7 @@ pub fn Bursts.observe(
     and (not @has_gap() or capacity == 0.0)
   is_excused = @has_gap() and @is_awaiting_burst and ratio < 1.0
   @since_outage = min(@since_outage + 1, aftermath)
-  for i in reverse 1..window { @samples[i] = @samples[i - 1] }
-  @samples[0] = Sample { reported: ratio, counted: if is_wild { plain_overload } else { ratio } }
+  @remember(Sample { reported: ratio, counted: if is_wild { plain_overload } else { ratio } })
 
   if not @is_bursty() {
     @slack = 0.0
@@ -119,6 +118,21 @@ pub fn Bursts.observe(
   spent = if net > 0.0 { overload_weight * net } else { net }
   @slack = (@slack - spent).clamp(0.0, most_slack)
   net
+}
+
+// Takes in spare capacity that won't move the price. It can make up for a bursty load's next burst,
+// but it doesn't start a bursty spell, end one, or bring haste.
+pub fn Bursts.overlook(edit self, load: NonNegative, capacity: NonNegative) {
+  if not @is_bursty() { return }
+  ratio = ratio_of(load, capacity)
+  @trough = min(@trough, ratio)
+  @since_outage = 0
+  @remember(Sample { reported: ratio, counted: ratio })
+}
+
+fn Bursts.remember(edit self, sample: Sample) {
+  for i in reverse 1..window { @samples[i] = @samples[i - 1] }
+  @samples[0] = sample
 }
 
 // The haste for the latest report. An overload has none, so that it can't cut the rates too far.

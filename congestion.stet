@@ -7,7 +7,7 @@ must not panic
 import math
 import ./flows { CheckedFlow, Demand, NonNegative, Positive, Route }
 import ./levels { more_weight_is_never_allowed_less }
-import ./limits { Limits }
+import ./limits { Limits, nearly }
 import ./pace { Patience }
 import ./resources {
   Gain, Market, Reading, Resource, Tuning, answers, follows_report, has_new_report, is_among,
@@ -375,7 +375,11 @@ pub fn Controller.update(edit self, now: MonotonicTime) {
 
   // These are all worked out first, so that no resource sees another's new price.
   markets = @markets()
-  for at, market in markets { @resources.value_at(at).update(market, @tuning, now) }
+  reserved = @reservations(now)
+  for at, market in markets {
+    @resources.value_at(at).update(market.reserved_if(reserved[at]), @tuning, now)
+  }
+
   if @limits.is_empty() { @users = none } else { @share_limits() }
 }
 
@@ -425,6 +429,37 @@ fn Controller.markets(self) -> List<Market> {
   }
 
   markets
+}
+
+// Says of each resource, in order, whether its spare capacity is kept for a flow that an outage
+// elsewhere has stopped. A lower price would only flood it when that flow came back.
+fn Controller.reservations(self, now: MonotonicTime) -> List<Bool> {
+  claim result.size == @resources.size
+
+  is_out = @resources.map((_, resource) => resource.is_out(now, @tuning.max_age))
+  var has_stopped_flow = List.filled(@resources.size, false)
+  if not is_out.has(true) { return has_stopped_flow }
+
+  var has_taker = List.filled(@resources.size, false), positions = List<Size>()
+  for _, flow in @flows {
+    price = locate_and_price(@resources, flow.route, edit positions)
+    outages = positions.count(at => is_out[at])
+    allowance = @limits.brim_for(flow)
+    for at in positions {
+      if outages > (if is_out[at] { 1 } else { 0 }) { has_stopped_flow[at] = true }
+      if outages == 0
+          and would_speed_up(flow.demand, allowance, price, @resources.value_at(at).price) {
+        has_taker[at] = true
+      }
+    }
+  }
+
+  List.filled_by(@resources.size, at => has_stopped_flow[at] and not has_taker[at])
+}
+
+// Whether the flow would go faster if its route's price were lower by this much.
+fn would_speed_up(demand: Demand, allowance: F64, route_price: F64, saving: F64) -> Bool {
+  nearly * min(demand.rate_at(route_price - saving), allowance) > demand.rate_at(route_price)
 }
 
 // These two list the names in no particular order.

@@ -3,7 +3,7 @@
 import ./bursts { Bursts, Haste, Net }
 import ./flows { NonNegative }
 import ./pace { Excess, Fraction, Pace, Patience, slowest }
-import ./resources { Gain, Reading, Tuning }
+import ./resources { Gain, Market, Reading, Tuning }
 import ./ripples { Ripples }
 import ./swings { Swings }
 
@@ -38,20 +38,28 @@ pub fn Damping.expect_room(edit self) {
   if @is_bursty() { @ripples = Ripples.new() }
 }
 
-// Takes in one report, and returns its step. It also needs the capacity in the report before, and
-// the total of the rates that the resource's flows have now.
+// Takes in one report, and returns its step. It also needs the capacity in the report before.
 pub fn Damping.observe(
   edit self,
   reading: Reading,
   last_capacity: NonNegative,
-  total_rate: NonNegative,
+  market: Market,
   tuning: Tuning,
 ) -> Step {
-  claim if tuning.gain >= 0.001 and reading.excess().abs() >= 0.0005 { result >= 1e-13 }
+  claim if tuning.gain >= 0.001 and reading.excess().abs() >= 0.0005 {
+    result >= 1e-13 or (market.is_reserved and reading.load < reading.capacity)
+  }
+
+  // This says nothing about the load that will come back, so the price mustn't gather speed by it.
+  if market.is_reserved and reading.load < reading.capacity {
+    @pace.overlook(tuning.patience)
+    @bursts.overlook(reading.load, reading.capacity)
+    return 0.0
+  }
 
   excess = reading.excess()
   excess_at_last_capacity = Reading { ..reading, capacity: last_capacity }.excess()
-  patience = @swings.observe(excess, excess_at_last_capacity, total_rate, tuning.patience)
+  patience = @swings.observe(excess, excess_at_last_capacity, market.total_rate, tuning.patience)
   @pace.observe(excess, excess_at_last_capacity, patience)
   damped = if @bursts.observe(reading.load, reading.capacity, excess_at_last_capacity)
       is some(net) {

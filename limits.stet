@@ -5,15 +5,20 @@
 // goes to a safe level instead, which is quick to find but may leave its flows short.
 
 import ./flows { CheckedFlow, Demand, NonNegative, Route }
-import ./levels { Level }
+import ./levels { Level, full_level }
 import ./shares { Pool, dependents_of, stopping_levels }
 import ./tally { Tally }
+
+// A flow or a limit that's this close to its most has no room left but rounding.
+pub const nearly = 0.999999
 
 type Limit {
   most: NonNegative,
   // This counts each flow up to its priced rate, which only an update changes.
   tally: Tally,
   level: Level = Level.endless(),
+  // The level at the last update, except that it isn't endless if the flows only just fitted.
+  brim: Level = Level.endless(),
   // The resources that gave away, at the last update, what this limit kept their flows from using.
   dependents: List<Text> = [],
 }
@@ -116,6 +121,16 @@ pub fn Limits.allowance(self, flow: CheckedFlow) -> F64 {
   @level_on(flow.route).times(flow.demand.weight)
 }
 
+// The rate past which the flow would need more of a limit that was full at the last update.
+pub fn Limits.brim_for(self, flow: CheckedFlow) -> F64 {
+  var lowest = Level.endless()
+  for name in flow.route.names {
+    if @by_resource.get(name) is some(limit) { lowest = lowest.at_most(limit.brim) }
+  }
+
+  lowest.times(flow.demand.weight)
+}
+
 // The first resource on the route whose limit is at that level.
 pub fn Limits.tightest_on(self, route: Route) -> Text? {
   claim @level_on(route).is_endless()
@@ -133,10 +148,18 @@ pub fn Limits.share(edit self, flows: Map<Text, CheckedFlow>, demands: [Demand])
   pools = @pools(flows)
   levels = stopping_levels(pools, demands)
   for at, dependents in dependents_of(pools, levels, demands) {
+    most = @by_resource.value_at(at).most
+    members = pools[at].members.map(member => demands[member])
+    level = levels[at]
     @by_resource.value_at(at) = Limit {
-      most: @by_resource.value_at(at).most,
-      tally: Tally.new(pools[at].members.map(member => demands[member])),
-      level: levels[at],
+      most,
+      tally: Tally.new(members),
+      level,
+      brim: if level.is_below(Level.endless()) {
+        level
+      } else {
+        full_level(members, nearly * most)
+      },
       dependents: dependents.map(other => @by_resource.key_at(other)),
     }
   }

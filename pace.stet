@@ -81,6 +81,12 @@ pub fn Pace.observe(
   @last_excess = excess
 }
 
+// Takes in spare capacity that won't move the price. It only keeps the overloads on either side of
+// it from passing for a steady one.
+pub fn Pace.overlook(edit self, patience: Patience) {
+  if @wait < patience { @wait += 1 }
+}
+
 // How far overshoots can bring the pace down. The longer the lag, the slower a price has to move in
 // order not to swing. Noise brings it all the way down, so this is no lower than the lag needs.
 fn floor_for(patience: Patience) -> F64 {

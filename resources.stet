@@ -61,7 +61,9 @@ pub type Market {
   pub readonly ceiling: NonNegative = 0.0,
   // The sum of the flows' rates. Its moves tell a swing that prices caused from one that they
   // didn't.
-  total_rate: NonNegative = 0.0,
+  pub readonly total_rate: NonNegative = 0.0,
+  // Whether the spare capacity is being kept for flows that an outage elsewhere has stopped.
+  pub readonly is_reserved: Bool = false,
 }
   claim @ceiling == 0.0 or @least_share is not none
   claim if @least_share is some(share) { share >= F64.smallest_normal() }
@@ -155,6 +157,8 @@ pub fn Market.join(edit self, other: Market) {
   @total_rate = min(@total_rate + other.total_rate, F64.max_value())
 }
 
+pub fn Market.reserved_if(self, is_reserved: Bool) -> Market { Market { ..self, is_reserved } }
+
 // A limit caps an overload, which would leave the price creeping up to where it starts to slow the
 // flows. So it goes straight there.
 fn Market.caught_up(self, price: NonNegative) -> NonNegative {
@@ -213,6 +217,11 @@ pub fn Resource.new(price: NonNegative, patience: Patience) -> Resource {
 pub fn Resource.has_fresh_report(self, now: MonotonicTime, max_age: Duration) -> Bool {
   (@applied is some(applied) and applied.is_fresh(now, max_age))
     or @pending.any(reading => reading.is_fresh(now, max_age))
+}
+
+// Whether it's in an outage at this update, which may be the one that starts or ends it.
+pub fn Resource.is_out(self, now: MonotonicTime, max_age: Duration) -> Bool {
+  @applied?.capacity == 0.0 or latest_fresh(@pending, now, max_age)?.capacity == 0.0
 }
 
 // Keeps the reading for the next update, unless it's a repeat or a newer one got here first.
@@ -318,7 +327,7 @@ fn Resource.apply(edit self, reading: Reading, market: Market, tuning: Tuning) {
   claim rises_gently(old @price, @price, market.least_share else 0.0)
 
   last_capacity = @applied?.capacity else reading.capacity
-  step = @damping.observe(reading, last_capacity, market.total_rate, tuning)
+  step = @damping.observe(reading, last_capacity, market, tuning)
   @applied = reading
 
   scale = max(@price, market.least_share else 0.0)
@@ -328,7 +337,7 @@ fn Resource.apply(edit self, reading: Reading, market: Market, tuning: Tuning) {
     // If each burst made the price catch up, the lulls between them would count for nothing.
     is_steady = not @damping.is_bursty() and not is_balanced(reading.excess())
     @price = if is_steady { max(stepped, market.caught_up(@price)) } else { stepped }
-  } else if reading.load < reading.capacity {
+  } else if reading.load < reading.capacity and not market.is_reserved {
     @price = lowered(@price, step, scale)
   }
 }
@@ -375,7 +384,7 @@ fn Resource.put_back(
     @price = price
   } else {
     // The reading's step stands, so it's remembered like any other.
-    _ = @damping.observe(reading, checkpoint.capacity, market.total_rate, tuning)
+    _ = @damping.observe(reading, checkpoint.capacity, market, tuning)
   }
 }
 

@@ -54,7 +54,7 @@ fn Network.reserves(self, resource: Name, out: [Name], prices: [F64], now: Monot
     if job.route.any(other => other != resource and out.has(other)) { has_stopped_job = true }
     if job.route.any(other => out.has(other)) { continue }
 
-    for fraction in [0.99, 0.0] {
+    for fraction in [0.99999, 0.99, 0.0] {
       var lower = copy prices
       lower[Int(resource)] *= fraction
       if @at(lower, now).rate("{at}") > @at(prices, now).rate("{at}") + 1e-9 { return false }

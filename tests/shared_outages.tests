@@ -1,5 +1,5 @@
 // What one resource's outage does to the other resources that its flows use.
-import congestion { Flow, Report, Settings }
+import congestion { Controller, Flow, Report, Settings }
 import ./patterns { Percent, Period }
 import ./world { World, flow }
 
@@ -76,6 +76,29 @@ test "another flow that can use the uplink gets all of it until the disk is back
   expect world.rates()[2].is_near(10.68, 0.1068)
 }
 
+test "but not one that a limit holds, or that another price keeps at its minimum" {
+  var controller = Controller.new(Settings { max_age: 5s })
+  for name in ["0", "1", "2"] { controller.add_resource(name, 0.0625) }
+  controller.set_flow("backup", backup())
+  (limit, min_rate, falls) = each(
+    (7.0, 0.0, false),
+    (8.0 - 1e-12, 0.0, false),
+    (8.0, 0.0, false),
+    (9.0, 0.0, true),
+    (99.0, 16.0 - 1e-12, false),
+    (99.0, 15.0, true),
+  )
+
+  controller.set_flow("sync", flow([uplink, 2], min_rate: min_rate))
+  controller.set_limit("2", limit)
+
+  now = Clock.monotonic()
+  controller.report("{disk}", Report { load: 16.0, capacity: 0.0, measured_at: now })
+  controller.report("{uplink}", Report { load: 24.0, capacity: 30.0, measured_at: now })
+  controller.update(now)
+  expect (controller.price("{uplink}") < 0.0625) == falls
+}
+
 type Length = Int where 20 <= it <= 300
 
 // The fixed flow's bursts can overload the uplink by themselves, all through the outage.
@@ -96,4 +119,18 @@ test "however the loads repeat, a job comes back to about the rate that it had" 
     run_through(edit world, world.updates, 120.0, multiples)
     expect world.rates()[0].is_near(before, 0.25 * before)
   }
+}
+
+test "a job that's busy in one report of 16 is still held to the uplink's capacity afterward" {
+  set_time_limit(120s)
+  multiples = List.filled_by(16, i => if i == 0 { 16.0 } else { 0.0 })
+  var world = world_with([backup(), scrub()])
+  run_through(edit world, 1199, 120.0, multiples)
+  run_through(edit world, 1311 + each(0, 1, 8, 15), 0.0, multiples)
+  var total = 0.0
+  for _ in 0..10 {
+    total += run_through(edit world, world.updates + 15, 120.0, multiples)
+  }
+
+  expect 27.0 <= total / 160.0 <= 33.0
 }
