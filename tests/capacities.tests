@@ -1,6 +1,7 @@
 // Bursty loads on a disk whose capacity keeps changing.
 import random
 import ./disk { Disk, Habit, Job }
+import ./patterns { Lag, Pattern, disk_with }
 
 // Each report has the next of these capacities in turn, or one drawn evenly from 10 to 190.
 type Capacities = cycle(List<F64>) | drawn
@@ -35,4 +36,66 @@ test "a bursty or a random load comes close to the mean capacity" {
 test "a steady load still follows each dip" {
   var disk = Disk.new([Job {}])
   expect usage(edit disk, dips_to(10.0), 1000).is_near(85.5 / 82.0, 0.001)
+}
+
+type Capacity = Int where 10 <= it <= 190
+type Cycle = List<Capacity> where it.size <= 16
+
+// A load that swings less than this can pass for a steady one, and follow each dip.
+fn has_deep_lulls(habit: Habit) -> Bool {
+  :cycle(levels) = habit else return true
+  for at, level in levels {
+    if levels[(at + 1) % levels.size] < 0.5 * level { return true }
+  }
+
+  false
+}
+
+test "any bursty load comes within 10% of the mean capacity, however that repeats or varies" (
+  pattern: Pattern,
+  lag: Lag,
+  cycle: Cycle,
+) {
+  set_time_limit(120s)
+  var disk = disk_with(pattern, lag)
+  if not has_deep_lulls(disk.jobs[0].habit) { return }
+  capacities: Capacities = if cycle.is_empty() {
+    :drawn
+  } else {
+    :cycle(cycle.map(amount => F64(amount)))
+  }
+
+  expect usage(edit disk, capacities, 1600).is_near(1.0, 0.1)
+}
+
+test "so does one whose capacity stays at each level for a while" {
+  set_time_limit(120s)
+  (high, low, dip) = each((30, 30, 33.0), (80, 20, 10.0), (50, 50, 10.0))
+  var disk = Disk.new([Job { habit: each(Habit.cycle([2.0, 0.0]), :exponential) }])
+  capacities = Capacities.cycle(List.filled(high, 100.0) + List.filled(low, dip))
+  expect usage(edit disk, capacities, 3000).is_near(1.0, 0.1)
+}
+
+test "a bursty load comes down to a capacity that has dropped for good" {
+  var disk = Disk.new([Job { habit: :cycle([2.0, 0.0]) }])
+  disk.run(800)
+  disk.capacity = each(50.0, 10.0, 1e-3)
+  disk.run(300)
+  expect disk.run(100).is_near(disk.capacity, 0.1 * disk.capacity)
+}
+
+test "one wild capacity barely moves a bursty job's rate, and doesn't hide a later overload" {
+  var disk = Disk.new([Job { habit: :cycle([2.0, 0.0]) }])
+  disk.run(each(800, 801))
+  disk.capacity = each(5e-324, 1e4, F64.max_value())
+  disk.step()
+  disk.capacity = 100.0
+  for _ in 0..50 {
+    expect disk.rate().is_near(100.0, 5.0)
+    disk.step()
+  }
+
+  disk.add(disk.jobs[0])
+  disk.run(200)
+  expect disk.run(100) <= 110.0
 }
