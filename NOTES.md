@@ -26,6 +26,7 @@ None.
 20. A load that ripples doesn't keep the other flows from the room that it leaves. They're back within 800 updates of an overload, within the limits that README.md gives.
 21. Short outages that keep recurring don't stop the reports between them from moving the price toward the fair one.
 22. While one of a resource's flows uses another resource that's in an outage, spare capacity doesn't lower its price, unless it has a flow that could use the room. An overload still raises the price, and the end of its own outage still puts it back.
+23. A bursty load's mean comes within 10% of a changing capacity's mean, within the limits that README.md gives.
 
 ## Other rules that a user would notice
 - A load that equals the capacity leaves the price alone, even if both are zero, unless the report ends an outage. A capacity of zero with any load is an overload.
@@ -42,15 +43,16 @@ None.
 - A price whose swings keep outlasting its patience doubles that patience at each one after the sixth. It forgets what it learned at a turn that the rates didn't cause, or when its excess gets 1.5 times as bad as it was before.
 - A price whose excess is barely shrinking speeds up, once its patience has run out.
 - Where a load's peaks keep going over the capacity, but at least 0.5% of it stays spare on average, the price falls faster and faster, up to about a tenth per update at the default settings. It slows again as the flows take up the room. That goes for bursty loads too, but not for peaks that a drop in the reported capacity explains.
-- A burst is an overload that follows a lull, and is either more than a quarter of the capacity above it, or follows one with more than an eighth of the capacity spare. One that a drop in the reported capacity explains doesn't count.
-- A load is bursty after three bursts that each came within 16 reports of the last. It stops being so after 32 reports without one, or when two excesses in a row are over 1.5 times any in the 15 reports before them.
+- A burst is an overload that follows a lull, and is either more than a quarter of the capacity above it, or follows one with more than an eighth of the capacity spare. One that a drop in the reported capacity since the lull explains doesn't count, unless the load has itself dropped by over 40% in one of the last 15 reports.
+- A load is bursty after three bursts that each came within 16 reports of the last. It stops being so after 32 reports without one, or when two excesses in a row are over 1.5 times any in the 15 reports before them. That's 3 times if the capacity has just moved by over a quarter.
 - The end of an outage also puts the damping and the record of bursts back, so the outage counts as neither an overshoot nor a burst. The report that ends it is only remembered if its usual step stands. The damping isn't put back if there's nothing to go back to, or if an overload keeps the price from going back after an outage of 16 reports or more.
 - An outage restarts the count of reports since the last burst. None of the next 16 reports is taken as wild, or stops the load from being bursty. For the next 64, built-up spare capacity makes its price fall at most 8 times as fast. After an outage of 16 reports or more, its lulls in that time count for nothing until the first burst, unless it waited in vain after the outage before.
 - For rule 22, a lower price would speed a flow up if making that resource free would, by more than a millionth, within its share of any limits. A paused flow that uses a resource in an outage counts like any other.
 - Spare capacity that rule 22 keeps from lowering a price doesn't speed that price up, or start or end a bursty spell. It can still make up for a bursty load's bursts.
 - While a load is bursty, a report only counts for what the 15 before it don't make up for, and moves the price at 1/32 of the gain, or of 0.5 if that's less. One that's wholly made up for still moves the price its own way, at a millionth of the gain.
 - A bursty load's price falls up to 32 times as fast once it has built up more than 32 reports' worth of spare capacity that no burst made up for. An overload that nothing made up for takes twice its size off that.
-- No burst counts for more than 64 times the capacity. One that's more than 8 times the capacity above each of the last 16 reports is taken as wild, and counts as twice the capacity.
+- A bursty load's bursts and excesses are measured by the usual capacity. That goes 1/64 of the way to each report's, at most doubling, and is never more than 4 times the largest in the last 17 reports. During an outage, any load is the largest burst.
+- No burst counts for more than 64 times the usual capacity. A load or a capacity that's more than 8 times that above each of the last 16 is taken as wild, and its excess counts for no more than the usual capacity. So is the first load of an outage.
 - A limit that's both out of range and for an unknown name is refused as `bad_limit`.
 - A granted total that's too large for a float is infinity.
 - Two limits tie if they stop a flow at levels within a billionth of each other.

@@ -1,9 +1,7 @@
 // The net excess of each of these reports, with a steady capacity.
 fn Bursts.nets(edit self, ratios: [Ratio]) -> ignorable List<Net?> {
   var nets = List<Net?>()
-  for ratio in ratios {
-    nets.push(@observe(ratio, 1.0, (ratio - 1.0) / max(ratio, 1.0)))
-  }
+  for ratio in ratios { nets.push(@observe(ratio, 1.0)) }
 
   nets
 }
@@ -36,9 +34,20 @@ test "a burst is an overload that's well above a lull, or that follows a deep on
 test "an overload that the capacity caused isn't a burst" {
   var bursts = Bursts.new()
   for _ in 0..9 {
-    expect bursts.observe(1.0, 2.0, 0.5) is none
-    expect bursts.observe(1.0, 0.5, -0.5) is none
+    expect bursts.observe(1.0, 2.0) is none
+    expect bursts.observe(1.0, 0.5) is none
   }
+}
+
+test "but it doesn't hide a burst that comes next" {
+  var bursts = Bursts.new()
+  for _ in 0..3 {
+    for (load, capacity) in [(1.5, 2.0), (1.5, 1.0), (2.25, 1.0)] {
+      _ = bursts.observe(load, capacity)
+    }
+  }
+
+  expect bursts.is_bursty()
 }
 
 test "a load stays bursty for 32 reports after its last burst" {

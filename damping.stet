@@ -61,8 +61,7 @@ pub fn Damping.observe(
   excess_at_last_capacity = Reading { ..reading, capacity: last_capacity }.excess()
   patience = @swings.observe(excess, excess_at_last_capacity, market.total_rate, tuning.patience)
   @pace.observe(excess, excess_at_last_capacity, patience)
-  damped = if @bursts.observe(reading.load, reading.capacity, excess_at_last_capacity)
-      is some(net) {
+  damped = if @bursts.observe(reading.load, reading.capacity) is some(net) {
     // However much is made up for, a price never slows below its slowest pace.
     least = step_for(tuning.gain, slowest, excess)
     max(bursty_step(tuning.gain, @pace.full, @bursts.haste(), net), least)

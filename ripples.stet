@@ -3,7 +3,6 @@
 // be many powers of ten too high. So this compares whole stretches of the ripple, and hurries the
 // price down for as long as they show room that isn't being taken up.
 
-import ./bursts { Net }
 import ./pace { Excess, Patience }
 
 // A stretch runs from the start of one overload to the start of another. It's at least a span long,
@@ -30,8 +29,8 @@ const like_ratio = 2.0 / 3.0
 // to show room in many stretches running before it makes a difference.
 const first_hurry = 1.0 / 16.0
 
-// A longer stretch adds more, until the hurry is this over the span. From there it only doubles,
-// since a larger jump could start a swing under a lag.
+// A longer stretch adds more, until the hurry is this over the span. From there a clear one only
+// doubles it, since that may be a steady load, which a larger jump could set swinging.
 const brisk_hurry = 4.0
 
 // The steps in one span add up to about this many times the gain at most. With more, the flows
@@ -51,7 +50,7 @@ data Stretch {
 
 // Takes in one report, and returns how much of its spare capacity is left once the stretch's
 // overloads have been made up for.
-fn Stretch.add(edit self, excess: Net) -> F64 {
+fn Stretch.add(edit self, excess: F64) -> F64 {
   @reports += 1.0
   @spare -= excess
   before = replace(edit @most_spare, max(@most_spare, @spare))
@@ -84,7 +83,7 @@ pub fn Ripples.new() -> Ripples { Ripples {} }
 // The first excess is as a multiple of the capacity, and the second is as for `Pace.observe`.
 pub fn Ripples.observe(
   edit self,
-  excess: Net,
+  excess: F64,
   excess_at_last_capacity: Excess,
   patience: Patience,
 ) -> F64 {
@@ -110,7 +109,8 @@ fn Ripples.end_stretch(edit self, span: F64) {
     // A random load's unclear stretches often have room by chance, but seldom the same amount.
     is_alike = room >= like_ratio * usual and (ended.is_clear() or usual >= like_ratio * room)
     if is_alike {
-      growth = if @hurry < brisk_hurry / span { 1.0 + ended.reports / span } else { 2.0 }
+      is_brisk = ended.is_clear() and @hurry >= brisk_hurry / span
+      growth = if is_brisk { 2.0 } else { 1.0 + ended.reports / span }
       grown = max(growth * @hurry, first_hurry / span)
       @hurry = min(grown, most_fall_per_span / (span * max(room, usual)))
     } else if room < usual / 2.0 {

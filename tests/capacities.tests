@@ -68,6 +68,18 @@ test "any bursty load comes within 10% of the mean capacity, however that repeat
   expect usage(edit disk, capacities, 1600).is_near(1.0, 0.1)
 }
 
+test "so does one whose swings are small beside the capacity's, from above or below" {
+  set_time_limit(120s)
+  (pattern, lag, capacities) = each(
+    (Pattern.on_and_off(13, 11, 47), 1, Capacities.cycle([10.0, 52.0])),
+    (Pattern.on_and_off(11, 10, 39), 0, Capacities.cycle([82.0, 10.0, 10.0])),
+    (Pattern.on_and_off(16, 2, 11), 3, Capacities.cycle([22.0, 11.0, 10.0, 62.0])),
+  )
+
+  var disk = disk_with(pattern, lag)
+  expect usage(edit disk, capacities, 1600).is_near(1.0, 0.1)
+}
+
 test "so does one whose capacity stays at each level for a while" {
   set_time_limit(120s)
   (high, low, dip) = each((30, 30, 33.0), (80, 20, 10.0), (50, 50, 10.0))
