@@ -11,7 +11,7 @@ import ./limits { Limits, nearly }
 import ./pace { Patience }
 import ./resources {
   Gain, Market, Reading, Resource, Tuning, answers, follows_report, has_new_report, is_among,
-  is_pinned, is_recent, rises_gently, share_of, slowest_price,
+  is_pinned, is_recent, keeps_room, rises_gently, share_of, slowest_price,
 }
 import ./users { Users, is_user }
 
@@ -343,7 +343,14 @@ pub fn Controller.update(edit self, now: MonotonicTime) {
     if has_new_report(before, now, @tuning.max_age) {
       @resources.get(name) is some(after)
         and after.applied is some(used)
-        and answers(before.price, after.price, used, 0.0, @tuning.gain)
+        and answers(
+          before.price,
+          after.price,
+          used,
+          0.0,
+          (old self).may_reserve(name, now),
+          @tuning.gain,
+        )
         and every _, flow in @flows {
           if flow.route.names.has(name) {
             answers(
@@ -351,10 +358,18 @@ pub fn Controller.update(edit self, now: MonotonicTime) {
               after.price,
               used,
               slowest_price(flow.demand, @tuning.negligible_rate),
+              true,
               @tuning.gain,
             )
           }
         }
+    }
+  }
+
+  // Room that an outage elsewhere has made is kept, if no flow could use it.
+  claim every name, before in old @resources {
+    if (old self).has_full_shares() and (old self).reserves(name, now) {
+      keeps_room(before, @resources[name])
     }
   }
 
@@ -375,9 +390,10 @@ pub fn Controller.update(edit self, now: MonotonicTime) {
 
   // These are all worked out first, so that no resource sees another's new price.
   markets = @markets()
-  reserved = @reservations(now)
+  reserved = @reserved(now)
   for at, market in markets {
-    @resources.value_at(at).update(market.reserved_if(reserved[at]), @tuning, now)
+    is_reserved = reserved.has(@resources.key_at(at))
+    @resources.value_at(at).update(market.reserved_if(is_reserved), @tuning, now)
   }
 
   if @limits.is_empty() { @users = none } else { @share_limits() }
@@ -431,30 +447,83 @@ fn Controller.markets(self) -> List<Market> {
   markets
 }
 
-// Says of each resource, in order, whether its spare capacity is kept for a flow that an outage
-// elsewhere has stopped. A lower price would only flood it when that flow came back.
-fn Controller.reservations(self, now: MonotonicTime) -> List<Bool> {
-  claim result.size == @resources.size
+// The resources whose spare capacity is kept for a flow that an outage elsewhere has stopped. A
+// lower price would only flood them when that flow came back.
+fn Controller.reserved(self, now: MonotonicTime) -> Set<Text> {
+  claim every name: Text { result.has(name) == @reserves(name, now) }
 
-  is_out = @resources.map((_, resource) => resource.is_out(now, @tuning.max_age))
-  var has_stopped_flow = List.filled(@resources.size, false)
-  if not is_out.has(true) { return has_stopped_flow }
+  var out = Set<Text>()
+  for name, resource in @resources {
+    if resource.is_out(now, @tuning.max_age) { out.add(name) }
+  }
 
-  var has_taker = List.filled(@resources.size, false), positions = List<Size>()
+  prove every name: Text { out.has(name) == @is_out(name, now) }
+  var reserved = Set<Text>()
+  if out.is_empty() { return reserved }
   for _, flow in @flows {
-    price = locate_and_price(@resources, flow.route, edit positions)
-    outages = positions.count(at => is_out[at])
-    allowance = @limits.brim_for(flow)
-    for at in positions {
-      if outages > (if is_out[at] { 1 } else { 0 }) { has_stopped_flow[at] = true }
-      if outages == 0
-          and would_speed_up(flow.demand, allowance, price, @resources.value_at(at).price) {
-        has_taker[at] = true
-      }
+    invariant every name: Text {
+      reserved.has(name)
+        == any key, done in @flows { not _rest.has(key) and @is_stopped(done, name, now) }
+    }
+
+    reserve_for(flow.route, out, edit reserved)
+  }
+
+  for _, flow in @flows {
+    invariant every name: Text {
+      reserved.has(name)
+        == (@has_stopped_flow(name, now)
+          and not any key, done in @flows { not _rest.has(key) and @is_taker(done, name, now) })
+    }
+
+    spec before = reserved
+    if not flow.route.names.any(name => out.has(name)) { @release_to(flow, edit reserved) }
+    prove every name: Text {
+      reserved.has(name) == (before.has(name) and not @is_taker(flow, name, now))
     }
   }
 
-  List.filled_by(@resources.size, at => has_stopped_flow[at] and not has_taker[at])
+  reserved
+}
+
+// Adds each resource that shares the route with another that's out.
+fn reserve_for(route: Route, out: Set<Text>, edit reserved: Set<Text>) {
+  claim every name: Text {
+    reserved.has(name)
+      == ((old reserved).has(name)
+        or (route.names.has(name)
+          and any other in route.names { other != name and out.has(other) }))
+  }
+
+  first = route.names.first_where(name => out.has(name)) else return
+  has_second = route.names.any(name => name != first and out.has(name))
+  for at, name in route.names {
+    invariant every other: Text {
+      reserved.has(other)
+        == ((old reserved).has(other)
+          or (route.names[..at].has(other) and (has_second or other != first)))
+    }
+
+    if has_second or name != first { reserved.add(name) }
+  }
+}
+
+// Takes out each resource whose room the flow could use.
+fn Controller.release_to(self, flow: CheckedFlow, edit reserved: Set<Text>) {
+  proved require every name in flow.route.names { @resources.has(name) }
+
+  claim every name: Text {
+    reserved.has(name) == ((old reserved).has(name) and not @wants(flow, name))
+  }
+
+  if not flow.route.names.any(name => reserved.has(name)) { return }
+  price = route_price(@resources, flow.route)
+  allowance = @limits.brim_for(flow)
+  for name in flow.route.names {
+    if would_speed_up(flow.demand, allowance, price, @resources[name].price) {
+      reserved.swap_remove(name)
+    }
+  }
 }
 
 // Whether the flow would go faster if its route's price were lower by this much.
@@ -649,6 +718,46 @@ pub spec fn Controller.has_flow(self, name: Str, declared: Flow) -> Bool {
     and every resource: Text {
       flow.route.names.has(resource) == declared.resources.has(resource)
     }
+}
+
+// Whether one of the resource's flows also uses another that's in an outage.
+spec fn Controller.has_stopped_flow(self, name: Text, now: MonotonicTime) -> Bool {
+  any _, flow in @flows { @is_stopped(flow, name, now) }
+}
+
+spec fn Controller.is_stopped(self, flow: CheckedFlow, name: Text, now: MonotonicTime) -> Bool {
+  flow.route.names.has(name)
+    and any other in flow.route.names { other != name and @is_out(other, now) }
+}
+
+// Whether the flow could use more room on this resource.
+spec fn Controller.is_taker(self, flow: CheckedFlow, name: Text, now: MonotonicTime) -> Bool {
+  @wants(flow, name) and every other in flow.route.names { not @is_out(other, now) }
+}
+
+// Whether the flow would go faster if this resource were free.
+spec fn Controller.wants(self, flow: CheckedFlow, name: Text) -> Bool {
+  opaque
+  flow.route.names.has(name)
+    and would_speed_up(
+      flow.demand,
+      @limits.brim_for(flow),
+      @total_price(flow.route.names),
+      @price_of(name),
+    )
+}
+
+spec fn Controller.is_out(self, name: Text, now: MonotonicTime) -> Bool {
+  @resources.get(name) is some(resource) and resource.is_out(now, @tuning.max_age)
+}
+
+spec fn Controller.reserves(self, name: Text, now: MonotonicTime) -> Bool {
+  @has_stopped_flow(name, now) and not any _, flow in @flows { @is_taker(flow, name, now) }
+}
+
+// After a change under the limits, the update has to share them out before it can tell.
+spec fn Controller.may_reserve(self, name: Text, now: MonotonicTime) -> Bool {
+  if @has_full_shares() { @reserves(name, now) } else { @has_stopped_flow(name, now) }
 }
 
 // Whether any of the flow's resources has a limit.

@@ -46,6 +46,8 @@ pub fn Damping.observe(
   market: Market,
   tuning: Tuning,
 ) -> Step {
+  claim never panics
+  claim terminates
   claim if tuning.gain >= 0.001 and reading.excess().abs() >= 0.0005 {
     result >= 1e-13 or (market.is_reserved and reading.load < reading.capacity)
   }

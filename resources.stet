@@ -263,8 +263,11 @@ fn Resource.place_for(self, reading: Reading, max_age: Duration) -> Int? {
 pub fn Resource.update(edit self, market: Market, tuning: Tuning, now: MonotonicTime) {
   claim follows_report(old self, self, now, tuning.max_age)
   claim if has_new_report(old self, now, tuning.max_age) {
-    @applied is some(used) and answers(old @price, @price, used, market.ceiling, tuning.gain)
+    @applied is some(used)
+      and answers(old @price, @price, used, market.ceiling, market.is_reserved, tuning.gain)
   }
+
+  claim if market.is_reserved { keeps_room(old self, self) }
 
   claim every share: F64 {
     if market.suits(share) { rises_gently(old @price, @price, share) }
@@ -321,9 +324,9 @@ fn Resource.apply(edit self, reading: Reading, market: Market, tuning: Tuning) {
   proved require @pending.is_empty()
 
   claim @pending.is_empty() and @applied is some(used) and identical(used, reading)
-  claim reading.load < reading.capacity or @price >= old @price
+  claim (reading.load < reading.capacity and not market.is_reserved) or @price >= old @price
   claim reading.load > reading.capacity or @price <= old @price
-  claim answers(old @price, @price, reading, market.ceiling, tuning.gain)
+  claim answers(old @price, @price, reading, market.ceiling, market.is_reserved, tuning.gain)
   claim rises_gently(old @price, @price, market.least_share else 0.0)
 
   last_capacity = @applied?.capacity else reading.capacity
@@ -514,13 +517,27 @@ pub spec fn has_new_report(resource: Resource, now: MonotonicTime, max_age: Dura
   any reading in resource.pending { is_recent(reading.measured_at, now, max_age) }
 }
 
-// What an update has to do to a price, however damped it is. Spare capacity lowers it, and an
-// overload raises it if it's below this ceiling.
-pub spec fn answers(before: F64, after: F64, used: Reading, ceiling: F64, gain: F64) -> Bool {
+// What an update has to do to a price, however damped it is. Spare capacity lowers it unless
+// that's reserved, and an overload raises it if it's below this ceiling.
+pub spec fn answers(
+  before: F64,
+  after: F64,
+  used: Reading,
+  ceiling: F64,
+  is_reserved: Bool,
+  gain: F64,
+) -> Bool {
   if gain >= 0.001 and (before == 0.0 or is_moderate(before)) {
-    (if is_clearly_over(used.capacity, used.load) and before > 0.0 { after < before })
-      and (if is_clearly_over(used.load, used.capacity) and before < ceiling { after > before })
+    (if is_clearly_over(used.capacity, used.load) and before > 0.0 and not is_reserved {
+      after < before
+    }) and (if is_clearly_over(used.load, used.capacity) and before < ceiling { after > before })
   }
+}
+
+// Whether an update left the price no lower, unless it put it back at the end of an outage.
+pub spec fn keeps_room(before: Resource, after: Resource) -> Bool {
+  after.price >= before.price
+    or (after.applied is some(used) and price_to_go_back_to(before, used) == after.price)
 }
 
 // Up to this price, a higher one could still slow the flow. It's zero for a paused flow.
