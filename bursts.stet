@@ -3,10 +3,10 @@
 // full, less whatever the reports just before it make up for. A price then holds still through a
 // cycle that fits the capacity, and only moves by what's left over.
 //
+// That's only safe if the price moves slowly, so a steady load is left to the pace.
+//
 // The capacity may change too. So each excess is measured by an average of the capacities, and not
 // by its own report's, which would make an overload in a dip outweigh all of the room between dips.
-//
-// That's only safe if the price moves slowly, so a steady load is left to the pace.
 
 import ./flows { NonNegative, representable }
 import ./pace { shock_ratio }
@@ -168,15 +168,17 @@ fn Bursts.is_wild(self, load: NonNegative, capacity: NonNegative) -> Bool {
 }
 
 fn Bursts.look_for_burst(edit self, load: NonNegative, capacity: NonNegative) {
-  // Once a bursty load fits the usual capacity, it may never go over the larger ones.
-  mark = if @is_bursty() and not @has_gap() {
+  drops = @sharp_drops()
+
+  // A bursty load may never cross its reports' own capacities, if those swing with it or further.
+  mark = if (@is_bursty() or drops >= bursts_needed) and not @has_gap() {
     min(@usual_capacity, @largest_capacity())
   } else {
     capacity
   }
 
-  // A load that's uneven by itself may be far from that, so either capacity will do to show it.
-  is_uneven = @has_sharp_drop()
+  // A load that's uneven by itself may be far from the usual one, so either will do to show it.
+  is_uneven = drops > 0
   other_mark = if is_uneven { capacity } else { mark }
   ratio = ratio_of(load, min(mark, other_mark))
   @trough = min(@trough, ratio_of(load, max(mark, other_mark)))
@@ -194,12 +196,16 @@ fn Bursts.look_for_burst(edit self, load: NonNegative, capacity: NonNegative) {
   }
 }
 
-fn Bursts.has_sharp_drop(self) -> Bool {
+// Several in a row count as one.
+fn Bursts.sharp_drops(self) -> Int {
+  var count = 0, was_drop = false
   for i in 1..window {
-    if @samples[i - 1].load < sharp_drop * @samples[i].load { return true }
+    is_drop = @samples[i - 1].load < sharp_drop * @samples[i].load
+    if is_drop and not was_drop { count += 1 }
+    was_drop = is_drop
   }
 
-  false
+  count
 }
 
 fn Bursts.largest_capacity(self) -> NonNegative {

@@ -68,12 +68,17 @@ test "any bursty load comes within 10% of the mean capacity, however that repeat
   expect usage(edit disk, capacities, 1600).is_near(1.0, 0.1)
 }
 
-test "so does one whose swings are small beside the capacity's, from above or below" {
+test "so does one whose swings are small beside the capacity's, or in step with them" {
   set_time_limit(120s)
   (pattern, lag, capacities) = each(
     (Pattern.on_and_off(13, 11, 47), 1, Capacities.cycle([10.0, 52.0])),
     (Pattern.on_and_off(11, 10, 39), 0, Capacities.cycle([82.0, 10.0, 10.0])),
     (Pattern.on_and_off(16, 2, 11), 3, Capacities.cycle([22.0, 11.0, 10.0, 62.0])),
+    (
+      Pattern.ragged(2, 3700390532573401136),
+      4,
+      Capacities.cycle([12.0, 47.0, 10.0, 77.0, 11.0, 58.0]),
+    ),
   )
 
   var disk = disk_with(pattern, lag)
