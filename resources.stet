@@ -173,7 +173,8 @@ fn Market.caught_up(self, price: NonNegative) -> NonNegative {
 pub data Checkpoint {
   price: NonNegative,
   capacity: Positive,
-  damping: Damping,
+  // It's boxed, since a larger Resource would slow every update.
+  damping: Box<Damping>,
   length: OutageLength = 1,
 }
 
@@ -350,7 +351,7 @@ fn Resource.track_outage(edit self, reading: Reading) -> Checkpoint? {
   if reading.capacity > 0.0 { return @checkpoint.take() }
 
   if @applied is some(last) and last.capacity > 0.0 {
-    @checkpoint = Checkpoint { price: @price, capacity: last.capacity, damping: @damping }
+    @checkpoint = Checkpoint { price: @price, capacity: last.capacity, damping: Box.of(@damping) }
   } else if edit @checkpoint is some(checkpoint) {
     checkpoint.length = min(checkpoint.length + 1, long_outage)
   }
@@ -380,7 +381,7 @@ fn Resource.put_back(
   if was_long and not may_go_back { return }
 
   // The damping forgets the outage, and the lull that its price caused. They'd pass for a burst.
-  @damping = checkpoint.damping
+  @damping = checkpoint.damping.value
   @damping.resume(was_long)
   if checkpoint.length > 1 and not may_go_back { @damping.expect_room() }
   if may_go_back and price < @price {
