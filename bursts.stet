@@ -9,7 +9,6 @@
 // by its own report's, which would make an overload in a dip outweigh all of the room between dips.
 
 import ./flows { NonNegative, representable }
-import ./pace { shock_ratio }
 
 // The longest cycle that's judged by its average, in reports.
 const window = 16
@@ -27,7 +26,6 @@ const bursts_needed = 3
 const longest_calm = 2 * window
 
 // Two excesses in a row that are this many times any other in the window show a change of level.
-// A change in the capacity has to be a shock, since a damped pace would follow it no better.
 const news_ratio = 1.5
 
 // A load or a capacity is wild if it's above any in the window by this many times the usual
@@ -252,9 +250,7 @@ fn Bursts.has_gap(self) -> Bool { @since_outage < window }
 // It takes two reports, so that a wild one can't hand a bursty load back to the pace.
 fn Bursts.is_news(self, load: NonNegative, capacity: NonNegative) -> Bool {
   lesser = min(imbalance(load, capacity), imbalance(@samples[0].load, @samples[0].capacity))
-  has_capacity_moved = imbalance(capacity, @samples[1].capacity) > least_swing
-  needed = if has_capacity_moved { shock_ratio } else { news_ratio }
-  @samples[1..].all(sample => lesser > needed * imbalance(sample.load, sample.capacity))
+  @samples[1..].all(sample => lesser > news_ratio * imbalance(sample.load, sample.capacity))
 }
 
 fn ratio_of(load: NonNegative, capacity: NonNegative) -> Ratio {

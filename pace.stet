@@ -19,7 +19,7 @@ const stall_ratio = 0.9
 const growth_per_patience = 1.5
 
 // An excess this many times any recent one is news, and not another swing or more noise.
-pub const shock_ratio = 3.0
+const shock_ratio = 3.0
 
 // How much of a past excess is forgotten with each report, at a full pace of 1. A slower price
 // makes longer swings, and has to remember the last one in order not to take the next for a shock.

@@ -101,6 +101,14 @@ test "a bursty load comes down to a capacity that has dropped for good" {
   expect disk.run(100).is_near(disk.capacity, 0.1 * disk.capacity)
 }
 
+test "one that's only just bursty meets a drop at once, if it dwarfs the bursts" {
+  var disk = Disk.new([Job { habit: :cycle([0.85, 1.15]) }])
+  disk.run(800)
+  disk.capacity = each(40.0, 30.0)
+  disk.run(10)
+  expect disk.rate().is_near(disk.capacity, 0.2 * disk.capacity)
+}
+
 test "one wild capacity barely moves a bursty job's rate, and doesn't hide a later overload" {
   var disk = Disk.new([Job { habit: :cycle([2.0, 0.0]) }])
   disk.run(each(800, 801))
