@@ -57,7 +57,7 @@ demo/main.stet goes on to a capacity that drops and a resource that stops report
 | `is_stale(resource, now)` | Says whether the resource's reports are stale, or it has none. |
 | `flow_names()`, `resource_names()` | List what's declared. |
 
-An unknown name or a number out of range fails with a `Problem`, and changes nothing. With 100,000 flows of five resources each, among 10,000 resources, a round of reports and an update takes about 15 ms without limits.
+An unknown name or a number out of range fails with a `Problem`, and changes nothing. With 100,000 flows of five resources each, among 10,000 resources, a round of reports and an update takes about 16 ms without limits, or 40 ms while any resource is in an outage.
 
 | Setting | Default | Meaning |
 |-|-|-|
@@ -109,15 +109,26 @@ While a resource is down, keep reporting it, with a `capacity` of zero and whate
 
 An outage starts when an update uses a report with a capacity of zero, and ends when one uses a report with more. A time without reports does neither, and nor does a report that's stale or replaced by a later one.
 
-The update that ends an outage puts the price back to what it was just before that outage, times the capacity in the last report used before it, divided by the new capacity. So a disk that cost 0.04 at a capacity of 100 costs 0.04 again, or 0.08 if it comes back at 50. If the update's usual step gives a lower price, that one stands. From there the price follows the reports as usual, and a load that was bursty is still judged by its average.
+The update that ends an outage puts the price back to what it was just before that outage. If the new capacity is smaller than the one in the last report used before it, that price is scaled up to suit, but it's never scaled down. So a disk that cost 0.04 at a capacity of 100 costs 0.04 again at 100 or 200, and 0.08 if it comes back at 50. If the update's usual step gives a lower price, that one stands.
 
-- **An overloaded price still never falls.** If the report that ends the outage shows an overload, the price only goes back if that raises it. Otherwise it takes its usual step up, and later comes down step by step. So in that first report, give the load that the jobs' rates allow, and not a backlog.
+From there the price follows the reports as usual, and a load that was bursty is still judged by its average. Even if short outages keep recurring, the reports between them move the price toward the fair one.
+
+- **An overloaded price still never falls.** If the report that ends the outage shows an overload, the price only goes back if that raises it. Otherwise it takes its usual step up, and later comes down step by step. So in that first report, give the load that the jobs' rates allow, and not a backlog. A burst counts too, so a bursty job gets less if outages of a few reports keep ending in its bursts.
 - **A resource whose very first report starts an outage has nothing to go back to,** even if it was declared with a price. It comes down step by step too.
 - **Under a lag, the rates can overshoot afterward.** The next reports still show the outage's low load, and each can halve a steady load's price. The rates can reach twice the capacity at a lag of 1, and 14 times at a lag of 4. A [limit](#limits) bounds that.
+
+### A stopped flow's other resources
+A flow that an outage has stopped leaves room on its other resources, and needs it when it comes back. So while one of a resource's flows also uses another resource that's in an outage, spare capacity doesn't lower the first one's price, unless it has a flow that could use the room. That's a flow which uses no resource that's in an outage, and which a lower price would speed up. One that's at its maximum, held by a limit, or kept at its minimum by its other prices doesn't count.
+
+An outage counts for this from the update that starts it through the update that ends it. An overload still raises the price, and the end of the resource's own outage still puts it back.
+
+**Where other flows did take the room, a returning flow can overload the resource for a while,** as a new flow would. A [limit](#limits) bounds that too.
 
 ## Getting good results
 - **Make sure that an overload can show.** A price goes by the ratio of load to capacity, so each resource can have its own unit. Keep to that unit: report amounts per second, and not totals over intervals of varying length. Throughput never exceeds the true capacity, so report the demand, or use a target below the limit, as in `load: fraction_busy, capacity: 0.8`.
 - **Bursts need to come at least once in 16 reports.** A load that keeps bursting is judged by its average, so report just what you measure. At the default settings, with a lag of up to 4, that holds for a load that repeats every 16 reports or fewer, and for one that varies at random, as widely as the exponential distribution. Within 800 updates its average comes within 10% of the capacity, and stays there. The price moves more slowly meanwhile. A slower cycle can't be told from a load that comes and goes, and can leave the resource far over its capacity on average. For one of those, measure over longer intervals.
+- **A bursty load follows a changing capacity by its average.** Its mean comes within 10% of the mean capacity, if that varies at random or repeats every 16 reports or fewer. So it overloads the resource during each dip, and takes about 250 updates to come down to a lasting drop to a tenth. Slower changes are usually followed about as well, but deep ones can miss either way, and by several times for a job that's only busy in one report of 16. A load that never drops by half from one report to the next can pass for a steady one, and miss too.
+- **A job beside a rippling load takes a few hundred updates to recover from an overload.** If that load's peaks go over the capacity by themselves, the price first has to make sure of the room between them. At the default settings, the job has half of that room within 800 updates, and usually 400. It can take 1,000 or more where the room is only a few percent of the capacity and the ripple is much larger, and far longer where it's under 0.5%.
 - **Give each flow a realistic `max_rate`.** Resources start out free, so flows start at their maximums, and at the default settings it takes about six updates to cut a rate to a tenth.
 - **Set `patience` to about four times your lag,** which is the number of updates that a new rate takes to show in the reports, including any time before the job looks it up. Rates are only promised to settle with at least that much. A price that overshoots moves half as fast afterward, which is what damps it, and rates then usually settle in 10 to 25 times the lag. With too little patience it speeds up again, and has to learn to wait. That takes 30 to 80 times the lag, and the swings are wide until then. Don't count on the learning, which only works if the load follows the rates smoothly and in proportion. With noisy or rounded reports, a lag that varies, jobs that look up their rates now and then, a load that grows faster than the rates, or a capacity that keeps changing, too little patience can let the swings go on for good. At the default, that shows from a lag of about 12. Settling can take over 100 times the lag, whatever the patience, if most of the load doesn't respond or the flows' maximums barely exceed the capacity. A price never slows below a millionth of the gain, which is too fast for a lag of more than about a million updates.
 - **Don't set `patience` much higher than that.** It slows every price down: coming down step by step from a long [outage](#outages) takes about 40 updates at the default, and 300 at a patience of 160. A load or a capacity that drifts up and down again within about `6 * patience` reports looks like a swing too, so the price follows it poorly or holds near its average. Slower drifts are followed, though the error can double or triple for a while as the price tries out more patience.
@@ -133,13 +144,14 @@ Prices:
 - A price is never negative, infinite or NaN. A new resource has the price that it was given.
 - Only `update` moves a price, and it goes by the latest fresh report that's waiting.
 - A price only rises if that report shows an overload. It only falls if the report shows spare capacity, or ends an outage with a load equal to the capacity. So an overloaded resource's price never falls.
-- † Spare capacity lowers a price that's above zero. An overload raises a price until it alone would hold each of the resource's flows to its minimum, or to `negligible_rate` or less. It's only proved that the price moves at all, and the move can be too small to matter, as in bug 1 of [REVIEWS.md](REVIEWS.md).
+- † Spare capacity lowers a price that's above zero, unless the room is kept for a stopped flow, as below. An overload raises a price until it alone would hold each of the resource's flows to its minimum, or to `negligible_rate` or less. It's only proved that the price moves at all, and the move can be too small to matter.
 
 Outages:
-- The update that ends an outage puts the price back to what it was just before, unless its usual step gives a lower one. So putting a price back never leaves it higher than it would have been.
-- The price that it goes back to is exactly the old one if the capacity is the same. † Otherwise it's that times the old capacity, divided by the new one.
+- The update that ends an outage puts the price back to what it was just before, unless its usual step gives a lower one. So putting a price back never leaves it higher than it would have been, or below both that and the old price.
+- The price that it goes back to is exactly the old one if the capacity is the same or larger. † Otherwise it's that times the old capacity, divided by the new one.
 - There are two exceptions, which take just the usual step: no report was used before the outage, or the report that ends it shows an overload and going back wouldn't raise the price.
-- Every other update that uses a report takes just the usual step, so a resource that has never had an outage always does. That includes a flow's other resources, whose prices can fall during the outage and aren't put back. They can then be flooded, as in bug 2 of REVIEWS.md.
+- Every other update that uses a report takes just the usual step, so a resource that has never had an outage always does.
+- Where one of a resource's flows uses another resource that's in an outage, and none could use the room, the price doesn't fall, except to go back at the end of its own outage. A flow could use the room if it has no resource in an outage, and would gain over a millionth from this one being free, within its share of any limits. Working out that share is only tested. If a limit, or a flow under one, has changed since the last update, it's only proved that room isn't kept without a stopped flow.
 
 Reports:
 - `is_stale` is true exactly when neither a waiting report nor the last one used is fresh.
@@ -175,7 +187,8 @@ Calls:
 - That after every call, the rates on a limited resource add up to no more than its limit, or its flows' minimums, give or take a millionth, and that `granted` is their sum. This is tested on generated runs of calls, with numbers from the smallest float to the largest.
 - That each update gives the shares described above, and `held_by` the right name, against a slow model. That a new flow starts at once. The speed at full size, by test/full_size.sh.
 - That under a limit an overload is answered promptly, whatever the maximums, and that generated networks and bursty loads settle at their fair rates.
-- That rates stay at the fair ones after an outage with no lag, and that a bursty load is still held to its capacity on average. Both are tested on one resource, and can fail where flows use several or outages keep recurring (REVIEWS.md). Scaling a price by a more extreme ratio of capacities. Generated runs of outages, with limits and unused reports among them, are also checked against a plain model.
+- That rates stay at the fair ones after an outage with no lag, and that a bursty load is still held to its capacity on average. Both are tested on one resource, and on a route of two. Scaling a price by a more extreme ratio of capacities. Generated runs of outages, with limits and unused reports among them, are also checked against a plain model, and so is keeping room on generated networks.
+- That steady, noisy and bursty loads average 80% to 110% of the capacity between outages of up to 3 reports that take up a tenth of the time or less, with no lag. That a job recovers beside generated ripples, and that generated bursty loads come close to a changing capacity's mean. Longer searches have found rare misses, which [REVIEWS.md](REVIEWS.md) lists.
 - Just how far a price moves, that it stops rising at the limit that `negligible_rate` and the minimums set, and which `Problem` a refusal gives.
 - That rates settle within 1% of the fair ones, and stay there. This is tested on generated networks of up to 6 resources and 10 flows, with the default settings and a lag of up to 40 updates, against a separate solver. With a lag of up to 4, nine in ten settle within 100 updates, and a few whose capacities nearly tie take thousands. In each test the lag is fixed, and is the same for every resource.
 - Damping on one resource: under lags of up to 200 updates with the default patience, and up to 1,000 with a patience to suit, and with a drifting load or an outage. Noisy reports are only tested with a patience that suits the lag.
