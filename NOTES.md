@@ -44,7 +44,7 @@ None.
 - A price whose excess is barely shrinking speeds up, once its patience has run out.
 - Where a load's peaks keep going over the capacity, but at least 0.5% of it stays spare on average, the price falls faster and faster, up to about a tenth per update at the default settings. It slows again as the flows take up the room. That goes for bursty loads too, but not for peaks that a drop in the reported capacity explains.
 - A burst is an overload that follows a lull, and is either more than a quarter of the capacity above it, or follows one with more than an eighth of the capacity spare. One that a drop in the reported capacity since the lull explains doesn't count, unless the load has itself dropped by over 40% in one of the last 15 reports. After three such drops, a swing across the usual capacity counts too.
-- A load is bursty after three bursts that each came within 16 reports of the last. It stops being so after 32 reports without one, or when two excesses in a row are over 1.5 times any in the 15 reports before them.
+- A load is bursty after three bursts that each came within 16 reports of the last. It stops being so after 32 reports without one, or when two excesses in a row point the same way and are over 1.5 times any in the 15 reports before them.
 - The end of an outage also puts the damping and the record of bursts back, so the outage counts as neither an overshoot nor a burst. The report that ends it is only remembered if its usual step stands. The damping isn't put back if there's nothing to go back to, or if an overload keeps the price from going back after an outage of 16 reports or more.
 - An outage restarts the count of reports since the last burst. None of the next 16 reports is taken as wild, or stops the load from being bursty. For the next 64, built-up spare capacity makes its price fall at most 8 times as fast. After an outage of 16 reports or more, its lulls in that time count for nothing until the first burst, unless it waited in vain after the outage before.
 - For rule 22, a lower price would speed a flow up if making that resource free would, by more than a millionth, within its share of any limits. A paused flow that uses a resource in an outage counts like any other.

@@ -88,7 +88,7 @@ These follow the rules as written, or are gaps that README.md or NOTES.md names,
 Bugs 1 to 4 are fixed, and so is the flood after a disk that fades. The owner has decided that the other findings need no change in behavior.
 
 Searches of a few thousand generated cases each found these misses in the fixed code. They use the second review's setup.
-- **Recurring outages can still let a job with rare bursts through.** Its load is 20 times as high in one report of 16 as in the rest. From report 400 on, the disk is down in the first 2 reports of every 64, and the load quadruples at report 800. Outside the outages, reports 1,600 to 2,399 average 169, where the old code gave 86. That was the only one of 4,000 such cases above 110, and the old code had 24.
-- **Outages of a few reports that keep ending in an overload leave a disk underused,** since those don't put the price back. That's likelier under a lag. About 1 case in 80 averaged under 80, and the worst was 49. In the old code nearly a third did, though a few of these did better there.
+- **Under a lag, the overshoots after recurring outages can add up.** At a lag of 4, with the disk down for 7 reports in every 35, a noisy job averages twice the capacity between outages, as in the old code. 5 cases in 2,000 averaged over 110, where the old code had 20.
+- **Outages of a few reports that keep ending in an overload leave a disk underused,** since those don't put the price back. That's likelier under a lag. About 1 case in 90 averaged under 80, and the worst was 49. In the old code nearly a third did, though a few of these did better there.
 - **A mild ripple on a changing capacity can miss its mean.** 3 cases in 2,000 did, by up to 17%. And with loads of 0.7 and 1.3 times the rate in turn, and a capacity of 10 in the last 20 reports of every 100, the job gets 77%, where the old code gave 101%.
 - **Beside a large ripple that leaves 5% spare or less,** recovering from a dip to a capacity of 1 took up to 1,000 updates.

@@ -247,8 +247,10 @@ pub fn Bursts.resume(edit self, was_long: Bool) {
 // like news.
 fn Bursts.has_gap(self) -> Bool { @since_outage < window }
 
-// It takes two reports, so that a wild one can't hand a bursty load back to the pace.
+// It takes two reports, so that a wild one can't hand a bursty load back to the pace. They have to
+// point the same way, or else the lull after a burst that cut the rates would do for the second.
 fn Bursts.is_news(self, load: NonNegative, capacity: NonNegative) -> Bool {
+  if (load > capacity) != (@samples[0].load > @samples[0].capacity) { return false }
   lesser = min(imbalance(load, capacity), imbalance(@samples[0].load, @samples[0].capacity))
   @samples[1..].all(sample => lesser > news_ratio * imbalance(sample.load, sample.capacity))
 }

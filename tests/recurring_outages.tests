@@ -50,6 +50,7 @@ test "bursts that an outage keeps hiding, or ending in, don't set a job free" {
     (Pattern.on_and_off(15, 1, 0), 30),
     (Pattern.on_and_off(16, 3, 0), 20),
     (Pattern.on_and_off(15, 1, 11), 60),
+    (Pattern.on_and_off(16, 1, 5), 64),
   )
   outages = Outages { period, length: 2 }
   var disk = disk_with(pattern, 0)
