@@ -161,6 +161,15 @@ test "with several flows, it stops where the last of them is at its minimum" {
   expect controller.price("disk") == 8.0
 }
 
+test "a flow whose rate is fixed still raises an overloaded price, and has a bottleneck" {
+  var controller = disk_at(0.0, Settings { max_age: 5s })
+  controller.set_flow("job", Flow { resources: ["disk"], min_rate: 10.0, max_rate: 10.0 })
+  for price in [0.025, 0.05, 0.075, 0.1, 0.1] {
+    expect controller.step(200.0, 100.0).is_near(price, 1e-6 * price)
+    expect controller.rate("job") == 10.0 and controller.bottleneck("job") == "disk"
+  }
+}
+
 test "the gain scales a step, up to half of the price" {
   var gentle = disk_at(1.0, Settings { ..usual, gain: 0.125 })
   var eager = disk_at(1.0, Settings { ..usual, gain: 1.0 })
@@ -376,6 +385,18 @@ test "removing a resource doesn't mix up the others' flows or reports" {
   controller.remove_resource("disk")
   controller.update(at(0s))
   expect controller.price("cache") == 0.0025 and controller.price("link") == 1.5
+}
+
+test "a resource that's removed during an outage and declared again has nothing to go back to" {
+  var controller = Controller.new(Settings { max_age: 5s })
+  controller.add_resource("disk", 0.04)
+  _ = controller.step(100.0, 100.0)
+  _ = controller.step(100.0, 0.0)
+  controller.remove_resource("disk")
+  controller.add_resource("disk", 1.0)
+  expect controller.report("disk", Report { load: 100.0, capacity: 100.0, measured_at: at(3s) })
+  controller.update(at(3s))
+  expect controller.price("disk") == 1.0
 }
 
 fn each_extreme() -> F64 { each(5e-324, 1.0, F64.max_value()) }

@@ -62,6 +62,17 @@ test "a bad limit or an unknown name is refused, and changes nothing" {
   expect controller.limit("disk") == 120.0 and rates(controller) == [30.0, 90.0]
 }
 
+test "a bad limit for an unknown name is refused as a bad limit" {
+  var controller = sharing([])
+  expect controller.set_limit("tape", -1.0) fails :bad_limit
+}
+
+test "with no limit, the granted total can be infinite, and clearing the limit isn't refused" {
+  var controller = sharing(List.filled(2, job(max_rate: F64.max_value())))
+  expect controller.granted("disk") == F64.infinity()
+  expect controller.clear_limit("disk") succeeds
+}
+
 test "a new resource has no limit, even under a removed one's name" {
   var controller = sharing([])
   expect controller.limit("disk") is none

@@ -1,5 +1,6 @@
 // What happens to a price when a report shows no capacity, and a later one shows some again.
 import ./disk { Disk, Job, run_through, settled_disk }
+import ./world { is_close }
 
 // The capacity has been zero from report 10 through the last.
 fn disk_down_through(last: Int) -> Disk {
@@ -8,8 +9,6 @@ fn disk_down_through(last: Int) -> Disk {
   run_through(edit disk, last, 0.0)
   disk
 }
-
-fn is_close(actual: F64, expected: F64) -> Bool { actual.is_near(expected, 1e-6 * expected) }
 
 test "a price climbs through an outage until its flows all but stop" {
   var disk = disk_down_through(10)
@@ -139,6 +138,18 @@ test "a limit holds from the update that puts a price back" {
     expect disk.controller.held_by("0") == "disk" and disk.controller.held_by("1") == "disk"
     disk.step()
   }
+}
+
+test "the price that's put back doesn't allow for new flows, but a limit does" {
+  (limit, total) = each((none, 1100.0), (some(120.0), 120.0))
+  var disk = settled_disk()
+  if limit is some(most) { disk.controller.set_limit("disk", most) }
+  run_through(edit disk, 9, 100.0)
+  run_through(edit disk, 49, 0.0)
+  for _ in 0..40 { disk.add(Job {}) }
+  run_through(edit disk, 129, 0.0)
+  run_through(edit disk, 130, 100.0)
+  expect is_close(disk.price(), 0.04) and is_close(disk.controller.granted("disk"), total)
 }
 
 test "an overloaded price doesn't fall when an outage ends, and comes down by steps afterward" {

@@ -1,7 +1,7 @@
 // What one resource's outage does to the other resources that its flows use.
 import congestion { Controller, Flow, Report, Settings }
 import ./patterns { Percent, Period }
-import ./world { World, flow }
+import ./world { World, flow, is_close }
 
 const disk = 0
 const uplink = 1
@@ -97,6 +97,50 @@ test "but not one that a limit holds, or that another price keeps at its minimum
   controller.report("{uplink}", Report { load: 24.0, capacity: 30.0, measured_at: now })
   controller.update(now)
   expect (controller.price("{uplink}") < 0.0625) == falls
+}
+
+fn world_priced_at(price: F64, only: Flow) -> World {
+  var controller = Controller.new(Settings { max_age: 5s })
+  for resource in [disk, uplink] { controller.add_resource("{resource}", price) }
+  controller.set_flow("0", only)
+  World { controller, flows: [only], capacities: [100.0, 100.0] }
+}
+
+// Only the uplink reports. Returns its price after the update.
+fn report_idle_uplink(edit controller: Controller, now: MonotonicTime) -> F64 {
+  controller.report("{uplink}", Report { load: 0.0, capacity: 100.0, measured_at: now })
+  controller.update(now)
+  controller.price("{uplink}")
+}
+
+test "room is kept until the flow is removed, even if it's paused and its disk has gone silent" {
+  world = world_priced_at(0.04, flow([disk, uplink], max_rate: each(1e3, 0.0)))
+  var controller = copy world.controller
+  start = world.now
+  controller.report("{disk}", Report { load: 10.0, capacity: 0.0, measured_at: start })
+  for second in 0..=20 {
+    expect report_idle_uplink(edit controller, start + 1s * second) == 0.04
+  }
+
+  expect controller.is_stale("{disk}", start + 20s)
+
+  controller.remove_flow("0")
+  expect is_close(report_idle_uplink(edit controller, start + 21s), 0.02)
+}
+
+test "when two outages overlap, each price goes back, and the flow waits for the later one" {
+  var world = world_priced_at(0.02, flow([disk, uplink], 4.0))
+  for report in 0..=99 {
+    world.capacities[disk] = if 10 <= report <= 39 { 0.0 } else { 100.0 }
+    world.capacities[uplink] = if 10 <= report <= 59 { 0.0 } else { 100.0 }
+    world.run(1)
+    if report >= 40 { expect is_close(world.controller.price("{disk}"), 0.02) }
+    if report == 59 { expect world.rates()[0] < 0.001 }
+    if report >= 60 {
+      expect is_close(world.controller.price("{uplink}"), 0.02)
+        and is_close(world.rates()[0], 100.0)
+    }
+  }
 }
 
 type Length = Int where 20 <= it <= 300

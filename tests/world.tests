@@ -86,3 +86,5 @@ pub fn World.stays_at(
 
   true
 }
+
+pub fn is_close(actual: F64, expected: F64) -> Bool { actual.is_near(expected, 1e-6 * expected) }
