@@ -99,8 +99,16 @@ pub type Bursts {
 
 pub fn Bursts.new() -> Bursts { Bursts {} }
 
-// Takes in one report, and returns its net excess if the load is bursty.
-pub fn Bursts.observe(edit self, load: NonNegative, capacity: NonNegative) -> Net? {
+// What one report comes to, given those before it.
+pub data Verdict {
+  // What it counts for before any of it is made up for, as a multiple of the capacity.
+  excess: F64,
+  // What's left of that. It's none unless the load is bursty.
+  net: Net? = none,
+  haste: Haste = 1.0,
+}
+
+pub fn Bursts.observe(edit self, load: NonNegative, capacity: NonNegative) -> Verdict {
   has_gone_calm = @calm >= if @is_bursty() { longest_calm } else { window }
   if has_gone_calm or (not @has_gap() and @is_news(load, capacity)) { @count = 0 }
   @calm = min(@calm + 1, longest_calm)
@@ -110,9 +118,10 @@ pub fn Bursts.observe(edit self, load: NonNegative, capacity: NonNegative) -> Ne
   is_excused = @has_gap() and @is_awaiting_burst and load < capacity
   @since_outage = min(@since_outage + 1, aftermath)
 
+  excess = @latest_excess()
   if not @is_bursty() {
     @slack = 0.0
-    return none
+    return Verdict { excess }
   }
 
   net = if is_excused { 0.0 } else { @net() }
@@ -120,7 +129,7 @@ pub fn Bursts.observe(edit self, load: NonNegative, capacity: NonNegative) -> Ne
   // A capacity that has just risen still only has one report's worth to spare.
   spent = if net > 0.0 { overload_weight * net } else { net / max(@in_capacities(capacity), 1.0) }
   @slack = (@slack - spent).clamp(0.0, most_slack)
-  net
+  Verdict { excess, net, haste: @haste() }
 }
 
 // Takes in spare capacity that won't move the price. It can make up for a bursty load's next burst,
@@ -214,7 +223,7 @@ fn Bursts.largest_capacity(self) -> NonNegative {
 }
 
 // The haste for the latest report. An overload has none, so that it can't cut the rates too far.
-pub fn Bursts.haste(self) -> Haste {
+fn Bursts.haste(self) -> Haste {
   claim if @slack <= usual_slack { result == 1.0 }
 
   if @samples[0].load > @samples[0].capacity { return 1.0 }
@@ -224,7 +233,7 @@ pub fn Bursts.haste(self) -> Haste {
 
 // What the latest report counts for, before any of it is made up for. After a lasting rise in the
 // capacity it's measured by the new one, or it would seem to shrink as the usual one caught up.
-pub fn Bursts.latest_excess(self) -> F64 {
+fn Bursts.latest_excess(self) -> F64 {
   var smallest = @samples[0].capacity
   for sample in @samples { smallest = min(smallest, sample.capacity) }
 

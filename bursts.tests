@@ -1,7 +1,7 @@
 // The net excess of each of these reports, with a steady capacity.
 fn Bursts.nets(edit self, ratios: [Ratio]) -> ignorable List<Net?> {
   var nets = List<Net?>()
-  for ratio in ratios { nets.push(@observe(ratio, 1.0)) }
+  for ratio in ratios { nets.push(@observe(ratio, 1.0).net) }
 
   nets
 }
@@ -34,8 +34,8 @@ test "a burst is an overload that's well above a lull, or that follows a deep on
 test "an overload that the capacity caused isn't a burst" {
   var bursts = Bursts.new()
   for _ in 0..9 {
-    expect bursts.observe(1.0, 2.0) is none
-    expect bursts.observe(1.0, 0.5) is none
+    expect bursts.observe(1.0, 2.0).net is none
+    expect bursts.observe(1.0, 0.5).net is none
   }
 }
 
@@ -85,13 +85,13 @@ test "spare capacity that builds up brings haste, and an overload takes it away 
   // From the third burst on, each turn leaves half of a report's worth spare.
   cycle: List<Ratio> = [0.0, 1.5]
   (turns, haste) = each((50, 1.0), (90, 12.0), (500, 32.0))
-  var bursts = after(turns, cycle)
-  expect bursts.haste() == 1.0
+  var bursts = after(turns - 1, cycle)
   bursts.nets([0.0])
-  expect bursts.haste() == haste
+  expect bursts.observe(1.5, 1.0).haste == 1.0
+  expect bursts.observe(0.0, 1.0).haste == haste
 
-  bursts.nets([9.0, 9.0, 9.0, 0.0])
-  expect bursts.haste() == 1.0
+  bursts.nets([9.0, 9.0, 9.0])
+  expect bursts.observe(0.0, 1.0).haste == 1.0
 }
 
 test "an outage may have hidden a burst, so the next one is neither late nor wild" {

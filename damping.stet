@@ -63,15 +63,16 @@ pub fn Damping.observe(
   excess_at_last_capacity = Reading { ..reading, capacity: last_capacity }.excess()
   patience = @swings.observe(excess, excess_at_last_capacity, market.total_rate, tuning.patience)
   @pace.observe(excess, excess_at_last_capacity, patience)
-  damped = if @bursts.observe(reading.load, reading.capacity) is some(net) {
+  verdict = @bursts.observe(reading.load, reading.capacity)
+  damped = if verdict.net is some(net) {
     // However much is made up for, a price never slows below its slowest pace.
     least = step_for(tuning.gain, slowest, excess)
-    max(bursty_step(tuning.gain, @pace.full, @bursts.haste(), net), least)
+    max(bursty_step(tuning.gain, @pace.full, verdict.haste, net), least)
   } else {
     step_for(tuning.gain, @pace.factor, excess)
   }
 
-  fall = @ripples.observe(@bursts.latest_excess(), excess_at_last_capacity, patience)
+  fall = @ripples.observe(verdict.excess, excess_at_last_capacity, patience)
   hurried = tuning.gain * fall
   if hurried > damped { min(hurried, max_step) } else { damped }
 }
