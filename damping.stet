@@ -1,6 +1,7 @@
 // How far a report moves a price, given the reports that came before it.
 
-import ./bursts { Bursts, Haste, Net }
+import ./bursts { Bursts, Haste }
+import ./bursts/window { Net }
 import ./flows { NonNegative }
 import ./pace { Excess, Fraction, Pace, Patience, slowest }
 import ./resources { Gain, Market, Reading, Tuning }
