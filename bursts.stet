@@ -5,6 +5,8 @@
 //
 // That's only safe if the price moves slowly, so a steady load is left to the pace.
 
+import ./bursts/gaps { Gap }
+import ./bursts/haste { Haste, Slack }
 import ./bursts/outliers { is_change_of_level, is_wild }
 import ./bursts/usual_capacity { UsualCapacity }
 import ./bursts/window { Net, Ratio, Sample, Window, ratio_of, window_size }
@@ -22,26 +24,8 @@ const bursts_needed = 3
 // It stays bursty until it has gone this long without one, since random bursts leave longer gaps.
 const longest_calm = 2 * window_size
 
-// A price that isn't put back after an outage is many powers of ten too high, and bursts that no
-// price can slow would keep it creeping down. So it speeds up once its net spare capacity has come
-// to this many reports' worth. A net overload takes twice its size off that, so random lulls seldom
-// add up to it.
-const usual_slack = 32.0
-const most_slack = 64.0
-const overload_weight = 2.0
-
-// An outage can hide a burst, or leave the price a little too high. The lulls that follow would
-// flood the resource at the full haste, so there's less for this many reports.
-const aftermath = 4 * window_size
-const most_haste_in_aftermath = 8.0
-
-// How many times as fast as usual a bursty load's price moves.
-pub type Haste = F64 where 1.0 <= it <= most_slack - usual_slack
-
-type Slack = F64 where 0.0 <= it <= most_slack
 type BurstCount = Int where 0 <= it <= bursts_needed
 type Calm = Int where 0 <= it <= longest_calm
-type Aftermath = Int where 0 <= it <= aftermath
 
 pub type Bursts {
   window: Window = Window.new(),
@@ -53,12 +37,8 @@ pub type Bursts {
   count: BurstCount = 0,
   // How many reports have come since the last burst.
   calm: Calm = 0,
-  // The net spare capacity that has built up while the load has been bursty.
-  slack: Slack = 0.0,
-  // How many reports have come since the last outage, here or elsewhere on a flow's route.
-  since_outage: Aftermath = aftermath,
-  // Whether the lulls just after it are put down to a burst that it hid.
-  is_awaiting_burst: Bool = false,
+  slack: Slack = Slack.new(),
+  last_gap: Gap = Gap.long_ago(),
 }
 
 pub fn Bursts.new() -> Bursts { Bursts {} }
@@ -74,7 +54,8 @@ pub data Verdict {
 
 pub fn Bursts.observe(edit self, load: NonNegative, capacity: NonNegative) -> Verdict {
   has_gone_calm = @calm >= if @is_bursty() { longest_calm } else { window_size }
-  if has_gone_calm or (not @has_gap() and is_change_of_level(load, capacity, @window)) {
+  if has_gone_calm
+      or (not @last_gap.is_in_window() and is_change_of_level(load, capacity, @window)) {
     @count = 0
   }
 
@@ -82,33 +63,25 @@ pub fn Bursts.observe(edit self, load: NonNegative, capacity: NonNegative) -> Ve
 
   @remember(load, capacity)
   @look_for_burst(load, capacity)
-  is_excused = @has_gap() and @is_awaiting_burst and load < capacity
-  @since_outage = min(@since_outage + 1, aftermath)
+  is_excused = load < capacity and @last_gap.excuses_lulls()
+  @last_gap.recede()
 
   excess = @latest_excess()
   if not @is_bursty() {
-    @slack = 0.0
+    @slack = Slack.new()
     return Verdict { excess }
   }
 
   net = if is_excused { 0.0 } else { @window.net() }
-
-  // A capacity that has just risen still only has one report's worth to spare.
-  spent = if net > 0.0 {
-    overload_weight * net
-  } else {
-    net / max(@usual_capacity.measure(capacity), 1.0)
-  }
-
-  @slack = (@slack - spent).clamp(0.0, most_slack)
-  Verdict { excess, net, haste: @haste() }
+  @slack.add(net, @usual_capacity.measure(capacity))
+  Verdict { excess, net, haste: @slack.haste(@window.latest(), @last_gap) }
 }
 
-// Takes in spare capacity that won't move the price. It can make up for a bursty load's next burst,
-// but it doesn't start a bursty spell, end one, or bring haste.
+// Takes in spare capacity that's kept for a stopped flow. It can make up for a bursty load's next
+// burst, but it doesn't start a bursty spell, end one, or bring haste.
 pub fn Bursts.overlook(edit self, load: NonNegative, capacity: NonNegative) {
   if not @is_bursty() { return }
-  @since_outage = 0
+  @last_gap.note_missing_load()
   @remember(load, capacity)
   @look_for_burst(load, capacity)
 }
@@ -116,7 +89,7 @@ pub fn Bursts.overlook(edit self, load: NonNegative, capacity: NonNegative) {
 fn Bursts.remember(edit self, load: NonNegative, capacity: NonNegative) {
   @usual_capacity.follow(capacity, @window)
   var excess: Net = @usual_capacity.measure(load) - @usual_capacity.measure(capacity)
-  if is_wild(load, capacity, @window, @usual_capacity, may_lack_bursts: @has_gap()) {
+  if is_wild(load, capacity, @window, @usual_capacity, may_lack_bursts: @last_gap.is_in_window()) {
     excess = excess.clamp(-1.0, 1.0)
   }
 
@@ -127,7 +100,7 @@ fn Bursts.look_for_burst(edit self, load: NonNegative, capacity: NonNegative) {
   drops = @window.sharp_drops()
 
   // A bursty load may never cross its reports' own capacities, if those swing with it or further.
-  mark = if (@is_bursty() or drops >= bursts_needed) and not @has_gap() {
+  mark = if (@is_bursty() or drops >= bursts_needed) and not @last_gap.is_in_window() {
     min(@usual_capacity.amount, @window.largest_capacity())
   } else {
     capacity
@@ -146,19 +119,10 @@ fn Bursts.look_for_burst(edit self, load: NonNegative, capacity: NonNegative) {
     @trough = 1.0
     @count = min(@count + 1, bursts_needed)
     @calm = 0
-    @is_awaiting_burst = false
+    @last_gap.note_burst()
   } else if capacity == 0.0 and load > 0.0 {
     @trough = 1.0  // An outage ends the lull.
   }
-}
-
-// The haste for the latest report. An overload has none, so that it can't cut the rates too far.
-fn Bursts.haste(self) -> Haste {
-  claim if @slack <= usual_slack { result == 1.0 }
-
-  if @window.latest().is_overload() { return 1.0 }
-  haste = max(@slack - usual_slack, 1.0)
-  if @since_outage < aftermath { min(haste, most_haste_in_aftermath) } else { haste }
 }
 
 // What the latest report counts for, before any of it is made up for. After a lasting rise in the
@@ -169,16 +133,8 @@ fn Bursts.latest_excess(self) -> F64 {
 
 pub fn Bursts.is_bursty(self) -> Bool { @count == bursts_needed }
 
-// Carries on after an outage, whose reports it hasn't seen. There may have been a burst among them,
-// and a long outage is sure to have had one.
+// Carries on after an outage, whose reports it hasn't seen. There may have been a burst among them.
 pub fn Bursts.resume(edit self, was_long: Bool) {
   @calm = 0
-  @since_outage = 0
-
-  // It doesn't wait twice running, or a load with room to spare might never be heard.
-  @is_awaiting_burst = was_long and not @is_awaiting_burst
+  @last_gap.note_outage(was_long)
 }
-
-// A window with an outage in it may lack the usual bursts or lulls, so the next would seem wild, or
-// like news.
-fn Bursts.has_gap(self) -> Bool { @since_outage < window_size }

@@ -1,6 +1,7 @@
 // How far a report moves a price, given the reports that came before it.
 
-import ./bursts { Bursts, Haste }
+import ./bursts { Bursts }
+import ./bursts/haste { Haste }
 import ./bursts/window { Net }
 import ./flows { NonNegative }
 import ./pace { Excess, Fraction, Pace, Patience, slowest }
