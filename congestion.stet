@@ -8,11 +8,12 @@ import math
 import ./flows { CheckedFlow, Demand, NonNegative, Positive, Route }
 import ./levels { more_weight_is_never_allowed_less }
 import ./limits { Limits, nearly }
+import ./markets { Market, is_pinned, share_of, slowest_price }
 import ./pace { Patience }
-import ./resources {
-  Gain, Market, Reading, Resource, Tuning, answers, follows_report, has_new_report, is_among,
-  is_pinned, is_recent, keeps_room, rises_gently, share_of, slowest_price,
-}
+import ./readings { Reading, is_among, is_recent }
+import ./resources { Resource, answers, follows_report, has_new_report, keeps_room }
+import ./steps { rises_gently }
+import ./tuning { Gain, Tuning }
 import ./users { Users, is_user }
 
 pub type Flow = flows.Flow

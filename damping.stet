@@ -4,21 +4,18 @@ import ./bursts { Bursts }
 import ./bursts/haste { Haste }
 import ./bursts/window { Net }
 import ./flows { NonNegative }
+import ./markets { Market }
 import ./pace { Excess, Fraction, Pace, Patience, slowest }
-import ./resources { Gain, Market, Reading, Tuning }
+import ./readings { Reading }
 import ./ripples { Ripples }
+import ./steps { Step, max_step }
 import ./swings { Swings }
-
-// No update moves a price by more than this fraction of its scale, so one wild measurement can't do
-// much harm.
-pub const max_step = 0.5
+import ./tuning { Gain, Tuning }
 
 // A bursty load's net excess can be many times the capacity, and takes a cycle to show. So it moves
 // a price at this fraction of the gain, and at no more than this fraction of the default gain.
 const bursty_pace = 1.0 / 32.0
 const largest_bursty_gain = 0.5
-
-pub type Step = F64 where 0.0 <= it <= max_step
 
 pub type Damping {
   pace: Pace,

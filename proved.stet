@@ -2,7 +2,8 @@
 // is only here for its proofs, and the package's users can't import it.
 import ./congestion { Controller, Flow, Report, allowances_follow_weights }
 import ./flows { Demand }
-import ./resources { half_again, rises_gently, share_of }
+import ./markets { share_of }
+import ./steps { half_again, rises_gently }
 
 // This holds for any controller, so it holds whatever has happened since the flows were declared.
 pub proof fn like_flows_get_the_same_rate(

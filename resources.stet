@@ -1,8 +1,12 @@
 // How one resource moves its price in answer to its load.
 
-import ./damping { Damping, Step, max_step }
-import ./flows { Demand, NonNegative, Positive, representable }
-import ./pace { Excess, Patience, is_balanced }
+import ./damping { Damping }
+import ./flows { NonNegative, Positive }
+import ./markets { Market }
+import ./pace { Patience, is_balanced }
+import ./readings { Reading, is_among, is_clearly_over, is_moderate, is_recent }
+import ./steps { half_again_keeps_order, lowered, raised, rises_gently }
+import ./tuning { Tuning }
 
 // A resource holds a few reports, since only an update knows which clock was right. There's a
 // limit, so that they don't pile up if the updates stop.
@@ -12,162 +16,6 @@ pub const max_pending = 8
 const long_outage = 16
 
 pub type OutageLength = Int where 1 <= it <= long_outage
-pub type Gain = F64 where 0.0 < it <= 1.0
-
-// The settings, once they've been checked.
-pub data Tuning { max_age: Duration, gain: Gain, patience: Patience, negligible_rate: Positive }
-  where max_age >= 0s
-
-// A report whose numbers have been checked.
-pub data Reading { load: NonNegative, capacity: NonNegative, measured_at: MonotonicTime }
-
-// A time far ahead of now is no more to be trusted than one far behind. If it were, that report
-// would never go stale, and no true one could follow it.
-pub fn Reading.is_fresh(self, now: MonotonicTime, max_age: Duration) -> Bool {
-  claim result == (-max_age <= now - @measured_at <= max_age)
-
-  (now - @measured_at).abs() <= max_age
-}
-
-// Whether this can stand in for the other reading. One that's more than max_age later doesn't,
-// since it may be from a wrong clock, and only an update knows the time.
-fn Reading.supersedes(self, other: Reading, max_age: Duration) -> Bool {
-  0s <= @measured_at - other.measured_at <= max_age
-}
-
-// The excess demand, from -1 for an idle resource to 1 for one that has a load and no capacity.
-pub fn Reading.excess(self) -> Excess {
-  claim if is_clearly_over(@load, @capacity) { result >= 0.0005 }
-  claim if is_clearly_over(@capacity, @load) { result <= -0.0005 }
-
-  if @load == @capacity { 0.0 } else { (@load - @capacity) / max(@load, @capacity) }
-}
-
-// What a resource needs to know about its flows in order to choose a price.
-pub type Market {
-  // The least that any flow pays for each resource on its route, on average. This gives a free
-  // resource the size of its first step, whatever units the weights and rates are in. A flow
-  // that a limit holds counts as paying what its real rate would cost.
-  least_share: Positive? = none,
-  // How far the price can rise without slowing any flow, even if their other prices rise as well.
-  leeway: NonNegative = F64.max_value(),
-  // Whether a limit holds any of the flows below its priced rate, without pinning it.
-  has_held_flow: Bool = false,
-  // A pinned flow says nothing about what price the others need, so it only counts toward the least
-  // share while this is true.
-  are_all_pinned: Bool = true,
-  // At this price all of the flows are as slow as they go. A price that rose past it would relieve
-  // nothing, and would have to come all the way back before any flow could speed up.
-  pub readonly ceiling: NonNegative = 0.0,
-  // The sum of the flows' rates. Its moves tell a swing that prices caused from one that they
-  // didn't.
-  pub readonly total_rate: NonNegative = 0.0,
-  // Whether the spare capacity is being kept for flows that an outage elsewhere has stopped.
-  pub readonly is_reserved: Bool = false,
-}
-  claim @ceiling == 0.0 or @least_share is not none
-  claim if @least_share is some(share) { share >= F64.smallest_normal() }
-  claim @are_all_pinned or @least_share is not none
-
-pub fn Market.new() -> Market { Market {} }
-
-// The market of a resource that just one flow uses. That flow's route has this length and price.
-pub fn Market.of_flow(
-  demand: Demand,
-  route_size: Size,
-  route_price: F64,
-  negligible_rate: Positive,
-) -> Market {
-  claim result.ceiling >= slowest_price(demand, negligible_rate)
-  claim demand.max_rate <= negligible_rate
-    or result.suits(share_of(demand, route_size, route_price))
-
-  // A flow that's paused neither loads its resources nor responds to their prices.
-  if demand.max_rate <= negligible_rate { return Market {} }
-
-  price_of_min_rate = demand.weight / max(demand.min_rate, negligible_rate)
-  Market {
-    least_share: share_of(demand, route_size, route_price),
-    are_all_pinned: false,
-    ceiling: representable(price_of_min_rate),
-    total_rate: demand.rate_at(route_price),
-  }
-}
-
-// The same, once there are limits. They allow the flow this rate, if its bounds do.
-pub fn Market.under_limits(
-  demand: Demand,
-  allowance: F64,
-  route_size: Size,
-  route_price: F64,
-  negligible_rate: Positive,
-) -> Market {
-  claim result.ceiling >= slowest_price(demand, negligible_rate)
-  claim demand.max_rate <= negligible_rate
-    or is_pinned(demand, allowance, negligible_rate)
-    or result.suits(
-      share_of(demand.up_to(min(demand.max_rate, allowance)), route_size, route_price)
-    )
-
-  if is_pinned(demand, allowance, negligible_rate) {
-    unlimited = Market.of_flow(demand, route_size, route_price, negligible_rate)
-    return Market { ..unlimited, are_all_pinned: true, total_rate: demand.min_rate }
-  }
-
-  allowed = demand.up_to(min(demand.max_rate, allowance))
-  market = Market.of_flow(allowed, route_size, route_price, negligible_rate)
-  share = market.least_share else return market
-  Market {
-    ..market,
-    leeway: NonNegative.of(share - route_price / F64(route_size)) else 0.0,
-    has_held_flow: allowance < demand.rate_at(route_price),
-  }
-}
-
-// Whether a limit keeps the flow as slow as it goes, whatever the prices are.
-pub fn is_pinned(demand: Demand, allowance: F64, negligible_rate: Positive) -> Bool {
-  not allowance > max(demand.min_rate, negligible_rate)
-}
-
-// What the flow pays for each resource on its route, on average.
-pub fn share_of(demand: Demand, route_size: Size, route_price: F64) -> Positive {
-  // Prices below this one all buy the maximum rate, so there's no use in creeping through them.
-  price_of_max_rate = demand.weight / demand.max_rate
-  representable(max(route_price, price_of_max_rate) / F64(route_size))
-}
-
-pub fn Market.join(edit self, other: Market) {
-  claim @ceiling >= old @ceiling and @ceiling >= other.ceiling
-  claim every share: F64 {
-    if (old self).suits(share) or other.suits(share) { @suits(share) }
-  }
-
-  if @are_all_pinned and not other.are_all_pinned {
-    @least_share = other.least_share
-    @are_all_pinned = false
-  } else if @are_all_pinned == other.are_all_pinned and other.least_share is some(share) {
-    @least_share = min(share, @least_share else share)
-  }
-
-  if other.leeway < @leeway { @leeway = other.leeway }
-  if other.has_held_flow { @has_held_flow = true }
-  @ceiling = max(@ceiling, other.ceiling)
-
-  // A flow with no real maximum may have the largest rate that there is, and two of those overflow.
-  @total_rate = min(@total_rate + other.total_rate, F64.max_value())
-}
-
-pub fn Market.reserved_if(self, is_reserved: Bool) -> Market { Market { ..self, is_reserved } }
-
-// A limit caps an overload, which would leave the price creeping up to where it starts to slow the
-// flows. So it goes straight there.
-fn Market.caught_up(self, price: NonNegative) -> NonNegative {
-  claim price <= result <= half_again(max(price, @least_share else 0.0))
-
-  if not @has_held_flow { return price }
-  scale = max(price, @least_share else 0.0)
-  max(price, min(min(price + @leeway, scale + max_step * scale), @ceiling))
-}
 
 // How things stood just before an outage, and how long that has lasted.
 pub data Checkpoint {
@@ -392,65 +240,6 @@ fn Resource.put_back(
   }
 }
 
-fn raised(price: NonNegative, step: Step, scale: NonNegative, ceiling: NonNegative) -> NonNegative {
-  proved require scale >= price
-
-  claim price <= result <= half_again(scale)
-  claim if step >= 1e-13 and price < ceiling and scale >= F64.smallest_normal() {
-    if price == 0.0 or is_moderate(price) { result > price }
-  }
-
-  prove step * scale >= step * price
-  prove price + step * scale >= price + step * price
-  prove if step >= 1e-13 and is_moderate(price) { price + step * price > price }
-  prove if step >= 1e-13 and scale >= F64.smallest_normal() { step * scale > 0.0 } by {
-    product_keeps_order(1e-13, step, F64.smallest_normal(), scale)
-  }
-
-  prove step * scale <= 0.5 * scale
-  prove price + step * scale <= scale + step * scale
-  prove scale + step * scale <= scale + 0.5 * scale
-  max(price, min(price + step * scale, ceiling))
-}
-
-fn lowered(price: NonNegative, step: Step, scale: NonNegative) -> NonNegative {
-  proved require scale >= price
-
-  claim result <= price
-  claim if step >= 1e-13 and is_moderate(price) { result < price }
-
-  prove step * scale >= step * price
-  prove price - step * scale <= price - step * price
-  prove if step >= 1e-13 and is_moderate(price) { price - step * price < price }
-  max(price - step * scale, 0.0)
-}
-
-proof fn product_keeps_order(a: F64, above_a: F64, b: F64, above_b: F64) {
-  require 0.0 < a <= above_a, 0.0 < b <= above_b
-
-  claim a * b <= above_a * above_b
-
-  prove a * b <= above_a * b
-  prove above_a * b <= above_a * above_b
-}
-
-pub proof fn half_again_keeps_order(low: F64, high: F64) {
-  require 0.0 <= low <= high
-
-  claim half_again(low) <= half_again(high)
-
-  prove 0.5 * low <= 0.5 * high
-  prove low + 0.5 * low <= high + 0.5 * low
-}
-
-// Rounding can swallow a move that's tiny beside the price, so the claims that a price does move
-// leave out extreme numbers, and loads within 0.1% of the capacity.
-pub spec fn is_moderate(x: F64) -> Bool { 1e-30 <= x <= 1e30 }
-
-pub spec fn is_clearly_over(high: F64, low: F64) -> Bool {
-  is_moderate(high) and 0.0 <= low <= 0.999 * high
-}
-
 // What an update does with a resource's reports, and may do to its price. It uses the latest new
 // one that's fresh. The price only falls if that shows spare capacity, and only rises if it shows
 // an overload. The end of an outage can also lower it where the load is just the capacity. With no
@@ -540,29 +329,3 @@ pub spec fn keeps_room(before: Resource, after: Resource) -> Bool {
   after.price >= before.price
     or (after.applied is some(used) and price_to_go_back_to(before, used) == after.price)
 }
-
-// Up to this price, a higher one could still slow the flow. It's zero for a paused flow.
-pub spec fn slowest_price(demand: Demand, negligible_rate: F64) -> F64 {
-  if demand.max_rate <= negligible_rate { return 0.0 }
-  min(demand.weight / max(demand.min_rate, negligible_rate), F64.max_value())
-}
-
-pub spec fn is_recent(time: MonotonicTime, now: MonotonicTime, max_age: Duration) -> Bool {
-  -max_age <= now - time <= max_age
-}
-
-pub spec fn is_among(reading: Reading, readings: [Reading]) -> Bool {
-  any other in readings { identical(other, reading) }
-}
-
-// Whether the market's steps are small enough for a flow that pays this much for each resource.
-pub spec fn Market.suits(self, share: F64) -> Bool {
-  not @are_all_pinned and @least_share is some(least) and least <= share
-}
-
-// Whether a price went to no more than half again what it was, or half again a flow's share.
-pub spec fn rises_gently(before: F64, after: F64, share: F64) -> Bool {
-  after <= half_again(max(before, share))
-}
-
-pub spec fn half_again(price: F64) -> F64 { price + 0.5 * price }
