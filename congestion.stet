@@ -8,7 +8,7 @@ import math
 import ./flows { CheckedFlow, Demand, NonNegative, Positive, Route }
 import ./levels { more_weight_is_never_allowed_less }
 import ./limits { Limits, nearly }
-import ./markets { Market, is_pinned, share_of, slowest_price }
+import ./markets { Market, is_pinned, mean_price_of, slowest_price }
 import ./pace { Patience }
 import ./readings { Reading, is_among, is_recent }
 import ./resources { Resource, answers, follows_report, has_new_report, keeps_room }
@@ -379,9 +379,9 @@ pub fn Controller.update(edit self, now: MonotonicTime) {
   claim every _, flow in @flows {
     every name in flow.route.names {
       ((old @limits).has_changed and (old @limits).covers(flow.route.names))
-        or if share_paid(old @resources, flow, (old @limits).allowance(flow), @tuning)
-            is some(share) {
-              rises_gently((old @resources)[name].price, @resources[name].price, share)
+        or if mean_price_paid(old @resources, flow, (old @limits).allowance(flow), @tuning)
+            is some(mean_price) {
+              rises_gently((old @resources)[name].price, @resources[name].price, mean_price)
             }
     }
   }
@@ -420,9 +420,10 @@ fn Controller.markets(self) -> List<Market> {
   claim every _, flow in @flows {
     every name in flow.route.names {
       @resources.position(name) is some(at)
-        and if share_paid(@resources, flow, @limits.allowance(flow), @tuning) is some(share) {
-          result[at].suits(share)
-        }
+        and if mean_price_paid(@resources, flow, @limits.allowance(flow), @tuning)
+            is some(mean_price) {
+              result[at].suits(mean_price)
+            }
     }
   }
 
@@ -793,9 +794,9 @@ pub proof fn allowances_follow_weights(
   more_weight_is_never_allowed_less(level, first.demand.weight, second.demand.weight)
 }
 
-pub spec fn Controller.share_paid(self, name: Str) -> F64? {
+pub spec fn Controller.mean_price_paid(self, name: Str) -> F64? {
   flow = try @flows.get(name)
-  share_paid(@resources, flow, @limits.allowance(flow), @tuning)
+  mean_price_paid(@resources, flow, @limits.allowance(flow), @tuning)
 }
 
 pub spec fn Controller.priced_rate(self, name: Str) -> F64 {
@@ -812,7 +813,7 @@ spec fn total_price(resources: Map<Text, Resource>, names: [Text]) -> F64 {
 }
 
 // It's none for a flow that's paused, or that a limit pins.
-spec fn share_paid(
+spec fn mean_price_paid(
   resources: Map<Text, Resource>,
   flow: CheckedFlow,
   allowance: F64,
@@ -821,7 +822,7 @@ spec fn share_paid(
   if flow.demand.max_rate <= tuning.negligible_rate { return none }
   if is_pinned(flow.demand, allowance, tuning.negligible_rate) { return none }
   allowed = flow.demand.up_to(min(flow.demand.max_rate, allowance))
-  share_of(allowed, flow.route.names.size, total_price(resources, flow.route.names))
+  mean_price_of(allowed, flow.route.names.size, total_price(resources, flow.route.names))
 }
 
 // Whether the rate is the weight over the total price, or else the bound that this is beyond.

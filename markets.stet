@@ -7,13 +7,13 @@ pub type Market {
   // The least that any flow pays for each resource on its route, on average. This gives a free
   // resource the size of its first step, whatever units the weights and rates are in. A flow
   // that a limit holds counts as paying what its real rate would cost.
-  pub readonly least_share: Positive? = none,
+  pub readonly least_mean_price: Positive? = none,
   // How far the price can rise without slowing any flow, even if their other prices rise as well.
   leeway: NonNegative = F64.max_value(),
   // Whether a limit holds any of the flows below its priced rate, without pinning it.
   has_held_flow: Bool = false,
   // A pinned flow says nothing about what price the others need, so it only counts toward the least
-  // share while this is true.
+  // mean price while this is true.
   are_all_pinned: Bool = true,
   // At this price all of the flows are as slow as they go. A price that rose past it would relieve
   // nothing, and would have to come all the way back before any flow could speed up.
@@ -24,9 +24,9 @@ pub type Market {
   // Whether the spare capacity is being kept for flows that an outage elsewhere has stopped.
   pub readonly is_reserved: Bool = false,
 }
-  claim @ceiling == 0.0 or @least_share is not none
-  claim if @least_share is some(share) { share >= F64.smallest_normal() }
-  claim @are_all_pinned or @least_share is not none
+  claim @ceiling == 0.0 or @least_mean_price is not none
+  claim if @least_mean_price is some(mean_price) { mean_price >= F64.smallest_normal() }
+  claim @are_all_pinned or @least_mean_price is not none
 
 pub fn Market.new() -> Market { Market {} }
 
@@ -39,14 +39,14 @@ pub fn Market.of_flow(
 ) -> Market {
   claim result.ceiling >= slowest_price(demand, negligible_rate)
   claim demand.max_rate <= negligible_rate
-    or result.suits(share_of(demand, route_size, route_price))
+    or result.suits(mean_price_of(demand, route_size, route_price))
 
   // A flow that's paused neither loads its resources nor responds to their prices.
   if demand.max_rate <= negligible_rate { return Market {} }
 
   price_of_min_rate = demand.weight / max(demand.min_rate, negligible_rate)
   Market {
-    least_share: share_of(demand, route_size, route_price),
+    least_mean_price: mean_price_of(demand, route_size, route_price),
     are_all_pinned: false,
     ceiling: representable(price_of_min_rate),
     total_rate: demand.rate_at(route_price),
@@ -65,7 +65,7 @@ pub fn Market.under_limits(
   claim demand.max_rate <= negligible_rate
     or is_pinned(demand, allowance, negligible_rate)
     or result.suits(
-      share_of(demand.up_to(min(demand.max_rate, allowance)), route_size, route_price)
+      mean_price_of(demand.up_to(min(demand.max_rate, allowance)), route_size, route_price)
     )
 
   if is_pinned(demand, allowance, negligible_rate) {
@@ -75,10 +75,10 @@ pub fn Market.under_limits(
 
   allowed = demand.up_to(min(demand.max_rate, allowance))
   market = Market.of_flow(allowed, route_size, route_price, negligible_rate)
-  share = market.least_share else return market
+  mean_price = market.least_mean_price else return market
   Market {
     ..market,
-    leeway: NonNegative.of(share - route_price / F64(route_size)) else 0.0,
+    leeway: NonNegative.of(mean_price - route_price / F64(route_size)) else 0.0,
     has_held_flow: allowance < demand.rate_at(route_price),
   }
 }
@@ -89,7 +89,7 @@ pub fn is_pinned(demand: Demand, allowance: F64, negligible_rate: Positive) -> B
 }
 
 // What the flow pays for each resource on its route, on average.
-pub fn share_of(demand: Demand, route_size: Size, route_price: F64) -> Positive {
+pub fn mean_price_of(demand: Demand, route_size: Size, route_price: F64) -> Positive {
   // Prices below this one all buy the maximum rate, so there's no use in creeping through them.
   price_of_max_rate = demand.weight / demand.max_rate
   representable(max(route_price, price_of_max_rate) / F64(route_size))
@@ -97,15 +97,15 @@ pub fn share_of(demand: Demand, route_size: Size, route_price: F64) -> Positive 
 
 pub fn Market.join(edit self, other: Market) {
   claim @ceiling >= old @ceiling and @ceiling >= other.ceiling
-  claim every share: F64 {
-    if (old self).suits(share) or other.suits(share) { @suits(share) }
+  claim every mean_price: F64 {
+    if (old self).suits(mean_price) or other.suits(mean_price) { @suits(mean_price) }
   }
 
   if @are_all_pinned and not other.are_all_pinned {
-    @least_share = other.least_share
+    @least_mean_price = other.least_mean_price
     @are_all_pinned = false
-  } else if @are_all_pinned == other.are_all_pinned and other.least_share is some(share) {
-    @least_share = min(share, @least_share else share)
+  } else if @are_all_pinned == other.are_all_pinned and other.least_mean_price is some(mean_price) {
+    @least_mean_price = min(mean_price, @least_mean_price else mean_price)
   }
 
   if other.leeway < @leeway { @leeway = other.leeway }
@@ -121,16 +121,16 @@ pub fn Market.reserved_if(self, is_reserved: Bool) -> Market { Market { ..self, 
 // A limit caps an overload, which would leave the price creeping up to where it starts to slow the
 // flows. So it goes straight there.
 pub fn Market.caught_up(self, price: NonNegative) -> NonNegative {
-  claim price <= result <= half_again(max(price, @least_share else 0.0))
+  claim price <= result <= half_again(max(price, @least_mean_price else 0.0))
 
   if not @has_held_flow { return price }
-  scale = max(price, @least_share else 0.0)
+  scale = max(price, @least_mean_price else 0.0)
   max(price, min(min(price + @leeway, scale + max_step * scale), @ceiling))
 }
 
 // Whether the market's steps are small enough for a flow that pays this much for each resource.
-pub spec fn Market.suits(self, share: F64) -> Bool {
-  not @are_all_pinned and @least_share is some(least) and least <= share
+pub spec fn Market.suits(self, mean_price: F64) -> Bool {
+  not @are_all_pinned and @least_mean_price is some(least) and least <= mean_price
 }
 
 // Up to this price, a higher one could still slow the flow. It's zero for a paused flow.

@@ -2,7 +2,7 @@
 // is only here for its proofs, and the package's users can't import it.
 import ./congestion { Controller, Flow, Report, allowances_follow_weights }
 import ./flows { Demand }
-import ./markets { share_of }
+import ./markets { mean_price_of }
 import ./steps { half_again, rises_gently }
 
 // This holds for any controller, so it holds whatever has happened since the flows were declared.
@@ -163,15 +163,15 @@ pub fn no_report_cuts_a_rate_by_more_than_a_third(
   spec before = controller.price_of(route[0])
   prove controller.total_price(route) == before by { one_price_is_the_total(controller, route) }
   prove controller.rate(name) == demand.rate_at(before)
-  spec share = share_of(demand, 1, before)
-  prove controller.share_paid(name) is not none
-  prove controller.share_paid(name) == share_of(demand, 1, controller.total_price(route))
-  prove controller.share_paid(name) == share
+  spec mean_price = mean_price_of(demand, 1, before)
+  prove controller.mean_price_paid(name) is not none
+  prove controller.mean_price_paid(name) == mean_price_of(demand, 1, controller.total_price(route))
+  prove controller.mean_price_paid(name) == mean_price
 
   controller.update(now)
 
   spec after = controller.price_of(route[0])
-  prove rises_gently(before, after, share)
+  prove rises_gently(before, after, mean_price)
   prove controller.route_of(name) == route
   prove controller.total_price(route) == after by { one_price_is_the_total(controller, route) }
   spec declared = Demand { ..demand, max_rate: flow.max_rate }
@@ -191,17 +191,17 @@ proof fn one_price_is_the_total(controller: Controller, names: [Text]) {
 proof fn a_gentle_rise_leaves_two_thirds(demand: Demand, before: F64, after: F64) {
   require 1e-15 <= demand.weight <= 1e15, 1e-15 <= demand.max_rate <= 1e15
   require 0.0 <= before <= 1e30, after >= 0.0
-  require rises_gently(before, after, share_of(demand, 1, before))
+  require rises_gently(before, after, mean_price_of(demand, 1, before))
 
   claim demand.rate_at(after) >= 0.666666 * demand.rate_at(before)
 
   weight = demand.weight
   paid = max(before, weight / demand.max_rate)
   prove 1e-31 <= paid <= 2e30
-  prove 1e-32 <= paid / F64(1) <= 3e30 by { a_whole_share(paid) }
-  prove share_of(demand, 1, before) == paid / F64(1)
-  a_whole_share(paid)
-  scale = max(before, share_of(demand, 1, before))
+  prove 1e-32 <= paid / F64(1) <= 3e30 by { the_mean_of_one_price(paid) }
+  prove mean_price_of(demand, 1, before) == paid / F64(1)
+  the_mean_of_one_price(paid)
+  scale = max(before, mean_price_of(demand, 1, before))
   half_again_buys_two_thirds(weight, paid, scale)
   a_higher_price_never_buys_more(demand, after, half_again(scale))
 
@@ -230,7 +230,7 @@ proof fn two_thirds_after_rounding(rate: F64, bought: F64) {
   claim 0.6666666 * bought >= 0.666666 * rate
 }
 
-proof fn a_whole_share(price: F64) {
+proof fn the_mean_of_one_price(price: F64) {
   require 1e-31 <= price <= 2e30
 
   claim 0.999999999 * price <= price / F64(1) <= 1.000000001 * price

@@ -118,8 +118,8 @@ pub fn Resource.update(edit self, market: Market, tuning: Tuning, now: Monotonic
 
   claim if market.is_reserved { keeps_room(old self, self) }
 
-  claim every share: F64 {
-    if market.suits(share) { rises_gently(old @price, @price, share) }
+  claim every mean_price: F64 {
+    if market.suits(mean_price) { rises_gently(old @price, @price, mean_price) }
   }
 
   // Only the end of an outage departs from the usual step, and then only downward.
@@ -144,12 +144,15 @@ pub fn Resource.update(edit self, market: Market, tuning: Tuning, now: Monotonic
     if ended is some(checkpoint) { @put_back(checkpoint, reading, before, market, tuning) }
   }
 
-  prove rises_gently(old @price, @price, market.least_share else 0.0)
-  prove every share: F64 {
-    if market.suits(share) { rises_gently(old @price, @price, share) }
+  prove rises_gently(old @price, @price, market.least_mean_price else 0.0)
+  prove every mean_price: F64 {
+    if market.suits(mean_price) { rises_gently(old @price, @price, mean_price) }
   } by {
-    if market.suits(share) {
-      half_again_keeps_order(max(old @price, market.least_share else 0.0), max(old @price, share))
+    if market.suits(mean_price) {
+      half_again_keeps_order(
+        max(old @price, market.least_mean_price else 0.0),
+        max(old @price, mean_price),
+      )
     }
   }
 }
@@ -176,13 +179,13 @@ fn Resource.apply(edit self, reading: Reading, market: Market, tuning: Tuning) {
   claim (reading.load < reading.capacity and not market.is_reserved) or @price >= old @price
   claim reading.load > reading.capacity or @price <= old @price
   claim answers(old @price, @price, reading, market.ceiling, market.is_reserved, tuning.gain)
-  claim rises_gently(old @price, @price, market.least_share else 0.0)
+  claim rises_gently(old @price, @price, market.least_mean_price else 0.0)
 
   last_capacity = @applied?.capacity else reading.capacity
   step = @damping.observe(reading, last_capacity, market, tuning)
   @applied = reading
 
-  scale = max(@price, market.least_share else 0.0)
+  scale = max(@price, market.least_mean_price else 0.0)
   if reading.load > reading.capacity {
     stepped = raised(@price, step, scale, market.ceiling)
 

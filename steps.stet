@@ -65,9 +65,9 @@ pub proof fn half_again_keeps_order(low: F64, high: F64) {
   prove low + 0.5 * low <= high + 0.5 * low
 }
 
-// Whether a price went to no more than half again what it was, or half again a flow's share.
-pub spec fn rises_gently(before: F64, after: F64, share: F64) -> Bool {
-  after <= half_again(max(before, share))
+// Whether a price went to no more than half again what it was, or half again a flow's mean price.
+pub spec fn rises_gently(before: F64, after: F64, mean_price: F64) -> Bool {
+  after <= half_again(max(before, mean_price))
 }
 
 pub spec fn half_again(price: F64) -> F64 { price + 0.5 * price }
