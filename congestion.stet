@@ -11,7 +11,7 @@ import ./limits { Limits, nearly }
 import ./markets { Market, is_pinned, mean_price_of, slowest_price }
 import ./pace { Patience }
 import ./readings { Reading, is_among, is_recent }
-import ./resources { Resource, answers, follows_report, has_new_report, keeps_room }
+import ./resources { Resource, answers, follows_report, keeps_room }
 import ./steps { rises_gently }
 import ./tuning { Gain, Tuning }
 import ./users { Users, is_user }
@@ -145,8 +145,8 @@ pub fn Controller.add_resource(edit self, name: Str, price: F64 = 0.0) fails Pro
   claim if succeeds {
     @resources.get(name) is some(added)
       and added.price == price
-      and added.pending.is_empty()
-      and added.applied is none
+      and added.inbox.pending.is_empty()
+      and added.inbox.applied is none
       and added.checkpoint is none
       and @limits.get(name) is none
   }
@@ -271,8 +271,8 @@ pub fn Controller.report(edit self, resource: Str, report: Report) -> ignorable 
   claim if fails { identical(self, old self) }
   claim if succeeds {
     before = (old @resources)[resource]
-    is_late = (before.applied is some(used) and report.measured_at <= used.measured_at)
-      or any other in before.pending {
+    is_late = (before.inbox.applied is some(used) and report.measured_at <= used.measured_at)
+      or any other in before.inbox.pending {
         0s <= other.measured_at - report.measured_at <= @tuning.max_age
       }
 
@@ -288,21 +288,21 @@ pub fn Controller.report(edit self, resource: Str, report: Report) -> ignorable 
       measured_at: report.measured_at,
     }
 
-    is_among(reading, after.pending)
-      and identical(after.applied, before.applied)
+    is_among(reading, after.inbox.pending)
+      and identical(after.inbox.applied, before.inbox.applied)
       and identical(after.checkpoint, before.checkpoint)
-      and after.pending.size <= before.pending.size + 1
-      and every other in after.pending {
-        identical(other, reading) or is_among(other, before.pending)
+      and after.inbox.pending.size <= before.inbox.pending.size + 1
+      and every other in after.inbox.pending {
+        identical(other, reading) or is_among(other, before.inbox.pending)
       }
   }
 
   // A waiting report only makes way for one that's a little later, or when there's no room. Then it
   // has to be the earliest, or leave one waiting that's a little later.
   claim if succeeds {
-    before = (old @resources)[resource].pending
+    before = (old @resources)[resource].inbox.pending
     every other in before {
-      is_among(other, @resources[resource].pending)
+      is_among(other, @resources[resource].inbox.pending)
         or 0s < report.measured_at - other.measured_at <= @tuning.max_age
         or (before.size == 8 and @has_report_for(resource, other.measured_at))
         or (before.size == 8 and every each in before { other.measured_at <= each.measured_at })
@@ -341,9 +341,9 @@ pub fn Controller.update(edit self, now: MonotonicTime) {
 
   // A price does move, in answer to a new report. It rises for as long as that could slow any flow.
   claim every name, before in old @resources {
-    if has_new_report(before, now, @tuning.max_age) {
+    if before.inbox.has_new_report(now, @tuning.max_age) {
       @resources.get(name) is some(after)
-        and after.applied is some(used)
+        and after.inbox.applied is some(used)
         and answers(
           before.price,
           after.price,
@@ -456,7 +456,7 @@ fn Controller.reserved(self, now: MonotonicTime) -> Set<Text> {
 
   var out = Set<Text>()
   for name, resource in @resources {
-    if resource.is_out(now, @tuning.max_age) { out.add(name) }
+    if resource.inbox.is_out(now, @tuning.max_age) { out.add(name) }
   }
 
   prove every name: Text { out.has(name) == @is_out(name, now) }
@@ -572,12 +572,15 @@ pub fn Controller.is_stale(self, resource: Str, now: MonotonicTime) -> Bool fail
   claim if succeeds {
     known = @resources[resource]
     result
-      == not ((known.applied is some(used) and is_recent(used.measured_at, now, @tuning.max_age))
-        or any reading in known.pending { is_recent(reading.measured_at, now, @tuning.max_age) })
+      == not ((known.inbox.applied is some(used)
+          and is_recent(used.measured_at, now, @tuning.max_age))
+        or any reading in known.inbox.pending {
+          is_recent(reading.measured_at, now, @tuning.max_age)
+        })
   }
 
   found = @resources.get(resource) else fail :unknown_resource(resource)
-  not found.has_fresh_report(now, @tuning.max_age)
+  not found.inbox.has_fresh_report(now, @tuning.max_age)
 }
 
 // Returns the flow's priced rate, or its share of a limit if that's less. The priced rate is its
@@ -750,7 +753,7 @@ spec fn Controller.wants(self, flow: CheckedFlow, name: Text) -> Bool {
 }
 
 spec fn Controller.is_out(self, name: Text, now: MonotonicTime) -> Bool {
-  @resources.get(name) is some(resource) and resource.is_out(now, @tuning.max_age)
+  @resources.get(name) is some(resource) and resource.inbox.is_out(now, @tuning.max_age)
 }
 
 spec fn Controller.reserves(self, name: Text, now: MonotonicTime) -> Bool {
@@ -851,7 +854,7 @@ pub spec fn Controller.has_later_report(
   time: MonotonicTime,
   now: MonotonicTime,
 ) -> Bool {
-  @resources.get(name) is some(resource) and any reading in resource.pending {
+  @resources.get(name) is some(resource) and any reading in resource.inbox.pending {
     reading.measured_at > time and is_recent(reading.measured_at, now, @tuning.max_age)
   }
 }
@@ -859,28 +862,29 @@ pub spec fn Controller.has_later_report(
 // Whether a report from this time is waiting, or one that can stand in for it. That one is up to
 // max_age later, so it's fresh whenever a true report from this time is.
 pub spec fn Controller.has_report_for(self, name: Str, time: MonotonicTime) -> Bool {
-  @resources.get(name) is some(resource)
-    and any reading in resource.pending { 0s <= reading.measured_at - time <= @tuning.max_age }
+  @resources.get(name) is some(resource) and any reading in resource.inbox.pending {
+    0s <= reading.measured_at - time <= @tuning.max_age
+  }
 }
 
 pub spec fn Controller.waiting_count(self, name: Str) -> Int {
-  if @resources.get(name) is some(resource) { resource.pending.size } else { 0 }
+  if @resources.get(name) is some(resource) { resource.inbox.pending.size } else { 0 }
 }
 
 // Whether no update has used a report from this time or later.
 pub spec fn Controller.is_unused(self, name: Str, time: MonotonicTime) -> Bool {
-  if @resources.get(name)?.applied is some(used) { used.measured_at < time }
+  if @resources.get(name)?.inbox.applied is some(used) { used.measured_at < time }
 }
 
 // Whether no report is waiting, and the last one that was used is from before this time.
 pub spec fn Controller.is_ready_for(self, name: Str, time: MonotonicTime) -> Bool {
   @resources.get(name) is some(resource)
-    and resource.pending.is_empty()
-    and if resource.applied is some(used) { used.measured_at < time }
+    and resource.inbox.pending.is_empty()
+    and if resource.inbox.applied is some(used) { used.measured_at < time }
 }
 
 pub spec fn Controller.last_used(self, name: Str, report: Report) -> Bool {
-  @resources.get(name)?.applied is some(used) and is_reading_of(used, report)
+  @resources.get(name)?.inbox.applied is some(used) and is_reading_of(used, report)
 }
 
 // Whether this report is waiting for an update, and no other that's waiting is fresh.
@@ -891,8 +895,8 @@ pub spec fn Controller.is_only_fresh_report(
   now: MonotonicTime,
 ) -> Bool {
   @resources.get(name) is some(resource)
-    and any reading in resource.pending { is_reading_of(reading, report) }
-    and every reading in resource.pending {
+    and any reading in resource.inbox.pending { is_reading_of(reading, report) }
+    and every reading in resource.inbox.pending {
       is_reading_of(reading, report) or not is_recent(reading.measured_at, now, @tuning.max_age)
     }
 }

@@ -123,7 +123,7 @@ fn idle(time: Duration) -> Report { Report { load: 0.0, capacity: 50.0, measured
 // Reports on the disk a second after the last report that was used, updates, and returns its new
 // price.
 fn Controller.step(edit self, load: F64, capacity: F64) -> F64 {
-  now = (@resources["disk"].applied?.measured_at else at(0s)) + 1s
+  now = (@resources["disk"].inbox.applied?.measured_at else at(0s)) + 1s
   @report("disk", Report { load, capacity, measured_at: now })
   @update(now)
   @price("disk")

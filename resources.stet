@@ -2,15 +2,12 @@
 
 import ./damping { Damping }
 import ./flows { NonNegative, Positive }
+import ./inboxes { Inbox }
 import ./markets { Market }
 import ./pace { Patience, is_balanced }
 import ./readings { Reading, is_among, is_clearly_over, is_moderate, is_recent }
 import ./steps { half_again_keeps_order, lowered, raised, rises_gently }
 import ./tuning { Tuning }
-
-// A resource holds a few reports, since only an update knows which clock was right. There's a
-// limit, so that they don't pile up if the updates stop.
-pub const max_pending = 8
 
 // An outage of this many reports is a long one, and they aren't counted any further.
 const long_outage = 16
@@ -44,75 +41,25 @@ fn Checkpoint.price_at(self, capacity: Positive) -> F64 {
 
 pub type Resource {
   pub readonly price: NonNegative,
-  // The next update will use the latest of these that's fresh. There are usually one or two.
-  pub readonly pending: List<Reading> = [],
-  // The last report that an update used.
-  pub readonly applied: Reading? = none,
+  pub readonly inbox: Inbox = Inbox.new(),
   // What to go back to when the outage ends. It's none outside one, or if no report came before it.
   pub readonly checkpoint: Checkpoint? = none,
   damping: Damping,
 }
-  claim @pending.size <= max_pending
-
-  // So no measurement is used twice, or after a later one.
-  claim if @applied is some(applied) {
-    every reading in @pending { reading.measured_at > applied.measured_at }
-  }
 
 pub fn Resource.new(price: NonNegative, patience: Patience) -> Resource {
   Resource { price, damping: Damping.new(patience) }
 }
 
-pub fn Resource.has_fresh_report(self, now: MonotonicTime, max_age: Duration) -> Bool {
-  (@applied is some(applied) and applied.is_fresh(now, max_age))
-    or @pending.any(reading => reading.is_fresh(now, max_age))
-}
-
-// Whether it's in an outage at this update, which may be the one that starts or ends it.
-pub fn Resource.is_out(self, now: MonotonicTime, max_age: Duration) -> Bool {
-  @applied?.capacity == 0.0 or latest_fresh(@pending, now, max_age)?.capacity == 0.0
-}
-
-// Keeps the reading for the next update, unless it's a repeat or a newer one got here first.
 pub fn Resource.receive(edit self, reading: Reading, max_age: Duration) -> Bool {
-  if @applied is some(applied) and reading.measured_at <= applied.measured_at { return false }
-  if @pending.any(other => other.supersedes(reading, max_age)) { return false }
-
-  if @place_for(reading, max_age) is some(at) {
-    @pending[at] = reading
-  } else {
-    @pending.push(reading)
-  }
-
-  true
-}
-
-// The position of the waiting report that this reading should replace, if any.
-fn Resource.place_for(self, reading: Reading, max_age: Duration) -> Int? {
-  // Of those that it supersedes, the earliest stays. Otherwise a run of readings, each a little
-  // later than the last, could take the place of a true one and end too far ahead to be used.
-  between = @pending.find_where(other => @pending.any(earlier => {
-    earlier.measured_at < other.measured_at < reading.measured_at
-      and reading.supersedes(earlier, max_age)
-  }))
-
-  if between is not none or @pending.size < max_pending { return between }
-
-  // There's no room, so the earliest goes, of those that are superseded if there are any.
-  @pending.find_min_by(other => {
-    is_superseded = reading.supersedes(other, max_age) or @pending.any(later => {
-      later.measured_at > other.measured_at and later.supersedes(other, max_age)
-    })
-
-    (not is_superseded, other.measured_at)
-  })
+  @inbox.receive(reading, max_age)
 }
 
 // Moves the price by the latest fresh report that's waiting, if there is one, and drops the rest.
 pub fn Resource.update(edit self, market: Market, tuning: Tuning, now: MonotonicTime) {
   claim follows_report(old self, self, now, tuning.max_age)
-  claim if has_new_report(old self, now, tuning.max_age) {
-    @applied is some(used)
+  claim if (old @inbox).has_new_report(now, tuning.max_age) {
+    @inbox.applied is some(used)
       and answers(old @price, @price, used, market.ceiling, market.is_reserved, tuning.gain)
   }
 
@@ -123,24 +70,24 @@ pub fn Resource.update(edit self, market: Market, tuning: Tuning, now: Monotonic
   }
 
   // Only the end of an outage departs from the usual step, and then only downward.
-  claim if has_new_report(old self, now, tuning.max_age) and @applied is some(used) {
+  claim if (old @inbox).has_new_report(now, tuning.max_age) and @inbox.applied is some(used) {
     usual = usual_price(old self, used, market, tuning)
     @price <= usual and @price == min(usual, price_to_go_back_to(old self, used) else usual)
   }
 
   // So that it can't cause a flood, it never goes below both that and the price before the outage.
-  claim if has_new_report(old self, now, tuning.max_age) and @applied is some(used) {
+  claim if (old @inbox).has_new_report(now, tuning.max_age) and @inbox.applied is some(used) {
     if old @checkpoint is some(saved) {
       @price >= min(saved.price, usual_price(old self, used, market, tuning))
     }
   }
 
-  latest = latest_fresh(@pending, now, tuning.max_age)
-  @pending.clear()
-  if latest is some(reading) {
-    ended = @track_outage(reading)
+  last = @inbox.applied
+  if @inbox.use_latest(now, tuning.max_age) is some(reading) {
+    last_capacity = last?.capacity else reading.capacity
+    ended = @track_outage(reading, last_capacity)
     before = @price
-    @apply(reading, market, tuning)
+    @apply(reading, last_capacity, market, tuning)
     if ended is some(checkpoint) { @put_back(checkpoint, reading, before, market, tuning) }
   }
 
@@ -157,33 +104,19 @@ pub fn Resource.update(edit self, market: Market, tuning: Tuning, now: Monotonic
   }
 }
 
-fn latest_fresh(readings: [Reading], now: MonotonicTime, max_age: Duration) -> Reading? {
-  claim if result is some(found) {
-    is_among(found, readings) and is_recent(found.measured_at, now, max_age)
-  }
-
-  claim every other in readings {
-    if is_recent(other.measured_at, now, max_age) {
-      result is some(found) and other.measured_at <= found.measured_at
-    }
-  }
-
-  latest = try readings.max_by(reading => (reading.is_fresh(now, max_age), reading.measured_at))
-  if latest.is_fresh(now, max_age) { latest } else { none }
-}
-
-fn Resource.apply(edit self, reading: Reading, market: Market, tuning: Tuning) {
-  proved require @pending.is_empty()
-
-  claim @pending.is_empty() and @applied is some(used) and identical(used, reading)
+fn Resource.apply(
+  edit self,
+  reading: Reading,
+  last_capacity: NonNegative,
+  market: Market,
+  tuning: Tuning,
+) {
   claim (reading.load < reading.capacity and not market.is_reserved) or @price >= old @price
   claim reading.load > reading.capacity or @price <= old @price
   claim answers(old @price, @price, reading, market.ceiling, market.is_reserved, tuning.gain)
   claim rises_gently(old @price, @price, market.least_mean_price else 0.0)
 
-  last_capacity = @applied?.capacity else reading.capacity
   step = @damping.observe(reading, last_capacity, market, tuning)
-  @applied = reading
 
   scale = max(@price, market.least_mean_price else 0.0)
   if reading.load > reading.capacity {
@@ -198,11 +131,11 @@ fn Resource.apply(edit self, reading: Reading, market: Market, tuning: Tuning) {
 }
 
 // Saves a checkpoint if the reading starts an outage, and gives it up if the reading ends one.
-fn Resource.track_outage(edit self, reading: Reading) -> Checkpoint? {
+fn Resource.track_outage(edit self, reading: Reading, last_capacity: NonNegative) -> Checkpoint? {
   if reading.capacity > 0.0 { return @checkpoint.take() }
 
-  if @applied is some(last) and last.capacity > 0.0 {
-    @checkpoint = Checkpoint { price: @price, capacity: last.capacity, damping: Box.of(@damping) }
+  if last_capacity > 0.0 {
+    @checkpoint = Checkpoint { price: @price, capacity: last_capacity, damping: Box.of(@damping) }
   } else if edit @checkpoint is some(checkpoint) {
     checkpoint.length = min(checkpoint.length + 1, long_outage)
   }
@@ -253,12 +186,12 @@ pub spec fn follows_report(
   now: MonotonicTime,
   max_age: Duration,
 ) -> Bool {
-  after.pending.is_empty()
-    and if has_new_report(before, now, max_age) {
-      after.applied is some(used)
-        and is_among(used, before.pending)
+  after.inbox.pending.is_empty()
+    and if before.inbox.has_new_report(now, max_age) {
+      after.inbox.applied is some(used)
+        and is_among(used, before.inbox.pending)
         and is_recent(used.measured_at, now, max_age)
-        and every other in before.pending {
+        and every other in before.inbox.pending {
           if is_recent(other.measured_at, now, max_age) { other.measured_at <= used.measured_at }
         }
         and (used.load < used.capacity
@@ -268,7 +201,7 @@ pub spec fn follows_report(
         and follows_outage(before, after, used)
     } else {
       after.price == before.price
-        and identical(after.applied, before.applied)
+        and identical(after.inbox.applied, before.inbox.applied)
         and identical(after.damping, before.damping)
         and identical(after.checkpoint, before.checkpoint)
     }
@@ -280,7 +213,7 @@ spec fn follows_outage(before: Resource, after: Resource, used: Reading) -> Bool
   if used.capacity > 0.0 {
     after.checkpoint is none
       and if price_to_go_back_to(before, used) is some(price) { after.price <= price }
-  } else if before.applied is some(last) and last.capacity > 0.0 {
+  } else if before.inbox.applied is some(last) and last.capacity > 0.0 {
     after.checkpoint is some(saved)
       and saved.price == before.price
       and saved.capacity == last.capacity
@@ -301,13 +234,9 @@ spec fn price_to_go_back_to(resource: Resource, used: Reading) -> F64? {
 // The price that the reading would give if there were no such thing as an outage.
 spec fn usual_price(resource: Resource, used: Reading, market: Market, tuning: Tuning) -> F64 {
   opaque
-  var stepped = Resource { ..resource, pending: [], checkpoint: none }
-  stepped.apply(used, market, tuning)
+  var stepped = Resource { ..resource, checkpoint: none }
+  stepped.apply(used, resource.inbox.applied?.capacity else used.capacity, market, tuning)
   stepped.price
-}
-
-pub spec fn has_new_report(resource: Resource, now: MonotonicTime, max_age: Duration) -> Bool {
-  any reading in resource.pending { is_recent(reading.measured_at, now, max_age) }
 }
 
 // What an update has to do to a price, however damped it is. Spare capacity lowers it unless
@@ -330,5 +259,5 @@ pub spec fn answers(
 // Whether an update left the price no lower, unless it put it back at the end of an outage.
 pub spec fn keeps_room(before: Resource, after: Resource) -> Bool {
   after.price >= before.price
-    or (after.applied is some(used) and price_to_go_back_to(before, used) == after.price)
+    or (after.inbox.applied is some(used) and price_to_go_back_to(before, used) == after.price)
 }
