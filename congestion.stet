@@ -11,8 +11,8 @@ import ./limits { Limits, nearly }
 import ./markets { Market, is_pinned, mean_price_of, slowest_price }
 import ./pace { Patience }
 import ./readings { Reading, is_among, is_recent }
-import ./resources { Resource, answers, follows_report, keeps_room }
-import ./steps { rises_gently }
+import ./resources { Resource, follows_report, keeps_room }
+import ./steps { answers_overload, answers_spare_capacity, rises_gently }
 import ./tuning { Gain, Tuning }
 import ./users { Users, is_user }
 
@@ -339,29 +339,24 @@ pub fn Controller.update(edit self, now: MonotonicTime) {
     @resources.get(name) is some(after) and follows_report(before, after, now, @tuning.max_age)
   }
 
-  // A price does move, in answer to a new report. It rises for as long as that could slow any flow.
+  // A new report of spare capacity lowers a price, unless that room may be kept.
+  claim every name, before in old @resources {
+    if before.inbox.has_new_report(now, @tuning.max_age) and not (old self).may_reserve(name, now) {
+      @resources.get(name) is some(after)
+        and after.inbox.applied is some(used)
+        and answers_spare_capacity(before.price, after.price, used, @tuning.gain)
+    }
+  }
+
+  // One of an overload raises it, for as long as that could slow any flow.
   claim every name, before in old @resources {
     if before.inbox.has_new_report(now, @tuning.max_age) {
       @resources.get(name) is some(after)
         and after.inbox.applied is some(used)
-        and answers(
-          before.price,
-          after.price,
-          used,
-          0.0,
-          (old self).may_reserve(name, now),
-          @tuning.gain,
-        )
         and every _, flow in @flows {
           if flow.route.names.has(name) {
-            answers(
-              before.price,
-              after.price,
-              used,
-              slowest_price(flow.demand, @tuning.negligible_rate),
-              true,
-              @tuning.gain,
-            )
+            ceiling = slowest_price(flow.demand, @tuning.negligible_rate)
+            answers_overload(before.price, after.price, used, ceiling, @tuning.gain)
           }
         }
     }

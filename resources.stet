@@ -5,8 +5,10 @@ import ./flows { NonNegative, Positive }
 import ./inboxes { Inbox }
 import ./markets { Market }
 import ./pace { Patience, is_balanced }
-import ./readings { Reading, is_among, is_clearly_over, is_moderate, is_recent }
-import ./steps { half_again_keeps_order, lowered, raised, rises_gently }
+import ./readings { Reading, is_among, is_moderate, is_recent }
+import ./steps {
+  answers_overload, answers_spare_capacity, half_again_keeps_order, lowered, raised, rises_gently,
+}
 import ./tuning { Tuning }
 
 // An outage of this many reports is a long one, and they aren't counted any further.
@@ -60,7 +62,8 @@ pub fn Resource.update(edit self, market: Market, tuning: Tuning, now: Monotonic
   claim follows_report(old self, self, now, tuning.max_age)
   claim if (old @inbox).has_new_report(now, tuning.max_age) {
     @inbox.applied is some(used)
-      and answers(old @price, @price, used, market.ceiling, market.is_reserved, tuning.gain)
+      and answers_overload(old @price, @price, used, market.ceiling, tuning.gain)
+      and (market.is_reserved or answers_spare_capacity(old @price, @price, used, tuning.gain))
   }
 
   claim if market.is_reserved { keeps_room(old self, self) }
@@ -113,7 +116,8 @@ fn Resource.apply(
 ) {
   claim (reading.load < reading.capacity and not market.is_reserved) or @price >= old @price
   claim reading.load > reading.capacity or @price <= old @price
-  claim answers(old @price, @price, reading, market.ceiling, market.is_reserved, tuning.gain)
+  claim answers_overload(old @price, @price, reading, market.ceiling, tuning.gain)
+  claim market.is_reserved or answers_spare_capacity(old @price, @price, reading, tuning.gain)
   claim rises_gently(old @price, @price, market.least_mean_price else 0.0)
 
   step = @damping.observe(reading, last_capacity, market, tuning)
@@ -237,23 +241,6 @@ spec fn usual_price(resource: Resource, used: Reading, market: Market, tuning: T
   var stepped = Resource { ..resource, checkpoint: none }
   stepped.apply(used, resource.inbox.applied?.capacity else used.capacity, market, tuning)
   stepped.price
-}
-
-// What an update has to do to a price, however damped it is. Spare capacity lowers it unless
-// that's reserved, and an overload raises it if it's below this ceiling.
-pub spec fn answers(
-  before: F64,
-  after: F64,
-  used: Reading,
-  ceiling: F64,
-  is_reserved: Bool,
-  gain: F64,
-) -> Bool {
-  if gain >= 0.001 and (before == 0.0 or is_moderate(before)) {
-    (if is_clearly_over(used.capacity, used.load) and before > 0.0 and not is_reserved {
-      after < before
-    }) and (if is_clearly_over(used.load, used.capacity) and before < ceiling { after > before })
-  }
 }
 
 // Whether an update left the price no lower, unless it put it back at the end of an outage.

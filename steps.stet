@@ -1,7 +1,7 @@
 // One step of a price, up or down.
 
 import ./flows { NonNegative }
-import ./readings { is_moderate }
+import ./readings { Reading, is_clearly_over, is_moderate }
 
 // No update moves a price by more than this fraction of its scale, so one wild measurement can't do
 // much harm.
@@ -71,3 +71,28 @@ pub spec fn rises_gently(before: F64, after: F64, mean_price: F64) -> Bool {
 }
 
 pub spec fn half_again(price: F64) -> F64 { price + 0.5 * price }
+
+// However damped a price is, spare capacity has to lower it.
+pub spec fn answers_spare_capacity(before: F64, after: F64, used: Reading, gain: F64) -> Bool {
+  if can_move(before, gain) and is_clearly_over(used.capacity, used.load) and before > 0.0 {
+    after < before
+  }
+}
+
+// And an overload has to raise it, if it's below this ceiling.
+pub spec fn answers_overload(
+  before: F64,
+  after: F64,
+  used: Reading,
+  ceiling: F64,
+  gain: F64,
+) -> Bool {
+  if can_move(before, gain) and is_clearly_over(used.load, used.capacity) and before < ceiling {
+    after > before
+  }
+}
+
+// Whether a step is sure to survive rounding.
+spec fn can_move(price: F64, gain: F64) -> Bool {
+  gain >= 0.001 and (price == 0.0 or is_moderate(price))
+}
