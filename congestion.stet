@@ -388,8 +388,8 @@ pub fn Controller.update(edit self, now: MonotonicTime) {
   markets = @markets()
   reserved = @reserved(now)
   for at, market in markets {
-    is_reserved = reserved.has(@resources.key_at(at))
-    @resources.value_at(at).update(market.reserved_if(is_reserved), @tuning, now)
+    is_room_kept = reserved.has(@resources.key_at(at))
+    @resources.value_at(at).update(market, is_room_kept, @tuning, now)
   }
 
   if @limits.is_empty() { @users = none } else { @share_limits() }

@@ -4,7 +4,6 @@ import ./bursts { Bursts }
 import ./bursts/haste { Haste }
 import ./bursts/window { Net }
 import ./flows { NonNegative }
-import ./markets { Market }
 import ./pace { Excess, Fraction, Pace, Patience, slowest }
 import ./readings { Reading }
 import ./ripples { Ripples }
@@ -16,6 +15,17 @@ import ./tuning { Gain, Tuning }
 // a price at this fraction of the gain, and at no more than this fraction of the default gain.
 const bursty_pace = 1.0 / 32.0
 const largest_bursty_gain = 0.5
+
+// A report, and what else it takes to make sense of it.
+pub data Observation {
+  reading: Reading,
+  // The capacity in the report before, or in this one if it's the first.
+  last_capacity: NonNegative,
+  // The sum of the rates of the resource's flows.
+  total_rate: NonNegative,
+  // Whether any spare capacity is kept for a flow that an outage elsewhere has stopped.
+  is_room_kept: Bool,
+}
 
 pub type Damping {
   pace: Pace,
@@ -37,22 +47,19 @@ pub fn Damping.expect_room(edit self) {
   if @is_bursty() { @ripples = Ripples.new() }
 }
 
-// Takes in one report, and returns its step. It also needs the capacity in the report before.
-pub fn Damping.observe(
-  edit self,
-  reading: Reading,
-  last_capacity: NonNegative,
-  market: Market,
-  tuning: Tuning,
-) -> Step {
+// Takes in one report, and returns its step.
+pub fn Damping.observe(edit self, observation: Observation, tuning: Tuning) -> Step {
   claim never panics
   claim terminates
-  claim if tuning.gain >= 0.001 and reading.excess().abs() >= 0.0005 {
-    result >= 1e-13 or (market.is_reserved and reading.load < reading.capacity)
+  claim if tuning.gain >= 0.001 and observation.reading.excess().abs() >= 0.0005 {
+    result >= 1e-13
+      or (observation.is_room_kept and observation.reading.load < observation.reading.capacity)
   }
 
+  Observation { reading, last_capacity, total_rate, is_room_kept } = observation
+
   // This says nothing about the load that will come back, so the price mustn't gather speed by it.
-  if market.is_reserved and reading.load < reading.capacity {
+  if is_room_kept and reading.load < reading.capacity {
     @pace.overlook(tuning.patience)
     @bursts.overlook(reading.load, reading.capacity)
     return 0.0
@@ -60,7 +67,7 @@ pub fn Damping.observe(
 
   excess = reading.excess()
   excess_at_last_capacity = Reading { ..reading, capacity: last_capacity }.excess()
-  patience = @swings.observe(excess, excess_at_last_capacity, market.total_rate, tuning.patience)
+  patience = @swings.observe(excess, excess_at_last_capacity, total_rate, tuning.patience)
   @pace.observe(excess, excess_at_last_capacity, patience)
   verdict = @bursts.observe(reading.load, reading.capacity)
   damped = if verdict.net is some(net) {

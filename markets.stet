@@ -21,8 +21,6 @@ pub type Market {
   // The sum of the flows' rates. Its moves tell a swing that prices caused from one that they
   // didn't.
   pub readonly total_rate: NonNegative = 0.0,
-  // Whether the spare capacity is being kept for flows that an outage elsewhere has stopped.
-  pub readonly is_reserved: Bool = false,
 }
   claim @ceiling == 0.0 or @least_mean_price is not none
   claim if @least_mean_price is some(mean_price) { mean_price >= F64.smallest_normal() }
@@ -115,8 +113,6 @@ pub fn Market.join(edit self, other: Market) {
   // A flow with no real maximum may have the largest rate that there is, and two of those overflow.
   @total_rate = min(@total_rate + other.total_rate, F64.max_value())
 }
-
-pub fn Market.reserved_if(self, is_reserved: Bool) -> Market { Market { ..self, is_reserved } }
 
 // A limit caps an overload, which would leave the price creeping up to where it starts to slow the
 // flows. So it goes straight there.

@@ -1,6 +1,6 @@
 // How one resource moves its price in answer to its load.
 
-import ./damping { Damping }
+import ./damping { Damping, Observation }
 import ./flows { NonNegative, Positive }
 import ./inboxes { Inbox }
 import ./markets { Market }
@@ -58,15 +58,21 @@ pub fn Resource.receive(edit self, reading: Reading, max_age: Duration) -> Bool 
 }
 
 // Moves the price by the latest fresh report that's waiting, if there is one, and drops the rest.
-pub fn Resource.update(edit self, market: Market, tuning: Tuning, now: MonotonicTime) {
+pub fn Resource.update(
+  edit self,
+  market: Market,
+  is_room_kept: Bool,
+  tuning: Tuning,
+  now: MonotonicTime,
+) {
   claim follows_report(old self, self, now, tuning.max_age)
   claim if (old @inbox).has_new_report(now, tuning.max_age) {
     @inbox.applied is some(used)
       and answers_overload(old @price, @price, used, market.ceiling, tuning.gain)
-      and (market.is_reserved or answers_spare_capacity(old @price, @price, used, tuning.gain))
+      and (is_room_kept or answers_spare_capacity(old @price, @price, used, tuning.gain))
   }
 
-  claim if market.is_reserved { keeps_room(old self, self) }
+  claim if is_room_kept { keeps_room(old self, self) }
 
   claim every mean_price: F64 {
     if market.suits(mean_price) { rises_gently(old @price, @price, mean_price) }
@@ -74,24 +80,31 @@ pub fn Resource.update(edit self, market: Market, tuning: Tuning, now: Monotonic
 
   // Only the end of an outage departs from the usual step, and then only downward.
   claim if (old @inbox).has_new_report(now, tuning.max_age) and @inbox.applied is some(used) {
-    usual = usual_price(old self, used, market, tuning)
+    usual = usual_price(old self, used, market, is_room_kept, tuning)
     @price <= usual and @price == min(usual, price_to_go_back_to(old self, used) else usual)
   }
 
   // So that it can't cause a flood, it never goes below both that and the price before the outage.
   claim if (old @inbox).has_new_report(now, tuning.max_age) and @inbox.applied is some(used) {
     if old @checkpoint is some(saved) {
-      @price >= min(saved.price, usual_price(old self, used, market, tuning))
+      @price >= min(saved.price, usual_price(old self, used, market, is_room_kept, tuning))
     }
   }
 
   last = @inbox.applied
   if @inbox.use_latest(now, tuning.max_age) is some(reading) {
     last_capacity = last?.capacity else reading.capacity
+    observation = Observation {
+      reading,
+      last_capacity,
+      total_rate: market.total_rate,
+      is_room_kept,
+    }
+
     ended = @track_outage(reading, last_capacity)
     before = @price
-    @apply(reading, last_capacity, market, tuning)
-    if ended is some(checkpoint) { @put_back(checkpoint, reading, before, market, tuning) }
+    @take_step(observation, market, tuning)
+    if ended is some(checkpoint) { @put_back(checkpoint, observation, before, tuning) }
   }
 
   prove rises_gently(old @price, @price, market.least_mean_price else 0.0)
@@ -107,21 +120,18 @@ pub fn Resource.update(edit self, market: Market, tuning: Tuning, now: Monotonic
   }
 }
 
-fn Resource.apply(
-  edit self,
-  reading: Reading,
-  last_capacity: NonNegative,
-  market: Market,
-  tuning: Tuning,
-) {
-  claim (reading.load < reading.capacity and not market.is_reserved) or @price >= old @price
-  claim reading.load > reading.capacity or @price <= old @price
-  claim answers_overload(old @price, @price, reading, market.ceiling, tuning.gain)
-  claim market.is_reserved or answers_spare_capacity(old @price, @price, reading, tuning.gain)
+// Moves the price in the usual way.
+fn Resource.take_step(edit self, observation: Observation, market: Market, tuning: Tuning) {
+  spec used = observation.reading
+
+  claim (used.load < used.capacity and not observation.is_room_kept) or @price >= old @price
+  claim used.load > used.capacity or @price <= old @price
+  claim answers_overload(old @price, @price, used, market.ceiling, tuning.gain)
+  claim observation.is_room_kept or answers_spare_capacity(old @price, @price, used, tuning.gain)
   claim rises_gently(old @price, @price, market.least_mean_price else 0.0)
 
-  step = @damping.observe(reading, last_capacity, market, tuning)
-
+  Observation { reading, is_room_kept, .. } = observation
+  step = @damping.observe(observation, tuning)
   scale = max(@price, market.least_mean_price else 0.0)
   if reading.load > reading.capacity {
     stepped = raised(@price, step, scale, market.ceiling)
@@ -129,7 +139,7 @@ fn Resource.apply(
     // If each burst made the price catch up, the lulls between them would count for nothing.
     is_steady = not @damping.is_bursty() and not is_balanced(reading.excess())
     @price = if is_steady { max(stepped, market.caught_up(@price)) } else { stepped }
-  } else if reading.load < reading.capacity and not market.is_reserved {
+  } else if reading.load < reading.capacity and not is_room_kept {
     @price = lowered(@price, step, scale)
   }
 }
@@ -151,13 +161,13 @@ fn Resource.track_outage(edit self, reading: Reading, last_capacity: NonNegative
 fn Resource.put_back(
   edit self,
   checkpoint: Checkpoint,
-  reading: Reading,
+  observation: Observation,
   last_price: NonNegative,
-  market: Market,
   tuning: Tuning,
 ) {
-  proved require reading.capacity > 0.0
+  proved require observation.reading.capacity > 0.0
 
+  reading = observation.reading
   price = checkpoint.price_at(reading.capacity)
 
   // An overloaded price never falls. Nor does it hold still, or else a resource that kept going
@@ -176,7 +186,7 @@ fn Resource.put_back(
     @price = price
   } else {
     // The reading's step stands, so it's remembered like any other.
-    _ = @damping.observe(reading, checkpoint.capacity, market, tuning)
+    _ = @damping.observe(Observation { ..observation, last_capacity: checkpoint.capacity }, tuning)
   }
 }
 
@@ -236,10 +246,22 @@ spec fn price_to_go_back_to(resource: Resource, used: Reading) -> F64? {
 }
 
 // The price that the reading would give if there were no such thing as an outage.
-spec fn usual_price(resource: Resource, used: Reading, market: Market, tuning: Tuning) -> F64 {
+spec fn usual_price(
+  resource: Resource,
+  used: Reading,
+  market: Market,
+  is_room_kept: Bool,
+  tuning: Tuning,
+) -> F64 {
   opaque
   var stepped = Resource { ..resource, checkpoint: none }
-  stepped.apply(used, resource.inbox.applied?.capacity else used.capacity, market, tuning)
+  last_capacity = resource.inbox.applied?.capacity else used.capacity
+  total_rate = market.total_rate
+  stepped.take_step(
+    Observation { reading: used, last_capacity, total_rate, is_room_kept },
+    market,
+    tuning,
+  )
   stepped.price
 }
 
