@@ -38,13 +38,16 @@ pub fn Damping.new(patience: Patience) -> Damping { Damping { pace: Pace.new(pat
 
 pub fn Damping.is_bursty(self) -> Bool { @bursts.is_bursty() }
 
-// Carries on after an outage, whose reports it hasn't seen.
-pub fn Damping.resume(edit self, was_long: Bool) { @bursts.resume(was_long) }
+// What an outage has left for the damping to allow for.
+pub type Aftereffect = slight | hidden_burst | high_price
 
-// An outage has left the price much higher. That explains the room that a bursty load is about to
-// show, and to hurry through it would overshoot.
-pub fn Damping.expect_room(edit self) {
-  if @is_bursty() { @ripples = Ripples.new() }
+// Carries on after an outage, whose reports it hasn't seen.
+pub fn Damping.resume(edit self, aftereffect: Aftereffect) {
+  @bursts.resume(was_long: aftereffect is :hidden_burst)
+
+  // The price explains the room that a bursty load is about to show, and to hurry through that
+  // would overshoot.
+  if aftereffect is :high_price and @is_bursty() { @ripples = Ripples.new() }
 }
 
 // Takes in one report, and returns its step.

@@ -1,45 +1,16 @@
 // How one resource moves its price in answer to its load.
 
 import ./damping { Damping, Observation }
-import ./flows { NonNegative, Positive }
+import ./flows { NonNegative }
 import ./inboxes { Inbox }
 import ./markets { Market }
+import ./outages { Checkpoint }
 import ./pace { Patience, is_balanced }
-import ./readings { Reading, is_among, is_moderate, is_recent }
+import ./readings { Reading, is_among, is_recent }
 import ./steps {
   answers_overload, answers_spare_capacity, half_again_keeps_order, lowered, raised, rises_gently,
 }
 import ./tuning { Tuning }
-
-// An outage of this many reports is a long one, and they aren't counted any further.
-const long_outage = 16
-
-pub type OutageLength = Int where 1 <= it <= long_outage
-
-// How things stood just before an outage, and how long that has lasted.
-pub data Checkpoint {
-  price: NonNegative,
-  capacity: Positive,
-  // It's boxed, since a larger Resource would slow every update.
-  damping: Box<Damping>,
-  length: OutageLength = 1,
-}
-
-// The old price, scaled up if this capacity is smaller. It's never scaled down, since the old
-// capacity may have been fading faster than that price could follow.
-fn Checkpoint.price_at(self, capacity: Positive) -> F64 {
-  claim result >= @price
-  claim if capacity >= @capacity { result == @price }
-  claim if capacity < @capacity and is_moderate(@capacity / capacity) {
-    result == @price * (@capacity / capacity)
-  }
-
-  if capacity >= @capacity { return @price }
-
-  // The ratio can overflow, and the product can underflow.
-  ratio = @capacity / capacity
-  if ratio.is_finite() { @price * ratio } else { max(@price * @capacity / capacity, @price) }
-}
 
 pub type Resource {
   pub readonly price: NonNegative,
@@ -101,10 +72,12 @@ pub fn Resource.update(
       is_room_kept,
     }
 
-    ended = @track_outage(reading, last_capacity)
-    before = @price
-    @take_step(observation, market, tuning)
-    if ended is some(checkpoint) { @put_back(checkpoint, observation, before, tuning) }
+    if reading.capacity == 0.0 { @note_outage(last_capacity) }
+    if reading.capacity > 0.0 and @checkpoint.take() is some(checkpoint) {
+      @end_outage(checkpoint, observation, market, tuning)
+    } else {
+      @take_step(observation, market, tuning)
+    }
   }
 
   prove rises_gently(old @price, @price, market.least_mean_price else 0.0)
@@ -144,50 +117,30 @@ fn Resource.take_step(edit self, observation: Observation, market: Market, tunin
   }
 }
 
-// Saves a checkpoint if the reading starts an outage, and gives it up if the reading ends one.
-fn Resource.track_outage(edit self, reading: Reading, last_capacity: NonNegative) -> Checkpoint? {
-  if reading.capacity > 0.0 { return @checkpoint.take() }
-
+// Takes in a report with no capacity, and saves a checkpoint if the one before had some.
+fn Resource.note_outage(edit self, last_capacity: NonNegative) {
   if last_capacity > 0.0 {
     @checkpoint = Checkpoint { price: @price, capacity: last_capacity, damping: Box.of(@damping) }
   } else if edit @checkpoint is some(checkpoint) {
-    checkpoint.length = min(checkpoint.length + 1, long_outage)
+    checkpoint.count_report()
   }
-
-  none
 }
 
-// Ends an outage, once the reading has moved the price from the last one in the usual way.
-fn Resource.put_back(
+// Goes back to the checkpoint, as far as its rules allow. They depend on the usual step.
+fn Resource.end_outage(
   edit self,
   checkpoint: Checkpoint,
   observation: Observation,
-  last_price: NonNegative,
+  market: Market,
   tuning: Tuning,
 ) {
   proved require observation.reading.capacity > 0.0
 
-  reading = observation.reading
-  price = checkpoint.price_at(reading.capacity)
-
-  // An overloaded price never falls. Nor does it hold still, or else a resource that kept going
-  // down could stay overloaded for good.
-  may_go_back = reading.load <= reading.capacity or price > last_price
-
-  // A long outage then leaves the price far too high, and its old damping would only slow it down.
-  was_long = checkpoint.length == long_outage
-  if was_long and not may_go_back { return }
-
-  // The damping forgets the outage, and the lull that its price caused. They'd pass for a burst.
-  @damping = checkpoint.damping.value
-  @damping.resume(was_long)
-  if checkpoint.length > 1 and not may_go_back { @damping.expect_room() }
-  if may_go_back and price < @price {
-    @price = price
-  } else {
-    // The reading's step stands, so it's remembered like any other.
-    _ = @damping.observe(Observation { ..observation, last_capacity: checkpoint.capacity }, tuning)
-  }
+  last_price = @price
+  @take_step(observation, market, tuning)
+  ending = checkpoint.ending(observation.reading, last_price, usual_price: @price)
+  if ending is :put_back(price) { @price = price }
+  if checkpoint.damping_after(ending, observation, tuning) is some(damping) { @damping = damping }
 }
 
 // What an update does with a resource's reports, and may do to its price. It uses the latest new
