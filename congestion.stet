@@ -2,6 +2,8 @@
 
 pub module
 
+part kept_room
+
 must not panic
 
 import math
@@ -11,7 +13,7 @@ import ./limits { Limits, nearly }
 import ./markets { Market, is_pinned, mean_price_of, slowest_price }
 import ./pace { Patience }
 import ./readings { Reading, is_among, is_recent }
-import ./resources { Resource, follows_report, keeps_room }
+import ./resources { Resource, follows_report, only_falls_by_going_back }
 import ./steps { answers_overload, answers_spare_capacity, rises_gently }
 import ./tuning { Gain, Tuning }
 import ./users { Users, is_user }
@@ -339,9 +341,16 @@ pub fn Controller.update(edit self, now: MonotonicTime) {
     @resources.get(name) is some(after) and follows_report(before, after, now, @tuning.max_age)
   }
 
-  // A new report of spare capacity lowers a price, unless that room may be kept.
+  // A new report of spare capacity lowers a price, unless that room is kept. After a change under
+  // the limits, it can't be told beforehand whether another flow could use the room.
   claim every name, before in old @resources {
-    if before.inbox.has_new_report(now, @tuning.max_age) and not (old self).may_reserve(name, now) {
+    may_be_kept = if (old self).has_full_shares() {
+      (old self).is_room_kept(name, now)
+    } else {
+      (old self).has_stopped_flow(name, now)
+    }
+
+    if before.inbox.has_new_report(now, @tuning.max_age) and not may_be_kept {
       @resources.get(name) is some(after)
         and after.inbox.applied is some(used)
         and answers_spare_capacity(before.price, after.price, used, @tuning.gain)
@@ -364,8 +373,8 @@ pub fn Controller.update(edit self, now: MonotonicTime) {
 
   // Room that an outage elsewhere has made is kept, if no flow could use it.
   claim every name, before in old @resources {
-    if (old self).has_full_shares() and (old self).reserves(name, now) {
-      keeps_room(before, @resources[name])
+    if (old self).has_full_shares() and (old self).is_room_kept(name, now) {
+      only_falls_by_going_back(before, @resources[name])
     }
   }
 
@@ -386,9 +395,9 @@ pub fn Controller.update(edit self, now: MonotonicTime) {
 
   // These are all worked out first, so that no resource sees another's new price.
   markets = @markets()
-  reserved = @reserved(now)
+  kept = @kept_room(now)
   for at, market in markets {
-    is_room_kept = reserved.has(@resources.key_at(at))
+    is_room_kept = kept.has(@resources.key_at(at))
     @resources.value_at(at).update(market, is_room_kept, @tuning, now)
   }
 
@@ -442,90 +451,6 @@ fn Controller.markets(self) -> List<Market> {
   }
 
   markets
-}
-
-// The resources whose spare capacity is kept for a flow that an outage elsewhere has stopped. A
-// lower price would only flood them when that flow came back.
-fn Controller.reserved(self, now: MonotonicTime) -> Set<Text> {
-  claim every name: Text { result.has(name) == @reserves(name, now) }
-
-  var out = Set<Text>()
-  for name, resource in @resources {
-    if resource.inbox.is_out(now, @tuning.max_age) { out.add(name) }
-  }
-
-  prove every name: Text { out.has(name) == @is_out(name, now) }
-  var reserved = Set<Text>()
-  if out.is_empty() { return reserved }
-  for _, flow in @flows {
-    invariant every name: Text {
-      reserved.has(name)
-        == any key, done in @flows { not _rest.has(key) and @is_stopped(done, name, now) }
-    }
-
-    reserve_for(flow.route, out, edit reserved)
-  }
-
-  for _, flow in @flows {
-    invariant every name: Text {
-      reserved.has(name)
-        == (@has_stopped_flow(name, now)
-          and not any key, done in @flows { not _rest.has(key) and @is_taker(done, name, now) })
-    }
-
-    spec before = reserved
-    if not flow.route.names.any(name => out.has(name)) { @release_to(flow, edit reserved) }
-    prove every name: Text {
-      reserved.has(name) == (before.has(name) and not @is_taker(flow, name, now))
-    }
-  }
-
-  reserved
-}
-
-// Adds each resource that shares the route with another that's out.
-fn reserve_for(route: Route, out: Set<Text>, edit reserved: Set<Text>) {
-  claim every name: Text {
-    reserved.has(name)
-      == ((old reserved).has(name)
-        or (route.names.has(name)
-          and any other in route.names { other != name and out.has(other) }))
-  }
-
-  first = route.names.first_where(name => out.has(name)) else return
-  has_second = route.names.any(name => name != first and out.has(name))
-  for at, name in route.names {
-    invariant every other: Text {
-      reserved.has(other)
-        == ((old reserved).has(other)
-          or (route.names[..at].has(other) and (has_second or other != first)))
-    }
-
-    if has_second or name != first { reserved.add(name) }
-  }
-}
-
-// Takes out each resource whose room the flow could use.
-fn Controller.release_to(self, flow: CheckedFlow, edit reserved: Set<Text>) {
-  proved require every name in flow.route.names { @resources.has(name) }
-
-  claim every name: Text {
-    reserved.has(name) == ((old reserved).has(name) and not @wants(flow, name))
-  }
-
-  if not flow.route.names.any(name => reserved.has(name)) { return }
-  price = route_price(@resources, flow.route)
-  allowance = @limits.brim_for(flow)
-  for name in flow.route.names {
-    if would_speed_up(flow.demand, allowance, price, @resources[name].price) {
-      reserved.swap_remove(name)
-    }
-  }
-}
-
-// Whether the flow would go faster if its route's price were lower by this much.
-fn would_speed_up(demand: Demand, allowance: F64, route_price: F64, saving: F64) -> Bool {
-  nearly * min(demand.rate_at(route_price - saving), allowance) > demand.rate_at(route_price)
 }
 
 // These two list the names in no particular order.
@@ -718,46 +643,6 @@ pub spec fn Controller.has_flow(self, name: Str, declared: Flow) -> Bool {
     and every resource: Text {
       flow.route.names.has(resource) == declared.resources.has(resource)
     }
-}
-
-// Whether one of the resource's flows also uses another that's in an outage.
-spec fn Controller.has_stopped_flow(self, name: Text, now: MonotonicTime) -> Bool {
-  any _, flow in @flows { @is_stopped(flow, name, now) }
-}
-
-spec fn Controller.is_stopped(self, flow: CheckedFlow, name: Text, now: MonotonicTime) -> Bool {
-  flow.route.names.has(name)
-    and any other in flow.route.names { other != name and @is_out(other, now) }
-}
-
-// Whether the flow could use more room on this resource.
-spec fn Controller.is_taker(self, flow: CheckedFlow, name: Text, now: MonotonicTime) -> Bool {
-  @wants(flow, name) and every other in flow.route.names { not @is_out(other, now) }
-}
-
-// Whether the flow would go faster if this resource were free.
-spec fn Controller.wants(self, flow: CheckedFlow, name: Text) -> Bool {
-  opaque
-  flow.route.names.has(name)
-    and would_speed_up(
-      flow.demand,
-      @limits.brim_for(flow),
-      @total_price(flow.route.names),
-      @price_of(name),
-    )
-}
-
-spec fn Controller.is_out(self, name: Text, now: MonotonicTime) -> Bool {
-  @resources.get(name) is some(resource) and resource.inbox.is_out(now, @tuning.max_age)
-}
-
-spec fn Controller.reserves(self, name: Text, now: MonotonicTime) -> Bool {
-  @has_stopped_flow(name, now) and not any _, flow in @flows { @is_taker(flow, name, now) }
-}
-
-// After a change under the limits, the update has to share them out before it can tell.
-spec fn Controller.may_reserve(self, name: Text, now: MonotonicTime) -> Bool {
-  if @has_full_shares() { @reserves(name, now) } else { @has_stopped_flow(name, now) }
 }
 
 // Whether any of the flow's resources has a limit.

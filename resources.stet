@@ -43,7 +43,7 @@ pub fn Resource.update(
       and (is_room_kept or answers_spare_capacity(old @price, @price, used, tuning.gain))
   }
 
-  claim if is_room_kept { keeps_room(old self, self) }
+  claim if is_room_kept { only_falls_by_going_back(old self, self) }
 
   claim every mean_price: F64 {
     if market.suits(mean_price) { rises_gently(old @price, @price, mean_price) }
@@ -219,7 +219,7 @@ spec fn usual_price(
 }
 
 // Whether an update left the price no lower, unless it put it back at the end of an outage.
-pub spec fn keeps_room(before: Resource, after: Resource) -> Bool {
+pub spec fn only_falls_by_going_back(before: Resource, after: Resource) -> Bool {
   after.price >= before.price
     or (after.inbox.applied is some(used) and price_to_go_back_to(before, used) == after.price)
 }

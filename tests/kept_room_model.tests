@@ -47,7 +47,13 @@ fn Network.at(self, prices: [F64], now: MonotonicTime) -> Controller {
   controller
 }
 
-fn Network.reserves(self, resource: Name, out: [Name], prices: [F64], now: MonotonicTime) -> Bool {
+fn Network.is_room_kept(
+  self,
+  resource: Name,
+  out: [Name],
+  prices: [F64],
+  now: MonotonicTime,
+) -> Bool {
   var has_stopped_job = false
   for at, job in @jobs {
     if not job.route.has(resource) { continue }
@@ -97,7 +103,7 @@ test "spare capacity lowers a price unless an outage elsewhere has made room tha
       if news.load > news.capacity {
         can_slow = network.jobs.any(job => job.route.has(resource) and job.bounds is :wide)
         expect prices[at] > before[at] or (prices[at] == before[at] and not can_slow)
-      } else if network.reserves(resource, out, before, now) {
+      } else if network.is_room_kept(resource, out, before, now) {
         expect prices[at] == min(before[at], last_up_prices[at] else before[at])
       } else {
         expect prices[at] < before[at] or prices[at] == 0.0
