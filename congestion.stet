@@ -10,10 +10,11 @@ import math
 import ./flows { CheckedFlow, Demand, NonNegative, Positive, Route }
 import ./levels { more_weight_is_never_allowed_less }
 import ./limits { Limits, nearly }
-import ./markets { Market, is_pinned, mean_price_of, slowest_price }
+import ./markets { slowest_price }
 import ./pace { Patience }
 import ./readings { Reading, is_among, is_recent }
 import ./resources { Resource, follows_report, only_falls_by_going_back }
+import ./routes { markets_of, mean_price_paid, priced_demand, route_price, total_price }
 import ./steps { answers_overload, answers_spare_capacity, rises_gently }
 import ./tuning { Gain, Tuning }
 import ./users { Users, is_user }
@@ -394,7 +395,7 @@ pub fn Controller.update(edit self, now: MonotonicTime) {
   if @limits.has_changed { @share_limits() }
 
   // These are all worked out first, so that no resource sees another's new price.
-  markets = @markets()
+  markets = markets_of(@resources, @flows, @limits, @tuning)
   kept = @kept_room(now)
   for at, market in markets {
     is_room_kept = kept.has(@resources.key_at(at))
@@ -409,48 +410,6 @@ fn Controller.share_limits(edit self) {
   claim every name: Text { identical(@limits.get(name), (old @limits).get(name)) }
 
   @limits.share(@flows, @flows.map((_, flow) => priced_demand(@resources, flow)))
-}
-
-// Returns each resource's market, in the order of the resources.
-fn Controller.markets(self) -> List<Market> {
-  claim result.size == @resources.size
-  claim every _, flow in @flows {
-    every name in flow.route.names {
-      @resources.position(name) is some(at)
-        and result[at].ceiling >= slowest_price(flow.demand, @tuning.negligible_rate)
-    }
-  }
-
-  claim every _, flow in @flows {
-    every name in flow.route.names {
-      @resources.position(name) is some(at)
-        and if mean_price_paid(@resources, flow, @limits.allowance(flow), @tuning)
-            is some(mean_price) {
-              result[at].suits(mean_price)
-            }
-    }
-  }
-
-  var markets = List.filled(@resources.size, Market.new()), positions = List<Size>()
-  for _, flow in @flows {
-    price = locate_and_price(@resources, flow.route, edit positions)
-    size = flow.route.names.size
-    market = if @limits.is_empty() {
-      Market.of_flow(flow.demand, size, price, @tuning.negligible_rate)
-    } else {
-      Market.under_limits(
-        flow.demand,
-        @limits.allowance(flow),
-        size,
-        price,
-        @tuning.negligible_rate,
-      )
-    }
-
-    for at in positions { markets[at].join(market) }
-  }
-
-  markets
 }
 
 // These two list the names in no particular order.
@@ -591,47 +550,6 @@ pub fn Controller.bottleneck(self, flow: Str) -> Text? fails Problem {
   if @resources[dearest].price > 0.0 { dearest } else { none }
 }
 
-// The flow's demand, with its priced rate for a maximum.
-fn priced_demand(resources: Map<Text, Resource>, flow: CheckedFlow) -> Demand {
-  proved require every name in flow.route.names { resources.has(name) }
-
-  flow.demand.up_to(flow.demand.rate_at(route_price(resources, flow.route)))
-}
-
-fn route_price(resources: Map<Text, Resource>, route: Route) -> F64 {
-  proved require every name in route.names { resources.has(name) }
-
-  claim identical(result, total_price(resources, route.names))
-
-  var total = 0.0
-  for name in route.names { total += resources[name].price }
-
-  total
-}
-
-// The same price, along with the resources' positions. Looking each up twice would slow an update.
-fn locate_and_price(
-  resources: Map<Text, Resource>,
-  route: Route,
-  edit positions: List<Size>,
-) -> F64 {
-  proved require every name in route.names { resources.has(name) }
-
-  claim identical(result, total_price(resources, route.names))
-  claim positions.size == route.names.size
-  claim every i in 0..positions.size { resources.position(route.names[i]) == positions[i] }
-
-  positions.clear()
-  var total = 0.0
-  for name in route.names {
-    at = resources.position(name) else panic("a flow's resources are all declared")
-    positions.push(at)
-    total += resources.value_at(at).price
-  }
-
-  total
-}
-
 // The claims are written in terms of these definitions, which are never compiled.
 
 // Whether the flow of this name has the weight, the bounds and the resources that were declared.
@@ -685,27 +603,6 @@ pub spec fn Controller.mean_price_paid(self, name: Str) -> F64? {
 pub spec fn Controller.priced_rate(self, name: Str) -> F64 {
   flow = @flows.get(name) else return 0.0
   flow.demand.rate_at(total_price(@resources, flow.route.names))
-}
-
-// The sum of these resources' prices, added up from the first to the last.
-spec fn total_price(resources: Map<Text, Resource>, names: [Text]) -> F64 {
-  claim result >= 0.0
-
-  last = names.last() else return 0.0
-  total_price(resources, names[..names.size - 1]) + (resources.get(last)?.price else 0.0)
-}
-
-// It's none for a flow that's paused, or that a limit pins.
-spec fn mean_price_paid(
-  resources: Map<Text, Resource>,
-  flow: CheckedFlow,
-  allowance: F64,
-  tuning: Tuning,
-) -> F64? {
-  if flow.demand.max_rate <= tuning.negligible_rate { return none }
-  if is_pinned(flow.demand, allowance, tuning.negligible_rate) { return none }
-  allowed = flow.demand.up_to(min(flow.demand.max_rate, allowance))
-  mean_price_of(allowed, flow.route.names.size, total_price(resources, flow.route.names))
 }
 
 // Whether the rate is the weight over the total price, or else the bound that this is beyond.
