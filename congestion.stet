@@ -2,7 +2,7 @@
 
 pub module
 
-part kept_room
+part kept_room, terms
 
 must not panic
 
@@ -405,13 +405,6 @@ pub fn Controller.update(edit self, now: MonotonicTime) {
   if @limits.is_empty() { @users = none } else { @share_limits() }
 }
 
-fn Controller.share_limits(edit self) {
-  claim identical(self, Controller { ..old self, limits: @limits })
-  claim every name: Text { identical(@limits.get(name), (old @limits).get(name)) }
-
-  @limits.share(@flows, @flows.map((_, flow) => priced_demand(@resources, flow)))
-}
-
 // These two list the names in no particular order.
 pub fn Controller.resource_names(self) -> List<Text> {
   claim result.size == @resources.size
@@ -487,30 +480,12 @@ pub fn Controller.rate(self, flow: Str) -> F64 fails Problem {
   @current_rate(found)
 }
 
-fn Controller.current_rate(self, flow: CheckedFlow) -> F64 {
-  proved require every name in flow.route.names { @resources.has(name) }
-
-  @limits.level_on(flow.route).rate_for(priced_demand(@resources, flow))
-}
-
 // Returns the sum of the rates of the resource's flows, whether or not it has a limit.
 pub fn Controller.granted(self, resource: Str) -> F64 fails Problem {
   claim fails == not @resources.has(resource)
 
   if not @resources.has(resource) { fail :unknown_resource(resource) }
   math.exact_sum(@flows_on(resource).map(name => @current_rate(@flows[name])))
-}
-
-fn Controller.flows_on(self, resource: Str) -> List<Text> {
-  claim every name: Text { result.has(name) == is_user(@flows, resource, name) }
-
-  if @users is some(users) { return users.on(resource) }
-  var names = List<Text>()
-  for name, flow in @flows {
-    if flow.route.names.has(resource) { names.push(name) }
-  }
-
-  names
 }
 
 // Names the resource whose limit holds the flow below its priced rate, or returns none if it has
@@ -550,140 +525,27 @@ pub fn Controller.bottleneck(self, flow: Str) -> Text? fails Problem {
   if @resources[dearest].price > 0.0 { dearest } else { none }
 }
 
-// The claims are written in terms of these definitions, which are never compiled.
+fn Controller.share_limits(edit self) {
+  claim identical(self, Controller { ..old self, limits: @limits })
+  claim every name: Text { identical(@limits.get(name), (old @limits).get(name)) }
 
-// Whether the flow of this name has the weight, the bounds and the resources that were declared.
-pub spec fn Controller.has_flow(self, name: Str, declared: Flow) -> Bool {
-  @flows.get(name) is some(flow)
-    and flow.demand.weight == declared.weight
-    and flow.demand.min_rate == declared.min_rate
-    and flow.demand.max_rate == declared.max_rate
-    and every resource: Text {
-      flow.route.names.has(resource) == declared.resources.has(resource)
-    }
+  @limits.share(@flows, @flows.map((_, flow) => priced_demand(@resources, flow)))
 }
 
-// Whether any of the flow's resources has a limit.
-pub spec fn Controller.is_limited(self, name: Str) -> Bool { @limits.covers(@route_of(name)) }
+fn Controller.current_rate(self, flow: CheckedFlow) -> F64 {
+  proved require every name in flow.route.names { @resources.has(name) }
 
-// Whether no limit, and no flow under one, has changed since the last update.
-pub spec fn Controller.has_full_shares(self) -> Bool { not @limits.has_changed }
-
-// The most that the limits allow the flow, before its bounds are counted.
-pub spec fn Controller.allowance_of(self, name: Str) -> F64 {
-  flow = @flows.get(name) else return 0.0
-  @limits.allowance(flow)
+  @limits.level_on(flow.route).rate_for(priced_demand(@resources, flow))
 }
 
-pub proof fn allowances_follow_weights(
-  controller: Controller,
-  light_name: Text,
-  light: Flow,
-  heavy_name: Text,
-  heavy: Flow,
-) {
-  require controller.has_flow(light_name, light), controller.has_flow(heavy_name, heavy)
-  require controller.route_of(light_name) == controller.route_of(heavy_name)
-  require light.weight <= heavy.weight
+fn Controller.flows_on(self, resource: Str) -> List<Text> {
+  claim every name: Text { result.has(name) == is_user(@flows, resource, name) }
 
-  claim controller.allowance_of(light_name) <= controller.allowance_of(heavy_name)
-
-  first = controller.flows[light_name]
-  second = controller.flows[heavy_name]
-  prove identical(first.route, second.route)
-  level = controller.limits.level_on(first.route)
-  more_weight_is_never_allowed_less(level, first.demand.weight, second.demand.weight)
-}
-
-pub spec fn Controller.mean_price_paid(self, name: Str) -> F64? {
-  flow = try @flows.get(name)
-  mean_price_paid(@resources, flow, @limits.allowance(flow), @tuning)
-}
-
-pub spec fn Controller.priced_rate(self, name: Str) -> F64 {
-  flow = @flows.get(name) else return 0.0
-  flow.demand.rate_at(total_price(@resources, flow.route.names))
-}
-
-// Whether the rate is the weight over the total price, or else the bound that this is beyond.
-spec fn is_fair_rate(rate: F64, weight: F64, min_rate: F64, max_rate: F64, total: F64) -> Bool {
-  if total == 0.0 or weight / total > max_rate {
-    rate == max_rate
-  } else if weight / total < min_rate {
-    rate == min_rate
-  } else {
-    rate == weight / total
+  if @users is some(users) { return users.on(resource) }
+  var names = List<Text>()
+  for name, flow in @flows {
+    if flow.route.names.has(resource) { names.push(name) }
   }
-}
 
-pub spec fn Controller.price_of(self, name: Str) -> F64 { @resources.get(name)?.price else 0.0 }
-
-pub spec fn Controller.total_price(self, names: [Text]) -> F64 { total_price(@resources, names) }
-
-pub spec fn Controller.max_age(self) -> Duration { @tuning.max_age }
-
-pub spec fn Controller.negligible_rate(self) -> F64 { @tuning.negligible_rate }
-
-// Whether a report that's dated after this time is waiting for an update, and is fresh.
-pub spec fn Controller.has_later_report(
-  self,
-  name: Str,
-  time: MonotonicTime,
-  now: MonotonicTime,
-) -> Bool {
-  @resources.get(name) is some(resource) and any reading in resource.inbox.pending {
-    reading.measured_at > time and is_recent(reading.measured_at, now, @tuning.max_age)
-  }
-}
-
-// Whether a report from this time is waiting, or one that can stand in for it. That one is up to
-// max_age later, so it's fresh whenever a true report from this time is.
-pub spec fn Controller.has_report_for(self, name: Str, time: MonotonicTime) -> Bool {
-  @resources.get(name) is some(resource) and any reading in resource.inbox.pending {
-    0s <= reading.measured_at - time <= @tuning.max_age
-  }
-}
-
-pub spec fn Controller.waiting_count(self, name: Str) -> Int {
-  if @resources.get(name) is some(resource) { resource.inbox.pending.size } else { 0 }
-}
-
-// Whether no update has used a report from this time or later.
-pub spec fn Controller.is_unused(self, name: Str, time: MonotonicTime) -> Bool {
-  if @resources.get(name)?.inbox.applied is some(used) { used.measured_at < time }
-}
-
-// Whether no report is waiting, and the last one that was used is from before this time.
-pub spec fn Controller.is_ready_for(self, name: Str, time: MonotonicTime) -> Bool {
-  @resources.get(name) is some(resource)
-    and resource.inbox.pending.is_empty()
-    and if resource.inbox.applied is some(used) { used.measured_at < time }
-}
-
-pub spec fn Controller.last_used(self, name: Str, report: Report) -> Bool {
-  @resources.get(name)?.inbox.applied is some(used) and is_reading_of(used, report)
-}
-
-// Whether this report is waiting for an update, and no other that's waiting is fresh.
-pub spec fn Controller.is_only_fresh_report(
-  self,
-  name: Str,
-  report: Report,
-  now: MonotonicTime,
-) -> Bool {
-  @resources.get(name) is some(resource)
-    and any reading in resource.inbox.pending { is_reading_of(reading, report) }
-    and every reading in resource.inbox.pending {
-      is_reading_of(reading, report) or not is_recent(reading.measured_at, now, @tuning.max_age)
-    }
-}
-
-spec fn is_reading_of(reading: Reading, report: Report) -> Bool {
-  reading.load == report.load
-    and reading.capacity == report.capacity
-    and reading.measured_at == report.measured_at
-}
-
-pub spec fn Controller.route_of(self, name: Str) -> [Text] {
-  if @flows.get(name) is some(flow) { flow.route.names } else { [] }
+  names
 }
