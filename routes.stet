@@ -54,6 +54,10 @@ pub fn markets_of(
   limits: Limits,
   tuning: Tuning,
 ) -> List<Market> {
+  proved require every _, flow in flows {
+    every name in flow.route.names { resources.has(name) }
+  }
+
   claim result.size == resources.size
   claim every _, flow in flows {
     every name in flow.route.names {

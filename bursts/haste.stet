@@ -28,6 +28,7 @@ pub fn Slack.new() -> Slack { Slack {} }
 pub fn Slack.add(edit self, net: Net, capacity: Ratio) {
   // A capacity that has just risen still only has one report's worth to spare.
   spent = if net > 0.0 { overload_weight * net } else { net / max(capacity, 1.0) }
+  prove not spent.is_nan()
   @amount = (@amount - spent).clamp(0.0, most_slack)
 }
 
