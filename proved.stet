@@ -301,8 +301,11 @@ pub proof fn a_more_important_flow_is_never_slower(
 
   route = controller.route_of(light_name)
   same_members_sorted(route, controller.route_of(heavy_name), (a, b) => a < b)
-  total = controller.total_price(route)
-  if total > 0.0 { prove light.weight / total <= heavy.weight / total }
+  more_weight_never_buys_less(
+    Demand { weight: light.weight, min_rate: light.min_rate, max_rate: light.max_rate },
+    Demand { weight: heavy.weight, min_rate: heavy.min_rate, max_rate: heavy.max_rate },
+    controller.total_price(route),
+  )
   prove controller.priced_rate(light_name) <= controller.priced_rate(heavy_name)
   allowances_follow_weights(controller, light_name, light, heavy_name, heavy)
 }
