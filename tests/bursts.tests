@@ -245,7 +245,7 @@ test "a steady load recovers promptly from an outage" {
   disk.run(120)
   disk.capacity = 100.0
   (_, wait) = lowest_rate_and_wait(edit disk)
-  expect wait <= 55
+  expect wait <= 1
 }
 
 test "one wild report cuts a steady rate by a third at most, and not for long" {

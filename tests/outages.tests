@@ -193,13 +193,12 @@ test "a bursty load gets its price back too, and is held to the capacity on aver
   expect 90.0 <= disk.run(100) <= 110.0
 }
 
-// The first overload after an outage counts as an overshoot, so this takes 20 updates and not 10.
 // At a bursty load's pace, the price would barely have moved.
 test "a steady load isn't taken for a bursty one after an outage" {
   var disk = disk_down_through(129)
   run_through(edit disk, 130, 100.0)
   disk.add(Job { weight: 4.0 })
-  disk.run(20)
+  disk.run(8)
   expect disk.price().is_near(0.08, 0.0008)
 }
 
