@@ -1,12 +1,8 @@
 // Loads that come in bursts, and the steady ones that mustn't pay for the care that those need.
 import congestion { Report }
-import ./disk { Disk, Habit, Job, cycle_of }
+import ./disk { Disk }
+import ./jobs { Job, chunks_of, cycle_of, one_in }
 import ./patterns { Lag, Pattern, disk_with }
-
-// All of the work is done in one report of each period.
-fn one_in(period: Size) -> Habit {
-  :cycle(List.filled_by(period, i => if i == 0 { F64(period) } else { 0.0 }))
-}
 
 // The mean load over the 800 updates that follow the next 800.
 fn settled_mean(edit disk: Disk) -> F64 {
@@ -25,7 +21,7 @@ test "so is one that's busy in one report of 16" {
 }
 
 test "so is one that saves up its allowance, and writes in large chunks" {
-  var disk = Disk.new([Job { habit: :chunks(each(1024.0, 150.0, 1600.0)) }], lag: each(0, 4))
+  var disk = Disk.new([Job { habit: chunks_of(each(1024.0, 150.0, 1600.0)) }], lag: each(0, 4))
   expect 90.0 <= settled_mean(edit disk) <= 110.0
 }
 

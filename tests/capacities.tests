@@ -1,6 +1,7 @@
 // Bursty loads on a disk whose capacity keeps changing.
 import random
-import ./disk { Disk, Habit, Job }
+import ./disk { Disk }
+import ./jobs { Habit, Job }
 import ./patterns { Lag, Pattern, disk_with }
 
 // Each report has the next of these capacities in turn, or one drawn evenly from 10 to 190.

@@ -1,10 +1,11 @@
 // Systems whose prices would never stop swinging if they weren't damped.
 import congestion { Report, Settings }
 import math { tau }
-import ./world { World, flow, usual }
+import ./jobs { job_on }
+import ./world { World, usual }
 
 fn shared_disk(settings: Settings = usual) -> World {
-  World.new([100.0], [flow([0]), flow([0], 3.0)], settings)
+  World.new([100.0], [job_on([0]), job_on([0], 3.0)], settings)
 }
 
 test "rates settle though the reports lag" {
@@ -44,13 +45,13 @@ test "rates settle and stay settled, though the lag is far beyond what the patie
 test "a price still learns to wait after its flows have had the largest rates that there are" {
   var world = shared_disk()
   for name in ["0", "1"] {
-    world.controller.set_flow(name, flow([0], max_rate: F64.max_value()))
+    world.controller.set_flow(name, job_on([0], max_rate: F64.max_value()).flow())
   }
 
   world.controller.report("0", Report { load: 0.0, capacity: 100.0, measured_at: world.now })
   world.controller.update(world.now)
 
-  for at, flow in world.flows { world.controller.set_flow("{at}", flow) }
+  for at, job in world.jobs { world.controller.set_flow("{at}", job.flow()) }
   world.lag = 12
   world.run(1000)
   expect world.stays_at([25.0, 75.0], updates: 1000)
@@ -72,7 +73,7 @@ test "they settle under a long lag when most of the load doesn't respond" {
 test "a flow whose maximum is just over the capacity settles" {
   (lag, patience) = each((6, 16), (10, 40), (40, 160))
   capacity = each(96.5, 99.4)
-  var world = World.new([capacity], [flow([0], max_rate: 100.0)], Settings { ..usual, patience })
+  var world = World.new([capacity], [job_on([0], max_rate: 100.0)], Settings { ..usual, patience })
   world.lag = lag
   world.run(500 * lag)
   expect world.stays_at([capacity], 0.001, updates: 200 * lag)
@@ -101,9 +102,9 @@ type Upset = capacity_drops | capacity_grows | load_arrives | load_blips
 
 // The patience is as the README advises. The flows can use up to twice the capacity.
 fn settled_disk(lag: Lag, poll_period: PollPeriod) -> World {
-  flows = [flow([0], max_rate: 50.0), flow([0], 3.0, max_rate: 150.0)]
+  jobs = [job_on([0], max_rate: 50.0), job_on([0], 3.0, max_rate: 150.0)]
   patience = max(usual.patience, 4 * (lag + poll_period))
-  var world = World.new([100.0], flows, Settings { ..usual, patience })
+  var world = World.new([100.0], jobs, Settings { ..usual, patience })
   world.lag = lag
   world.poll_period = poll_period
   world.run(20 * patience)
@@ -160,7 +161,7 @@ test "a slight overload after an idle time makes no wider a swing under a long l
 // Takes the foreground load smoothly up to a peak and back to zero, and returns the furthest that
 // the flows got from using just the room that it left them.
 fn worst_error_in_drift(edit world: World, peak: F64, period: Int) -> F64 {
-  most = world.flows.sum(flow => flow.max_rate)
+  most = world.jobs.sum(job => job.max_rate)
   var worst = 0.0
   for count in 0..period {
     world.foreground = peak * (1.0 - (tau * F64(count) / F64(period)).cos()) / 2.0
@@ -191,7 +192,8 @@ test "a slow drift doesn't get further and further ahead of the price" {
 
   // With the lower maximum the resource is idle for part of each turn, and is slow to wake up.
   (max_rate, limit) = each((40.0, 10.0), (200.0, 4.0))
-  var world = World.new([100.0], [flow([0], max_rate: 30.0), flow([0], 3.0, max_rate: max_rate)])
+  var world =
+    World.new([100.0], [job_on([0], max_rate: 30.0), job_on([0], 3.0, max_rate: max_rate)])
   world.lag = each(0, 3)
   world.run(100)
   for _ in 0..30 {

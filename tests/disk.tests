@@ -2,31 +2,7 @@
 // package's public calls.
 import congestion { Controller, Flow, Report, Settings }
 import random
-
-// How a job turns its rate into a load. Each of these comes to the rate on average.
-pub type Habit =
-  | steady
-  // The rate times each of these in turn.
-  | cycle(List<F64>)
-  // It saves up its allowance, and writes as many whole chunks of this size as that pays for.
-  | chunks(F64)
-  // The rate times a fresh draw from the exponential distribution.
-  | exponential
-  // The rate, with an evenly drawn error of up to this fraction of it.
-  | noisy(F64)
-
-pub fn cycle_of(levels: [F64]) -> Habit {
-  mean = levels.sum() / F64(levels.size)
-  :cycle(levels.map(level => level / mean))
-}
-
-pub data Job {
-  habit: Habit = :steady,
-  weight: F64 = 1.0,
-  min_rate: F64 = 0.0,
-  max_rate: F64 = 1e3,
-  balance: F64 = 0.0,
-}
+import ./jobs { Habit, Job }
 
 pub data Disk {
   controller: Controller,
@@ -66,31 +42,16 @@ pub fn Disk.rate(self, job: Int = 0) -> F64 { @controller.rate("{job}") }
 
 pub fn Disk.price(self) -> F64 { @controller.price("disk") }
 
-fn Job.work(edit self, rate: F64, second: Int, edit rng: random.Rng) -> F64 {
-  match @habit {
-    :steady => rate
-    :cycle(multiples) => rate * multiples[second % multiples.size]
-    :chunks(size) => {
-      @balance += rate
-      written = size * (@balance / size).floor()
-      @balance = max(@balance - written, 0.0)
-      written
-    }
-    :exponential => -rate * (1.0 - rng.float()).ln()
-    :noisy(error) => rate * (1.0 + error * (2.0 * rng.float() - 1.0))
-  }
-}
-
 // Runs the jobs for a second, reports and updates, and returns the true load. The report can be
 // made to give a wrong one.
 pub fn Disk.step(edit self, wrong_load: F64? = none) -> ignorable F64 {
   var load = 0.0
   for at in 0..@jobs.size {
     rate = @rate(at)
-    load += @jobs[at].work(rate, @updates, edit @rng)
+    load += @jobs[at].habit.work(rate, @updates, edit @rng)
   }
 
-  if edit @foreground is some(job) { load += job.work(job.max_rate, @updates, edit @rng) }
+  if edit @foreground is some(job) { load += job.habit.work(job.max_rate, @updates, edit @rng) }
   @past_loads.push_back(load)
   while @past_loads.size > @lag + 1 { _ = @past_loads.pop_front() }
 

@@ -1,7 +1,8 @@
 // How prices find the true capacity below a limit.
 import congestion { Flow }
-import ./disk { Disk, Job }
-import ./world { World, flow }
+import ./disk { Disk }
+import ./jobs { Job, job_on }
+import ./world { World }
 
 fn limited_disk(limit: F64, jobs: [Job], lag: Size = 0) -> Disk {
   var disk = Disk.new(jobs, lag)
@@ -80,7 +81,7 @@ test "a flow that a limit keeps at its minimum doesn't hold up the answer to an 
 }
 
 test "nor does one that another resource's limit has stopped" {
-  var world = World.new([100.0, 100.0], [flow([0], max_rate: 1e9), flow([0, 1], max_rate: 1e9)])
+  var world = World.new([100.0, 100.0], [job_on([0], max_rate: 1e9), job_on([0, 1], max_rate: 1e9)])
   world.controller.set_limit("0", 120.0)
   world.controller.set_limit("1", 0.0)
   world.controller.update(world.now)
@@ -89,14 +90,14 @@ test "nor does one that another resource's limit has stopped" {
 }
 
 test "an overload is answered promptly when the limit is on another of the flow's resources" {
-  var world = World.new([100.0, 1e3, 1e3, 1e3, 1e3], [flow([0, 1, 2, 3, 4], max_rate: 1e9)])
+  var world = World.new([100.0, 1e3, 1e3, 1e3, 1e3], [job_on([0, 1, 2, 3, 4], max_rate: 1e9)])
   world.controller.set_limit("4", 120.0)
   world.run(20)
   expect world.stays_at([100.0]) and world.controller.bottleneck("0") == "0"
 }
 
 test "and when one flow under the limit already pays for another resource" {
-  var world = World.new([1e3, 30.0], [flow([0], max_rate: 1e9), flow([0, 1], max_rate: 1e9)])
+  var world = World.new([1e3, 30.0], [job_on([0], max_rate: 1e9), job_on([0, 1], max_rate: 1e9)])
   world.controller.set_limit("0", 120.0)
   world.run(50)
   expect world.stays_at([90.0, 30.0])

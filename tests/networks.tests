@@ -1,12 +1,11 @@
 // Compares where the rates settle on generated networks with what a slow solver finds.
-import congestion { Flow }
 import random
-import ./world { World, flow }
+import ./jobs { Job, job_on }
+import ./world { World }
 
 // The rates that maximize the sum of weight * ln(rate). It sets one price at a time, by bisection,
 // to the least at which that resource's flows fit, and goes round until no price changes.
-fn fair_rates(capacities: [F64], flows: [Flow]) -> List<F64> {
-  routes = flows.map(flow => flow.resources.filter_map(name => name.to_int()))
+fn fair_rates(capacities: [F64], jobs: [Job]) -> List<F64> {
   var prices = List.filled(capacities.size, 0.0), has_changed = true
   while has_changed {
     has_changed = false
@@ -16,8 +15,8 @@ fn fair_rates(capacities: [F64], flows: [Flow]) -> List<F64> {
       for _ in 0..60 {
         prices[resource] = (low + high) / 2.0
         var load = 0.0
-        for at, flow in flows {
-          if routes[at].has(resource) { load += best_rate(flow, routes[at], prices) }
+        for job in jobs {
+          if job.resources.has(resource) { load += best_rate(job, prices) }
         }
 
         if load > capacity { low = prices[resource] } else { high = prices[resource] }
@@ -27,13 +26,13 @@ fn fair_rates(capacities: [F64], flows: [Flow]) -> List<F64> {
     }
   }
 
-  List.filled_by(flows.size, at => best_rate(flows[at], routes[at], prices))
+  jobs.map(job => best_rate(job, prices))
 }
 
-fn best_rate(flow: Flow, route: [Int], prices: [F64]) -> F64 {
+fn best_rate(job: Job, prices: [F64]) -> F64 {
   var cost = 0.0
-  for resource in route { cost += prices[resource] }
-  max(flow.min_rate, min(flow.max_rate, flow.weight / cost))
+  for resource in job.resources { cost += prices[resource] }
+  max(job.min_rate, min(job.max_rate, job.weight / cost))
 }
 
 // These all have room for ten flows at their minimums, so there are always fair rates.
@@ -41,10 +40,10 @@ fn random_capacities(edit rng: random.Rng, count: Size) -> List<F64> {
   List.filled_by(count, _ => 10.0 + 190.0 * rng.float())
 }
 
-fn random_flow(edit rng: random.Rng, resource_count: Size) -> Flow {
+fn random_job(edit rng: random.Rng, resource_count: Size) -> Job {
   var resources = List.filled_by(resource_count, at => at)
   rng.shuffle(edit resources)
-  flow(
+  job_on(
     resources.first_items(1 + rng.below(4)),
     weight: [1.0, 1.0, 2.0, 5.0, 100.0][rng.below(5)],
     min_rate: [0.0, 0.0, 0.5][rng.below(3)],
@@ -54,16 +53,16 @@ fn random_flow(edit rng: random.Rng, resource_count: Size) -> Flow {
 
 fn random_world(edit rng: random.Rng) -> World {
   resource_count = 1 + rng.below(6)
-  flow_count = 1 + rng.below(10)
-  flows = List.filled_by(flow_count, _ => random_flow(edit rng, resource_count))
-  var world = World.new(random_capacities(edit rng, resource_count), flows)
+  job_count = 1 + rng.below(10)
+  jobs = List.filled_by(job_count, _ => random_job(edit rng, resource_count))
+  var world = World.new(random_capacities(edit rng, resource_count), jobs)
   world.lag = rng.below(5)
   world
 }
 
 // Runs until the rates stay within 1% of the fair ones, or until the updates run out.
 fn settles_within(edit world: World, updates: Int, hold: Int = 50) -> Bool {
-  fair = fair_rates(world.capacities, world.flows)
+  fair = fair_rates(world.capacities, world.jobs)
   deadline = world.now + 1s * updates
   while world.now <= deadline {
     if world.stays_at(fair, updates: hold) { return true }
@@ -111,15 +110,15 @@ test "a network that takes over 500 updates still gets there" {
 test "a network settles at its fair rates under limits that leave room for them" (seed: u32) {
   set_time_limit(120s)
   var rng = random.new(seed), world = random_world(edit rng)
-  fair = fair_rates(world.capacities, world.flows)
-  for name in world.controller.resource_names() {
+  fair = fair_rates(world.capacities, world.jobs)
+  for resource in 0..world.capacities.size {
     var total = 0.0
-    for at, flow in world.flows {
-      if flow.resources.has(name) { total += fair[at] }
+    for at, job in world.jobs {
+      if job.resources.has(resource) { total += fair[at] }
     }
 
     if rng.below(4) > 0 {
-      world.controller.set_limit(name, total * [1.02, 1.2, 3.0][rng.below(3)])
+      world.controller.set_limit("{resource}", total * [1.02, 1.2, 3.0][rng.below(3)])
     }
   }
 
@@ -129,9 +128,15 @@ test "a network settles at its fair rates under limits that leave room for them"
 // README.md says to leave more room than this. No price may rise on resources 1 and 2, which have
 // room.
 test "a limit can keep flows from their fair rates by preventing the overloads that lead there" {
-  flows = [flow([0, 1, 2]), flow([0, 1, 3]), flow([0, 2, 4]), flow([3], 25.0), flow([4], 25.0)]
-  var world = World.new([1e3, 100.0, 100.0, 1e3, 1e3], flows)
-  fair = fair_rates(world.capacities, flows)
+  jobs = [
+    job_on([0, 1, 2]),
+    job_on([0, 1, 3]),
+    job_on([0, 2, 4]),
+    job_on([3], 25.0),
+    job_on([4], 25.0),
+  ]
+  var world = World.new([1e3, 100.0, 100.0, 1e3, 1e3], jobs)
+  fair = fair_rates(world.capacities, jobs)
   expect fair[0].is_near(69.7, 0.1) and fair[..3].sum() < 131.0
 
   world.controller.set_limit("0", 135.0)

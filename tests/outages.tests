@@ -1,5 +1,6 @@
 // What happens to a price when a report shows no capacity, and a later one shows some again.
-import ./disk { Disk, Job, run_through, settled_disk }
+import ./disk { Disk, run_through, settled_disk }
+import ./jobs { Job }
 import ./world { is_close }
 
 // The capacity has been zero from report 10 through the last.

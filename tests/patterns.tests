@@ -1,6 +1,7 @@
 // Generated loads for the simulated disk.
 import random
-import ./disk { Disk, Job, cycle_of }
+import ./disk { Disk }
+import ./jobs { Job, cycle_of }
 
 pub type Lag = Int where 0 <= it <= 4
 pub type Period = Int where 1 <= it <= 16

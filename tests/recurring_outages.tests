@@ -1,5 +1,6 @@
 // Short outages that keep coming, and the reports between them, which still have to move the price.
-import ./disk { Disk, Habit, Job, settled_disk }
+import ./disk { Disk, settled_disk }
+import ./jobs { Habit, Job }
 import ./patterns { Pattern, disk_with }
 
 // The first outage starts with the report whose number is the period.

@@ -1,6 +1,7 @@
 // A job that shares its disk with a fixed load, whose peaks go over the capacity by themselves.
 import random
-import ./disk { Disk, Habit, Job, cycle_of, run_through }
+import ./disk { Disk, run_through }
+import ./jobs { Habit, Job, cycle_of }
 import ./patterns { Lag, Percent, Period }
 
 fn disk_beside(habit: Habit, fixed: F64, is_declared: Bool) -> Disk {

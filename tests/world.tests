@@ -1,7 +1,8 @@
-// A simulated system whose flows run at the rates that they're given. It only uses the package's
-// public calls.
-import congestion { Controller, Flow, Report, Settings }
+// A simulated system whose jobs run at the rates that they're given. It only uses the package's
+// public calls. Resources and flows are named by their positions.
+import congestion { Controller, Report, Settings }
 import random
+import ./jobs { Job, with_noise }
 
 pub const usual = Settings { max_age: 10s }
 
@@ -9,8 +10,10 @@ type Period = Int where it >= 1
 
 pub data World {
   controller: Controller,
-  flows: List<Flow>,
+  jobs: List<Job> = [],
   capacities: List<F64>,
+  // The resource whose true loads are returned.
+  watched: Size = 0,
   // Load on each resource that isn't from any flow, and doesn't respond to prices.
   foreground: F64 = 0.0,
   // How many updates it takes for a new rate to show in the reports.
@@ -25,49 +28,80 @@ pub data World {
   now: MonotonicTime = MonotonicTime.distant_past(),
 }
 
-// Resources and flows are named by their positions.
-pub fn World.new(capacities: [F64], flows: [Flow], settings: Settings = usual) -> World {
-  var controller = Controller.new(settings)
-  for resource in 0..capacities.size { controller.add_resource("{resource}") }
-  for at, flow in flows { controller.set_flow("{at}", flow) }
-  World { controller, flows, capacities }
+pub fn World.new(
+  capacities: [F64],
+  jobs: [Job],
+  settings: Settings = usual,
+  price: F64 = 0.0,
+) -> World {
+  var world = World { controller: Controller.new(settings), capacities }
+  for resource in 0..capacities.size { world.controller.add_resource("{resource}", price) }
+  for job in jobs { world.add(job) }
+  world
 }
 
-pub fn flow(resources: [Int], weight: F64 = 1.0, min_rate: F64 = 0.0, max_rate: F64 = 1e3) -> Flow {
-  Flow { resources: resources.map(resource => "{resource}"), weight, min_rate, max_rate }
+pub fn World.add(edit self, job: Job) {
+  @controller.set_flow("{@jobs.size}", job.flow())
+  @jobs.push(job)
 }
 
-pub fn World.rates(self) -> List<F64> {
-  var rates = List<F64>()
-  for at in 0..@flows.size { rates.push(@controller.rate("{at}")) }
-  rates
+pub fn World.remove_last_job(edit self) {
+  _ = @jobs.pop()
+  @controller.remove_flow("{@jobs.size}")
 }
 
-fn World.loads(self) -> List<F64> {
+pub fn World.rate(self, job: Int = 0) -> F64 { @controller.rate("{job}") }
+
+pub fn World.rates(self) -> List<F64> { List.filled_by(@jobs.size, job => @rate(job)) }
+
+pub fn World.price(self, resource: Int = 0) -> F64 { @controller.price("{resource}") }
+
+// Runs the jobs for a second, and returns each resource's load.
+fn World.work(edit self) -> List<F64> {
+  if @updates % @poll_period != 0 { return @past_loads[@past_loads.size - 1] }
   var loads = List.filled(@capacities.size, @foreground)
-  for at, rate in @rates() {
-    for name in @flows[at].resources { loads[name.to_int() else panic("a position")] += rate }
+  for at in 0..@jobs.size {
+    rate = @rate(at)
+    load = @jobs[at].habit.work(rate, @updates, edit @rng)
+    for resource in @jobs[at].resources { loads[resource] += load }
   }
 
   loads
 }
 
-// Measures every resource and updates the prices, this many times.
-pub fn World.run(edit self, updates: Int) {
-  for _ in 0..updates {
-    @now += 1s
-    are_rates_held = @updates % @poll_period != 0
-    @updates += 1
-    @past_loads.push_back(if are_rates_held { @past_loads[@past_loads.size - 1] } else { @loads() })
-    while @past_loads.size > @lag + 1 { _ = @past_loads.pop_front() }
-    for resource, true_load in @past_loads[0] {
-      load = true_load * (1.0 + @noise * (2.0 * @rng.float() - 1.0))
-      report = Report { load, capacity: @capacities[resource], measured_at: @now }
-      @controller.report("{resource}", report)
-    }
+// Runs for a second, reports on every resource and updates, and returns the true load.
+pub fn World.step(edit self) -> ignorable F64 {
+  loads = @work()
+  watched_load = loads[@watched]
+  @past_loads.push_back(loads)
+  while @past_loads.size > @lag + 1 { _ = @past_loads.pop_front() }
 
-    @controller.update(@now)
+  @updates += 1
+  @now += 1s
+  for resource, true_load in @past_loads[0] {
+    load = with_noise(true_load, @noise, edit @rng)
+    report = Report { load, capacity: @capacities[resource], measured_at: @now }
+    @controller.report("{resource}", report)
   }
+
+  @controller.update(@now)
+  watched_load
+}
+
+// Makes this many steps, and returns the mean load.
+pub fn World.run(edit self, updates: Int) -> ignorable F64 {
+  var total = 0.0
+  for _ in 0..updates { total += @step() }
+  total / F64(updates)
+}
+
+// Makes the reports from the next one through the last, with this capacity for the first resource.
+// Returns the load in each.
+pub fn World.run_through(edit self, last: Int, capacity: F64) -> ignorable List<F64> {
+  @capacities[0] = capacity
+  var loads = List<F64>()
+  while @updates <= last { loads.push(@step()) }
+  loads
 }
 
 // Whether every rate is near the expected one, after each of the next updates.
@@ -78,7 +112,7 @@ pub fn World.stays_at(
   updates: Int = 50,
 ) -> Bool {
   for _ in 0..updates {
-    @run(1)
+    @step()
     for at, rate in @rates() {
       if not (rate - expected[at]).abs() <= tolerance * expected[at] { return false }
     }
