@@ -1,17 +1,18 @@
 // Bursty loads on a disk whose capacity keeps changing.
 import random
-import ./disk { Disk }
+import ./disk { disk_for }
 import ./jobs { Habit, Job }
 import ./patterns { Lag, Pattern, disk_with }
+import ./world { World }
 
 // Each report has the next of these capacities in turn, or one drawn evenly from 10 to 190.
 type Capacities = cycle(List<F64>) | drawn
 
 // The mean load over the mean capacity, in this many reports after the first 800.
-fn usage(edit disk: Disk, capacities: Capacities, reports: Int) -> F64 {
+fn usage(edit disk: World, capacities: Capacities, reports: Int) -> F64 {
   var rng = random.new(2), total_load = 0.0, total_capacity = 0.0
   for report in 0..800 + reports {
-    disk.capacity = match capacities {
+    disk.capacities[0] = match capacities {
       :cycle(amounts) => amounts[report % amounts.size]
       :drawn => 10.0 + 180.0 * rng.float()
     }
@@ -19,7 +20,7 @@ fn usage(edit disk: Disk, capacities: Capacities, reports: Int) -> F64 {
     load = disk.step()
     if report >= 800 {
       total_load += load
-      total_capacity += disk.capacity
+      total_capacity += disk.capacities[0]
     }
   }
 
@@ -30,12 +31,12 @@ fn dips_to(low: F64) -> Capacities { :cycle([100.0, 100.0, 100.0, 100.0, low]) }
 
 test "a bursty or a random load comes close to the mean capacity" {
   set_time_limit(120s)
-  var disk = Disk.new([Job { habit: each(Habit.cycle([2.0, 0.0]), :exponential) }])
+  var disk = disk_for([Job { habit: each(Habit.cycle([2.0, 0.0]), :exponential) }])
   expect usage(edit disk, each(dips_to(10.0), dips_to(1.0), :drawn), 19_200).is_near(1.0, 0.05)
 }
 
 test "a steady load still follows each dip" {
-  var disk = Disk.new([Job {}])
+  var disk = disk_for([Job {}])
   expect usage(edit disk, dips_to(10.0), 1000).is_near(85.5 / 82.0, 0.001)
 }
 
@@ -89,33 +90,33 @@ test "so does one whose swings are small beside the capacity's, or in step with 
 test "so does one whose capacity stays at each level for a while" {
   set_time_limit(120s)
   (high, low, dip) = each((30, 30, 33.0), (80, 20, 10.0), (50, 50, 10.0))
-  var disk = Disk.new([Job { habit: each(Habit.cycle([2.0, 0.0]), :exponential) }])
+  var disk = disk_for([Job { habit: each(Habit.cycle([2.0, 0.0]), :exponential) }])
   capacities = Capacities.cycle(List.filled(high, 100.0) + List.filled(low, dip))
   expect usage(edit disk, capacities, 3000).is_near(1.0, 0.1)
 }
 
 test "a bursty load comes down to a capacity that has dropped for good" {
-  var disk = Disk.new([Job { habit: :cycle([2.0, 0.0]) }])
+  var disk = disk_for([Job { habit: :cycle([2.0, 0.0]) }])
   disk.run(800)
-  disk.capacity = each(50.0, 10.0, 1e-3)
+  disk.capacities[0] = each(50.0, 10.0, 1e-3)
   disk.run(300)
-  expect disk.run(100).is_near(disk.capacity, 0.1 * disk.capacity)
+  expect disk.run(100).is_near(disk.capacities[0], 0.1 * disk.capacities[0])
 }
 
 test "one that's only just bursty meets a drop at once, if it dwarfs the bursts" {
-  var disk = Disk.new([Job { habit: :cycle([0.85, 1.15]) }])
+  var disk = disk_for([Job { habit: :cycle([0.85, 1.15]) }])
   disk.run(800)
-  disk.capacity = each(40.0, 30.0)
+  disk.capacities[0] = each(40.0, 30.0)
   disk.run(10)
-  expect disk.rate().is_near(disk.capacity, 0.2 * disk.capacity)
+  expect disk.rate().is_near(disk.capacities[0], 0.2 * disk.capacities[0])
 }
 
 test "one wild capacity barely moves a bursty job's rate, and doesn't hide a later overload" {
-  var disk = Disk.new([Job { habit: :cycle([2.0, 0.0]) }])
+  var disk = disk_for([Job { habit: :cycle([2.0, 0.0]) }])
   disk.run(each(800, 801))
-  disk.capacity = each(5e-324, 1e4, F64.max_value())
+  disk.capacities[0] = each(5e-324, 1e4, F64.max_value())
   disk.step()
-  disk.capacity = 100.0
+  disk.capacities[0] = 100.0
   for _ in 0..50 {
     expect disk.rate().is_near(100.0, 5.0)
     disk.step()

@@ -1,12 +1,11 @@
 // How prices find the true capacity below a limit.
-import congestion { Flow }
-import ./disk { Disk }
+import ./disk { disk_for }
 import ./jobs { Job, job_on }
 import ./world { World }
 
-fn limited_disk(limit: F64, jobs: [Job], lag: Size = 0) -> Disk {
-  var disk = Disk.new(jobs, lag)
-  disk.controller.set_limit("disk", limit)
+fn limited_disk(limit: F64, jobs: [Job], lag: Size = 0) -> World {
+  var disk = disk_for(jobs, lag)
+  disk.controller.set_limit("0", limit)
   disk.controller.update(disk.now)
   disk
 }
@@ -17,8 +16,7 @@ test "200 flows that start together stay within the limit, and settle promptly" 
   max_rate = each(200.0, 1e9)
   var disk = limited_disk(120.0, [])
   for count in 1..=200 {
-    disk.controller.set_flow("{count - 1}", Flow { resources: ["disk"], max_rate })
-    disk.jobs.push(Job { max_rate })
+    disk.add(Job { max_rate })
     rates = List.filled_by(count, at => disk.rate(at))
     expect rates[0] > 0.0 and rates.all(rate => rate == rates[0]) and fits(rates.sum(), 120.0)
   }
@@ -110,7 +108,7 @@ test "an overload under a limit of zero gives a price, but doesn't starve the fl
   var disk = limited_disk(0.0, [Job {}])
   for _ in 0..3 { disk.step(wrong_load: 200.0) }
   expect disk.price() > 0.0
-  disk.controller.set_limit("disk", 120.0)
+  disk.controller.set_limit("0", 120.0)
   expect disk.rate() == 120.0
 }
 
@@ -126,7 +124,7 @@ test "each wild report cuts at most a third of what a flow was really getting" {
 
 test "a price doesn't lock in a rate that was only short until the next update" {
   var disk = limited_disk(120.0, [Job {}])
-  disk.controller.set_flow("small", Flow { resources: ["disk"], weight: 1e3, max_rate: 1.0 })
+  disk.controller.set_flow("small", Job { weight: 1e3, max_rate: 1.0 }.flow())
   expect disk.rate() < 1.0
   disk.step(wrong_load: 120.0)
   expect disk.rate() > 100.0

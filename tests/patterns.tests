@@ -1,7 +1,8 @@
 // Generated loads for the simulated disk.
 import random
-import ./disk { Disk }
+import ./disk { disk_for }
 import ./jobs { Job, cycle_of }
+import ./world { World }
 
 pub type Lag = Int where 0 <= it <= 4
 pub type Period = Int where 1 <= it <= 16
@@ -16,7 +17,7 @@ pub type Pattern =
   | random_draws(u64)
 
 // The job is given the pattern's habit.
-pub fn disk_with(pattern: Pattern, lag: Lag, job: Job = Job {}, others: [Job] = []) -> Disk {
+pub fn disk_with(pattern: Pattern, lag: Lag, job: Job = Job {}, others: [Job] = []) -> World {
   var rng = random.new(1)
   habit = match pattern {
     :on_and_off(period, busy, rest) =>
@@ -33,5 +34,5 @@ pub fn disk_with(pattern: Pattern, lag: Lag, job: Job = Job {}, others: [Job] = 
 
   var jobs: List<Job> = [Job { ..job, habit }]
   jobs.extend(others)
-  Disk { ..Disk.new(jobs, lag), rng }
+  World { ..disk_for(jobs, lag), rng }
 }

@@ -1,20 +1,20 @@
 // A job that shares its disk with a fixed load, whose peaks go over the capacity by themselves.
 import random
-import ./disk { Disk, run_through }
+import ./disk { disk_for }
 import ./jobs { Habit, Job, cycle_of }
 import ./patterns { Lag, Percent, Period }
+import ./world { World }
 
-fn disk_beside(habit: Habit, fixed: F64, is_declared: Bool) -> Disk {
-  other = Job { habit, min_rate: fixed, max_rate: fixed }
+fn disk_beside(habit: Habit, fixed: F64, is_declared: Bool) -> World {
   if is_declared {
-    Disk.new([Job {}, other])
+    disk_for([Job {}, Job { habit, min_rate: fixed, max_rate: fixed }])
   } else {
-    Disk { ..Disk.new([Job {}]), foreground: other }
+    World { ..disk_for([Job {}]), foreground: fixed, foreground_habit: habit }
   }
 }
 
 // The job's rate after each of the next updates.
-fn next_rates(edit disk: Disk, updates: Int) -> List<F64> {
+fn next_rates(edit disk: World, updates: Int) -> List<F64> {
   var rates = List<F64>()
   for _ in 0..updates {
     disk.step()
@@ -33,9 +33,9 @@ test "a job beside a rippling load is back within 800 updates of a dip, and does
   )
 
   var disk = disk_beside(habit, fixed, is_declared: each(true, false))
-  run_through(edit disk, 999, 100.0)
-  run_through(edit disk, each(1119, 1019), 50.0)
-  disk.capacity = 100.0
+  disk.run_through(999, 100.0)
+  disk.run_through(each(1119, 1019), 50.0)
+  disk.capacities[0] = 100.0
   rates = next_rates(edit disk, 3920 - disk.updates)
   expect rates.all(rate => rate <= 30.0)
 
@@ -61,11 +61,12 @@ test "a job takes up the room that any repeating load leaves, after any dip" (
   var rng = random.new(seed)
   levels = List.filled_by(period, _ => 100.0 - F64(depth) * rng.float())
   room = F64(spare)
-  var disk = Disk.new([Job {}], lag, price: 1.0 / room)
-  disk.foreground = Job { habit: cycle_of(levels), max_rate: 100.0 - room }
-  run_through(edit disk, 99, 100.0)
-  run_through(edit disk, 99 + length, each(50.0, 1.0))
-  disk.capacity = 100.0
+  var disk = disk_for([Job {}], lag, price: 1.0 / room)
+  disk.foreground = 100.0 - room
+  disk.foreground_habit = cycle_of(levels)
+  disk.run_through(99, 100.0)
+  disk.run_through(99 + length, each(50.0, 1.0))
+  disk.capacities[0] = 100.0
   disk.run(800)
 
   // A bursty load is only held to within 10% of the capacity.

@@ -1,5 +1,4 @@
 // Where the rates end up, on networks whose fair rates can be worked out by hand.
-import congestion { Report }
 import ./jobs { job_on }
 import ./world { World }
 
@@ -93,13 +92,10 @@ test "a flow that joins gets its share, and gives it back when it leaves" {
 }
 
 test "a resource of unknown capacity can be held at a target utilization" {
-  var world = World.new([200.0], [job_on([0]), job_on([0], 3.0)])
+  var world = World.new([0.8], [job_on([0]), job_on([0], 3.0)])
   for _ in 0..100 {
-    world.now += 1s
-    rates = world.rates()
-    busy = min((rates[0] + rates[1]) / 200.0, 1.0)
-    world.controller.report("0", Report { load: busy, capacity: 0.8, measured_at: world.now })
-    world.controller.update(world.now)
+    fraction_busy = min(world.rates().sum() / 200.0, 1.0)
+    world.step(fraction_busy)
   }
 
   expect world.rates()[0].is_near(40.0, 0.1) and world.rates()[1].is_near(120.0, 0.1)

@@ -2,7 +2,7 @@
 // public calls. Resources and flows are named by their positions.
 import congestion { Controller, Report, Settings }
 import random
-import ./jobs { Job, with_noise }
+import ./jobs { Habit, Job, with_noise }
 
 pub const usual = Settings { max_age: 10s }
 
@@ -16,6 +16,7 @@ pub data World {
   watched: Size = 0,
   // Load on each resource that isn't from any flow, and doesn't respond to prices.
   foreground: F64 = 0.0,
+  foreground_habit: Habit = :steady,
   // How many updates it takes for a new rate to show in the reports.
   lag: Size = 0,
   // The jobs only look up their rates once in this many updates.
@@ -25,7 +26,7 @@ pub data World {
   rng: random.Rng = random.new(1),
   updates: Int = 0,
   past_loads: Deque<List<F64>> = Deque(),
-  now: MonotonicTime = MonotonicTime.distant_past(),
+  now: MonotonicTime = MonotonicTime.distant_past() + 24h,
 }
 
 pub fn World.new(
@@ -59,7 +60,8 @@ pub fn World.price(self, resource: Int = 0) -> F64 { @controller.price("{resourc
 // Runs the jobs for a second, and returns each resource's load.
 fn World.work(edit self) -> List<F64> {
   if @updates % @poll_period != 0 { return @past_loads[@past_loads.size - 1] }
-  var loads = List.filled(@capacities.size, @foreground)
+  foreground = @foreground_habit.work(@foreground, @updates, edit @rng)
+  var loads = List.filled(@capacities.size, foreground)
   for at in 0..@jobs.size {
     rate = @rate(at)
     load = @jobs[at].habit.work(rate, @updates, edit @rng)
@@ -69,8 +71,9 @@ fn World.work(edit self) -> List<F64> {
   loads
 }
 
-// Runs for a second, reports on every resource and updates, and returns the true load.
-pub fn World.step(edit self) -> ignorable F64 {
+// Runs for a second, reports on every resource and updates, and returns the true load. The reports
+// can be made to give a wrong one.
+pub fn World.step(edit self, wrong_load: F64? = none) -> ignorable F64 {
   loads = @work()
   watched_load = loads[@watched]
   @past_loads.push_back(loads)
@@ -79,7 +82,7 @@ pub fn World.step(edit self) -> ignorable F64 {
   @updates += 1
   @now += 1s
   for resource, true_load in @past_loads[0] {
-    load = with_noise(true_load, @noise, edit @rng)
+    load = wrong_load else with_noise(true_load, @noise, edit @rng)
     report = Report { load, capacity: @capacities[resource], measured_at: @now }
     @controller.report("{resource}", report)
   }
