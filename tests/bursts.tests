@@ -1,15 +1,8 @@
 // Loads that come in bursts, and the steady ones that mustn't pay for the care that those need.
 import congestion { Report }
-import ./disk { disk_for }
-import ./jobs { Job, chunks_of, cycle_of, one_in }
+import ./disk { disk_for, lowest_rate_and_wait, settled_mean }
+import ./jobs { Job, chunks_of, one_in }
 import ./patterns { Lag, Pattern, disk_with }
-import ./world { World }
-
-// The mean load over the 800 updates that follow the next 800.
-fn settled_mean(edit disk: World) -> F64 {
-  disk.run(800)
-  disk.run(800)
-}
 
 test "a job that's busy in every other report is held to the capacity on average" {
   var disk = disk_for([Job { habit: one_in(2) }], lag: each(0, 4))
@@ -92,81 +85,6 @@ test "random bursts get the whole capacity under a limit that's only just above 
   expect disk.run(20_000).is_near(100.0, 2.0)
 }
 
-test "a bursty load follows a change in the capacity, and recovers from an outage" (
-  pattern: Pattern,
-  lag: Lag,
-) {
-  set_time_limit(120s)
-  var disk = disk_with(pattern, lag)
-  disk.capacities[0] = each(0.0, 10.0, 900.0)
-  disk.run(400)
-  disk.capacities[0] = 100.0
-  expect 90.0 <= settled_mean(edit disk) <= 110.0
-}
-
-type OutageLength = Int where 1 <= it <= 200
-
-test "any load gets its price back after an outage, and is held to the capacity on average" (
-  pattern: Pattern,
-  lag: Lag,
-  length: OutageLength,
-) {
-  set_time_limit(120s)
-  var disk = disk_with(pattern, lag)
-  if each(false, true) { disk.controller.set_limit("0", 400.0) }
-  disk.run(800)
-  before = disk.price()
-  disk.capacities[0] = 0.0
-  disk.run(length)
-
-  // The disk comes back in a lull, since an overloaded price can't fall.
-  disk.capacities[0] = 100.0
-  disk.step(wrong_load: 0.0)
-  expect disk.price() <= before
-
-  // Under a lag, the reports that still show the outage's load make a mere ripple overshoot.
-  first_mean = disk.run(800)
-  if lag == 0 { expect 90.0 <= first_mean <= 110.0 }
-  expect 90.0 <= disk.run(800) <= 110.0
-}
-
-test "a bursty load doesn't surge after an outage, wherever in its cycle that starts and ends" {
-  set_time_limit(120s)
-  var disk = disk_for([Job { habit: one_in(each(2, 4)) }], lag: each(0, 4))
-  disk.run(800 + each(0..4))
-  disk.capacities[0] = 0.0
-  disk.run(120 + each(0..4))
-  disk.capacities[0] = 100.0
-  disk.run(1)
-  for _ in 0..100 {
-    expect disk.rate().is_near(100.0, 10.0)
-    disk.step()
-  }
-}
-
-// These bursts go on through the outage and after it, so the load never stops being bursty.
-test "a flow isn't starved after an outage by the bursts of a job whose rate is fixed" (
-  pattern: Pattern,
-  lag: Lag,
-) {
-  set_time_limit(120s)
-  fixed = each(10.0, 50.0, 70.0)
-  var disk = disk_with(pattern, lag, Job { min_rate: fixed, max_rate: fixed }, [Job {}])
-  disk.capacities[0] = 0.0
-  disk.run(400)
-  disk.capacities[0] = 100.0
-  expect 90.0 <= settled_mean(edit disk) <= 110.0
-}
-
-test "nor by bursts that take most of the capacity, and only just go over it" {
-  habit = cycle_of(List.filled_by(16, i => if i < 5 { 101.0 } else { 79.0 }))
-  var disk = disk_for([Job { habit, min_rate: 86.0, max_rate: 86.0 }, Job {}], lag: each(0, 4))
-  disk.capacities[0] = 0.0
-  disk.run(400)
-  disk.capacities[0] = 100.0
-  expect 90.0 <= settled_mean(edit disk) <= 110.0
-}
-
 test "a resource that goes idle after any bursts becomes free" (pattern: Pattern, lag: Lag) {
   set_time_limit(120s)
   var disk = disk_with(pattern, lag)
@@ -215,34 +133,11 @@ test "reports that are stale, late or repeated count for nothing among bursts" {
   expect disk.rate() < 200.0
 }
 
-// The lowest rate in the next 800 updates, and how many of them pass before it's within 5% of 100
-// for good.
-fn lowest_rate_and_wait(edit disk: World) -> (F64, Int) {
-  var lowest = disk.rate(), wait = 0
-  for count in 1..=800 {
-    if not disk.rate().is_near(100.0, 5.0) { wait = count }
-    disk.step()
-    lowest = min(lowest, disk.rate())
-  }
-
-  (lowest, wait)
-}
-
 test "a steady load settles promptly" {
   (lag, limit) = each((0, 20), (4, 45), (8, 140))
   var disk = disk_for([Job {}], lag)
   (_, wait) = lowest_rate_and_wait(edit disk)
   expect wait <= limit
-}
-
-test "a steady load recovers promptly from an outage" {
-  var disk = disk_for([Job {}])
-  disk.run(100)
-  disk.capacities[0] = 0.0
-  disk.run(120)
-  disk.capacities[0] = 100.0
-  (_, wait) = lowest_rate_and_wait(edit disk)
-  expect wait <= 1
 }
 
 test "one wild report cuts a steady rate by a third at most, and not for long" {

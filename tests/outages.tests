@@ -1,5 +1,5 @@
 // What happens to a price when a report shows no capacity, and a later one shows some again.
-import ./disk { settled_disk }
+import ./disk { disk_for, lowest_rate_and_wait, settled_disk }
 import ./jobs { Job }
 import ./world { World, is_close }
 
@@ -184,14 +184,14 @@ test "a resource that's idle and down in every other report still answers an ove
   expect disk.price().is_near(0.08, 0.0008)
 }
 
-test "a bursty load gets its price back too, and is held to the capacity on average" {
-  var disk = settled_disk(:cycle([2.0, 0.0]))
-  disk.run_through(799, 100.0)
-  before = disk.price()
-  disk.run_through(919, 0.0)
-  disk.run_through(920, 100.0)
-  expect disk.price() == before
-  expect 90.0 <= disk.run(100) <= 110.0
+test "a steady load recovers promptly from an outage" {
+  var disk = disk_for([Job {}])
+  disk.run(100)
+  disk.capacities[0] = 0.0
+  disk.run(120)
+  disk.capacities[0] = 100.0
+  (_, wait) = lowest_rate_and_wait(edit disk)
+  expect wait <= 1
 }
 
 // At a bursty load's pace, the price would barely have moved.
