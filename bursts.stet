@@ -13,7 +13,7 @@ import ./bursts/lulls { Lull }
 import ./bursts/outliers { is_change_of_level, is_wild }
 import ./bursts/spells { Spell, bursts_needed }
 import ./bursts/usual_capacity { UsualCapacity }
-import ./bursts/window { Net, Ratio, Sample, Window, ratio_of, window_size }
+import ./bursts/window { Net, Sample, Window }
 import ./flows { NonNegative }
 
 pub type Bursts {

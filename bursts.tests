@@ -1,3 +1,5 @@
+import ./bursts/window { Ratio }
+
 // The net excess of each of these reports, with a steady capacity.
 fn Bursts.nets(edit self, ratios: [Ratio]) -> ignorable List<Net?> {
   var nets = List<Net?>()

@@ -358,7 +358,7 @@ pub fn Controller.update(edit self, now: MonotonicTime) {
     }
   }
 
-  // One of an overload raises it, for as long as that could slow any flow.
+  // A new report of an overload raises it, for as long as that could slow any flow.
   claim every name, before in old @resources {
     if before.inbox.has_new_report(now, @tuning.max_age) {
       @resources.get(name) is some(after)
@@ -379,8 +379,8 @@ pub fn Controller.update(edit self, now: MonotonicTime) {
     }
   }
 
-  // It doesn't rise by much, beside what any flow that isn't paused or pinned was paying for its
-  // real rate. That leaves out a flow whose share may just have changed.
+  // A price doesn't rise by much, beside what any flow that isn't paused or pinned was paying for
+  // its real rate. That leaves out a flow whose share may just have changed.
   claim every _, flow in @flows {
     every name in flow.route.names {
       ((old @limits).has_changed and (old @limits).covers(flow.route.names))
