@@ -1,6 +1,6 @@
 import system { FakeLog, FakeStdout }
 
-test "the jobs follow the uplink down, hold while it's silent, and end up limited by the disk" {
+test "the jobs follow the uplink down, hold while it's silent, and end up slowed by the disk" {
   var stdout = FakeStdout.new()
   code = with Console = edit stdout, Log = FakeLog.new() { main() }
   expect code == 0
