@@ -5,28 +5,22 @@ None.
 
 ## Rules that must always hold
 1. No price is ever negative, infinite or NaN.
-2. An overloaded resource's price never falls, whatever its average, and even if the report ends an outage.
+2. An overloaded resource's price never falls, whatever its average, and even if the report ends an outage. No price rises without an overload.
 3. A resource with a stale report, or with none, keeps its last price.
 4. Flows with the same weight, bounds and resources get exactly the same rate, whenever each was declared.
-5. No flow is told to go below its minimum rate or above its maximum.
+5. No flow goes below its minimum, or above its maximum or its priced rate, with or without limits. A limit is named as holding it exactly when it has less than its priced rate.
 6. A flow's bottleneck is one of its own resources, and none of the others costs more.
-7. While capacities hold still, and `patience` is at least four times the lag, rates settle at the fair ones, and don't keep swinging. That holds under limits that are above the fair totals too, unless a limit prevents the overloads that would lead there. No price rises without an overload, even then.
-8. Bursts don't let flows take more than a resource's capacity on average, within the limits that README.md gives.
-9. No single report cuts a rate by more than a third, where the flow's one resource has settled. Under a limit, that's a third of what the flow was really getting, apart from any change in its share. It only covers the update that uses the report.
-10. After every call, the rates on a limited resource add up to no more than its limit, or its flows' minimums if those are more, give or take a millionth of that.
-11. A limit never takes a flow below its minimum or above its priced rate.
-12. After every update, the flows share each limit by weight, and what one can't use goes to the rest.
-13. A new flow starts without waiting for an update, if the minimums leave room.
-14. A limit is named as holding a flow exactly when the flow has less than its priced rate.
-15. An overload under a limit is answered promptly, whatever the flows' maximums. A bursty one is answered at its usual slower pace.
-16. Declaring a flow or reading its rate doesn't get slower as flows are added.
-17. The update that ends an outage puts the price back to what it was just before that outage. If the new capacity is smaller, that's times the old capacity, divided by the new one. Only rules 2 and 18 come before this, and an overload still raises the price.
-18. Putting a price back never leaves it higher than that update would have without it, or below both that and what it was before the outage.
-19. A resource that has never had an outage moves its price by the usual steps alone, apart from rule 22.
-20. A load that ripples doesn't keep the other flows from the room that it leaves. They're back within 800 updates of an overload, within the limits that README.md gives.
-21. Short outages that keep recurring don't stop the reports between them from moving the price toward the fair one.
-22. While one of a resource's flows uses another resource that's in an outage, spare capacity doesn't lower its price, unless it has a flow that could use the room. An overload still raises the price, and the end of its own outage still puts it back.
-23. A bursty load's mean comes within 10% of a changing capacity's mean, within the limits that README.md gives.
+7. While capacities hold still, and `patience` is at least four times the lag, rates settle at the fair ones, and don't keep swinging. That holds under limits that are above the fair totals too, unless a limit prevents the overloads that would lead there.
+8. Within 800 updates, a bursty load's mean comes within 10% of the mean capacity, and stays there. That's at the default settings and a lag of up to 4, apart from README.md's known weaknesses. The load and the capacity may each repeat every 16 reports or fewer, or vary at random, the load as widely as the exponential distribution.
+9. A load that ripples doesn't keep the other flows from the room that it leaves. At the default settings they have half of it within 800 updates of an overload, apart from README.md's known weaknesses.
+10. No single report cuts a rate by more than a third, where the flow's one resource has settled. Under a limit, that's a third of what the flow was really getting, apart from any change in its share. It only covers the update that uses the report.
+11. After every call, the rates on a limited resource add up to no more than its limit, or its flows' minimums if those are more, give or take a millionth of that.
+12. After every update, the flows share each limit by weight, and what one can't use goes to the rest. A new flow starts without waiting for one, if the minimums leave room.
+13. An overload under a limit is answered promptly, whatever the flows' maximums. A bursty one is answered at its usual slower pace.
+14. Declaring a flow or reading its rate doesn't get slower as flows are added.
+15. The update that ends an outage puts the price back to what it was just before that outage, unless its usual step gives a lower one. If the new capacity is smaller than the last one before the outage, that's times the old capacity, divided by the new one. If the report shows an overload, the price only goes back if that raises it.
+16. Short outages that keep recurring don't stop the reports between them from moving the price toward the fair one.
+17. While one of a resource's flows uses another resource that's in an outage, spare capacity doesn't lower its price, unless it has a flow that could use the room. An overload still raises the price, and the end of its own outage still puts it back.
 
 ## Other rules that a user would notice
 - A report is ignored unless it was measured later than the resource's other reports. One that's still waiting and is dated more than `max_age` after it doesn't count, since that may be from a wrong clock.
@@ -38,7 +32,6 @@ None.
 - A resource's price doesn't rise if it has no flows, or only paused ones, whose `max_rate` is at most `negligible_rate`. It can still fall.
 - A flow whose rate is fixed counts toward how far an overloaded price rises, though no price can slow it, so that its bottleneck is still named. A tiny one therefore delays the others' recovery.
 - A resource that a flow lists twice is paid for once. A flow with no resources gets its maximum rate.
-- Of two resources that cost the same, the bottleneck is the one whose name sorts first.
 - A flow that's at one of its bounds still has a bottleneck, if any of its resources has a price.
 - A price that overshoots moves half as fast afterward, but never at less than a millionth of the gain. A `patience` above 16 also scales the gain down by `16 / patience`.
 - With a patience to suit the lag, a change of up to 5% in a settled resource's load or capacity moves its rates by at most three times that. A slight overload after an idle time can cut them by up to 40% for a while.
@@ -53,8 +46,8 @@ None.
 - If a resource's very first report starts an outage, it has nothing to go back to, even if it was declared with a price.
 - The end of an outage also puts the damping and the record of bursts back, so the outage counts as neither an overshoot nor a burst. The report that ends it is only remembered if its usual step stands. The damping isn't put back if there's nothing to go back to, or if an overload keeps the price from going back after an outage of 16 reports or more.
 - An outage restarts the count of reports since the last burst. None of the next 16 reports is taken as wild, or stops the load from being bursty. For the next 64, built-up spare capacity makes its price fall at most 8 times as fast. After an outage of 16 reports or more, its lulls in that time count for nothing until the first burst, unless it waited in vain after the outage before.
-- For rule 22, a flow could use the room if none of its resources is in an outage, and making that one free would speed it up by more than a millionth, within its share of any limits. A paused flow that uses a resource in an outage counts like any other.
-- Spare capacity that rule 22 keeps from lowering a price doesn't speed that price up, or start or end a bursty spell. It can still make up for a bursty load's bursts.
+- For rule 17, a flow could use the room if none of its resources is in an outage, and making that one free would speed it up by more than a millionth, within its share of any limits. A paused flow that uses a resource in an outage counts like any other.
+- Spare capacity that rule 17 keeps from lowering a price doesn't speed that price up, or start or end a bursty spell. It can still make up for a bursty load's bursts.
 - While a load is bursty, a report only counts for what the 15 before it don't make up for, and moves the price at 1/32 of the gain, or of 0.5 if that's less. One that's wholly made up for still moves the price its own way, at a millionth of the gain.
 - A bursty load's price falls up to 32 times as fast once it has built up more than 32 reports' worth of spare capacity that no burst made up for. An overload that nothing made up for takes twice its size off that.
 - A bursty load's bursts and excesses are measured by the usual capacity. That goes 1/64 of the way to each report's, at most doubling, and is never more than 4 times the largest in the last 17 reports. During an outage, any load is the largest burst.
