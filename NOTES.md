@@ -34,7 +34,7 @@ None.
 - A resource that a flow lists twice is paid for once. A flow with no resources gets its maximum rate.
 - A flow that's at one of its bounds still has a bottleneck, if any of its resources has a price.
 - A price that overshoots moves half as fast afterward, but never at less than a millionth of the gain. A `patience` above 16 also scales the gain down by `16 / patience`.
-- With a patience to suit the lag, a change of up to 5% in a settled resource's load or capacity moves its rates by at most three times that. A slight overload after an idle time can cut them by up to 40% for a while.
+- With a patience to suit the lag, a change of up to 5% in a settled resource's load or capacity moves its rates by at most three times that.
 - Unless the load is bursty, an excess that's over three times any recent one ends the damping at once, though the gain is still scaled down for a `patience` above 16. A turn that a jump in the reported capacity explains isn't counted as an overshoot.
 - Where a slow swing could be a lag or a drift, settling wins over following the drift.
 - A price whose swings keep outlasting its patience doubles that patience at each one after the sixth. It forgets what it learned at a turn that the rates didn't cause, or when its excess gets 1.5 times as bad as it was before.

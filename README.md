@@ -117,7 +117,7 @@ The proofs cover which way a price moves, and how rates follow from prices. A ru
 - Flows with the same weight, bounds and resources get exactly the same rate. If only the weight differs, the heavier is never slower. Higher prices never raise a priced rate.
 - † One update cuts a rate by at most a third, give or take a millionth, if the flow has one resource and no limit. Under a limit, any further cut comes from its share, provided that share was above its minimum and no limit, or flow under one, has just changed.
 - A flow's bottleneck is the most expensive of its own resources, and a tie goes to the name that sorts first.
-- A call is refused exactly when a number is out of range, a name is unknown, a resource's name is taken, or a resource to be removed is in use. A refused call changes nothing, and what you declared stays until you change it. No call panics.
+- A call is refused exactly when a number is out of range, a name is unknown, a resource's name is taken, or a resource to be removed is in use. A refused call changes nothing, and what you declared stays until you change it. Declaring, removing or reporting on one flow or resource leaves the others alone, apart from their shares of a limit. No call panics.
 
 | The rule marked † | Is proved where |
 |-|-|
